@@ -1,0 +1,61 @@
+// These tests run the real main on a simulated network, disk and clock.
+import server/scenarios { checkpoint, power_loss, start, write_bytes }
+
+with scenarios
+
+const sample: [u8] = embed "../sample/volume.txt"
+
+fn with_server(scenario: fn()) {
+  scenarios.run(
+    main,
+    settings: ["--listen", "127.0.0.1:8090", "--data", "data", "--volume", "sample.txt"],
+    files: [("sample.txt", sample), ("other.txt", "link 1 2 1\n"), ("bad.txt", "link 1 1 1\n")],
+    scenario,
+  )
+}
+
+// Sends a line on the named connection, which stays open, and returns what comes back.
+fn send(connection: Str, line: Str) -> Text {
+  write_bytes(connection, "{line}\n", 10s).bytes().utf8_lossy().trim_end()
+}
+
+fn restart_with(arguments: List<Text>) { start(["--listen", "127.0.0.1:8090"] + arguments) }
+
+test "a fragment's links are listed with their scores" {
+  with_server(() => {
+    expect send("ann", "LINKS 2") == "OK 1:0.95:joined 3:0.9:joined 4:0.7:joined 8:0.2:apart"
+    expect send("ann", "LINKS 10") == "OK"
+    expect send("ann", "LINKS x") == "ERR syntax"
+  })
+}
+
+test "a line that isn't a command closes the connection, and the lines after it aren't run" {
+  with_server(() => {
+    reply = write_bytes("ann", "EHLO\nLINKS 2\n", 1s)
+    expect reply.bytes() == "ERR unknown\n" and reply.is_closed()
+    expect send("bo", "LINKS {"1".repeat(70_000)}") == "BYE too-long"
+  })
+}
+
+test "the volume is kept, so a later start needs no file" {
+  with_server(() => {
+    power_loss()
+    restart_with(["--data", "data"])
+    expect send("ann", "LINKS 9") == "OK 7:0.1:apart 8:0.9:joined"
+  })
+}
+
+test "the server doesn't start with a missing, bad or different volume" {
+  with_server(() => {
+    power_loss()
+    since = checkpoint()
+    (arguments, message) = each(
+      ("--data new", "has no volume yet"),
+      ("--data new --volume lost.txt", "can't read the volume"),
+      ("--data new --volume bad.txt", "line 1 of the volume"),
+      ("--data data --volume other.txt", "has a different volume"),
+    )
+    restart_with(arguments.words().map(word => "{word}"))
+    expect since.exit_codes() == [2] and since.was_logged(message)
+  })
+}

@@ -1,0 +1,20 @@
+// Parses a line into a request. README.md lists the commands.
+import ./ids { FragmentId }
+import ./refusal { Refusal }
+
+pub type Request = query(Query)
+
+pub type Query = links(FragmentId)
+
+pub fn parse(line: [u8]) -> Request fails Refusal {
+  text = line.utf8() else fail Refusal.unknown
+  match text.words().list() {
+    ["LINKS", fragment] => :query(:links(parse_fragment(fragment)))
+    [word, ..] if is_command(word) => fail Refusal.syntax
+    else => fail Refusal.unknown
+  }
+}
+
+fn is_command(word: Str) -> Bool { word is "LINKS" }
+
+fn parse_fragment(word: Str) -> FragmentId { ids.parse_fragment(word) else fail Refusal.syntax }

@@ -1,0 +1,30 @@
+test "a volume has the fragments that its lines name" {
+  volume = parse("# A comment\nthreshold 0.7\n\nlink 9 2 0.25  # weak\r\nfragment 5\nfragment 2\n")
+  expect volume.threshold == 0.7
+  expect volume.fragments.keys().map(id => Int(id)).sorted() == [2, 5, 9]
+  expect volume.links.size == 1 and volume.links.get((FragmentId(2), FragmentId(9))) == 0.25
+}
+
+test "a bad line is reported with its number" {
+  for (line, expected) in [
+    ("1 2 0.5", Problem.unknown_line),
+    ("link 3 4", :unknown_line),
+    ("fragment -1", :bad_fragment),
+    ("fragment 9223372036854775808", :bad_fragment),
+    ("link 3 4 1.000001", :bad_score),
+    ("link 3 4 -0.1", :bad_score),
+    ("link 3 4 0.1234567", :bad_score),
+    ("threshold 0", :no_threshold),
+    ("link 3 3 0.5", :self_link),
+    ("link 2 1 0.5", :repeated),
+  ] {
+    expect parse("link 1 2 0.5\n{line}") fails InvalidLine { line_number: 2, problem }
+      and problem == expected
+  }
+}
+
+test "a volume can't have too many fragments" {
+  var text = ""
+  for id in 0..=max_fragments { text.add("fragment {id}\n") }
+  expect parse(text) fails InvalidLine { line_number: 100_001, problem: :too_large }
+}
