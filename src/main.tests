@@ -29,6 +29,18 @@ test "a fragment's links are listed with their scores" {
   })
 }
 
+test "the cells start out as the pieces that strong links hold together" {
+  with_server(() => {
+    expect send("ann", "CELLS") == "OK c1:#3cf06f:7 c2:#a23cf0:2 c3:#f0d53c:1"
+    expect send("ann", "FIND 9") == "OK c2:#a23cf0:2"
+    expect send("ann", "FRAGMENTS c1") == "OK 1,2,3,4,5,6,7"
+    expect send("ann", "FRAGMENTS c3") == "OK 10"
+    expect send("ann", "FIND 11") == "ERR missing 11"
+    expect send("ann", "LINKS 11") == "ERR missing 11"
+    expect send("ann", "FRAGMENTS c4") == "ERR missing c4"
+  })
+}
+
 test "a line that isn't a command closes the connection, and the lines after it aren't run" {
   with_server(() => {
     reply = write_bytes("ann", "EHLO\nLINKS 2\n", 1s)

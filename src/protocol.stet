@@ -1,20 +1,25 @@
 // Parses a line into a request. README.md lists the commands.
-import ./ids { FragmentId }
+import ./ids { CellId, FragmentId }
 import ./refusal { Refusal }
 
 pub type Request = query(Query)
 
-pub type Query = links(FragmentId)
+pub type Query = cells | find(FragmentId) | fragments(CellId) | links(FragmentId)
 
 pub fn parse(line: [u8]) -> Request fails Refusal {
   text = line.utf8() else fail Refusal.unknown
   match text.words().list() {
+    ["CELLS"] => :query(:cells)
+    ["FIND", fragment] => :query(:find(parse_fragment(fragment)))
+    ["FRAGMENTS", cell] => :query(:fragments(parse_cell(cell)))
     ["LINKS", fragment] => :query(:links(parse_fragment(fragment)))
     [word, ..] if is_command(word) => fail Refusal.syntax
     else => fail Refusal.unknown
   }
 }
 
-fn is_command(word: Str) -> Bool { word is "LINKS" }
+fn is_command(word: Str) -> Bool { word is "CELLS" | "FIND" | "FRAGMENTS" | "LINKS" }
 
 fn parse_fragment(word: Str) -> FragmentId { ids.parse_fragment(word) else fail Refusal.syntax }
+
+fn parse_cell(word: Str) -> CellId { ids.parse_cell(word) else fail Refusal.syntax }

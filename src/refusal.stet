@@ -1,12 +1,17 @@
 // Why a request was refused. A refused request changes nothing.
+import ./ids { CellId, FragmentId }
 
 pub type Refusal =
   | unknown  // There's no such command.
   | syntax   // The command's arguments are wrong.
+  | missing_fragment(FragmentId)
+  | missing_cell(CellId)
 
 pub fn Refusal.reply(self) -> Text {
   match self {
     :unknown => "ERR unknown"
     :syntax => "ERR syntax"
+    :missing_fragment(id) => "ERR missing {id}"
+    :missing_cell(id) => "ERR missing {ids.show_cell(id)}"
   }
 }
