@@ -1,4 +1,4 @@
-// tracing --listen HOST:PORT --data DIR [--volume FILE]
+// RESEARCHERS=NAME:TOKEN,… tracing --listen HOST:PORT --data DIR [--volume FILE]
 //
 // A server where researchers merge and split fragments of nerve cells. README.md has the protocol.
 import cli
@@ -27,14 +27,30 @@ data Options is cli.Cli {
 fn main() {
   system.private_file_modes()  // so that this machine's other users can't read what it saves
   options = cli.read<Options>("tracing")
+  tokens = read_tokens()
   with saved_state.Store = database.open_in(options.data.path()) {
     if options.volume is some(file) { load_volume(file.path()) }
     if database.state().volume_digest is none {
       fail config.exit_error(2, "the data folder has no volume yet, so pass --volume")
     }
 
-    database.upkeep().run(() => serve(options.listen))
+    database.upkeep().run(() => serve(options.listen, tokens))
   }
+}
+
+fn read_tokens() -> config.Tokens {
+  tokens = config.tokens_from_env("RESEARCHERS")
+
+  // Replies include these names, and are divided at spaces, commas and colons.
+  if not tokens.names().all(name => is_name(name)) {
+    fail config.exit_error(2, "a researcher's name may have only ASCII letters, digits and . - _ @")
+  }
+
+  tokens
+}
+
+fn is_name(name: Str) -> Bool {
+  name != "" and name.bytes.all(c => c.is_letter() or c.is_digit() or c is '.' | '-' | '_' | '@')
 }
 
 // A folder keeps its first volume for good, since its edits mean nothing in any other.
@@ -59,13 +75,13 @@ fn load_volume(path: Path) {
   database.change(rules.no_caller(), (state, _) => state.load(parsed, digest))
 }
 
-fn serve(address: net.Address) {
+fn serve(address: net.Address, tokens: config.Tokens) {
   has_listened = listener.serve(
     address.host,
     address.port,
     talk.options,
     port => Console.line("listening on {address.line_with_port(port)}"),
-    connection => talk.handle_connection(edit connection),
+    connection => talk.handle_connection(edit connection, tokens),
     talk.send_goodbye,
   )
   if not has_listened { tasks.quit(1) }

@@ -1,22 +1,41 @@
 // These tests run the real main on a simulated network, disk and clock.
-import server/scenarios { checkpoint, power_loss, start, write_bytes }
+import server/scenarios { checkpoint, power_loss, start, wait, write_bytes }
 
 with scenarios
 
 const sample: [u8] = embed "../sample/volume.txt"
 
+const researchers =
+  "RESEARCHERS=ann:ann-0123456789abcdef,bo:bo-0123456789abcdef,cy:cy-0123456789abcdef"
+
+// Starts the server, with ann and bo signed in on connections of those names.
 fn with_server(scenario: fn()) {
   scenarios.run(
     main,
-    settings: ["--listen", "127.0.0.1:8090", "--data", "data", "--volume", "sample.txt"],
+    settings: [
+      researchers,
+      "--listen",
+      "127.0.0.1:8090",
+      "--data",
+      "data",
+      "--volume",
+      "sample.txt",
+    ],
     files: [("sample.txt", sample), ("other.txt", "link 1 2 1\n"), ("bad.txt", "link 1 1 1\n")],
-    scenario,
+    () => {
+      for name in ["ann", "bo"] { sign_in(name, name) }
+      scenario()
+    },
   )
 }
 
 // Sends a line on the named connection, which stays open, and returns what comes back.
 fn send(connection: Str, line: Str) -> Text {
   write_bytes(connection, "{line}\n", 10s).bytes().utf8_lossy().trim_end()
+}
+
+fn sign_in(connection: Str, name: Str) {
+  expect send(connection, "HELLO {name}-0123456789abcdef") == "OK {name}"
 }
 
 fn restart_with(arguments: List<Text>) { start(["--listen", "127.0.0.1:8090"] + arguments) }
@@ -41,6 +60,22 @@ test "the cells start out as the pieces that strong links hold together" {
   })
 }
 
+test "a client gets nothing without a researcher's token" {
+  with_server(() => {
+    greeting = each("CELLS", "HELLO", "HELLO ", "HELLO ann", "HELLO ann-0123456789abcdeg")
+    reply = write_bytes("stranger", "{greeting}\nCELLS\n", 1s)
+    expect reply.bytes() == "ERR denied\n" and reply.is_closed()
+  })
+}
+
+test "only a client that has signed in may stay silent" {
+  with_server(() => {
+    expect write_bytes("stranger", "", 1m).bytes() == "BYE idle\n"
+    wait(1h, jumps: 10)
+    expect send("ann", "FRAGMENTS c2") == "OK 8,9"
+  })
+}
+
 test "a line that isn't a command closes the connection, and the lines after it aren't run" {
   with_server(() => {
     reply = write_bytes("ann", "EHLO\nLINKS 2\n", 1s)
@@ -53,7 +88,8 @@ test "the volume is kept, so a later start needs no file" {
   with_server(() => {
     power_loss()
     restart_with(["--data", "data"])
-    expect send("ann", "LINKS 9") == "OK 7:0.1:apart 8:0.9:joined"
+    sign_in("later", "ann")
+    expect send("later", "LINKS 9") == "OK 7:0.1:apart 8:0.9:joined"
   })
 }
 
@@ -69,5 +105,14 @@ test "the server doesn't start with a missing, bad or different volume" {
     )
     restart_with(arguments.words().map(word => "{word}"))
     expect since.exit_codes() == [2] and since.was_logged(message)
+  })
+}
+
+test "the server doesn't start if a researcher's name could pass for other words of a reply" {
+  with_server(() => {
+    power_loss()
+    since = checkpoint()
+    start(["RESEARCHERS=ann lee:ann-0123456789abcdef"])
+    expect since.exit_codes() == [2] and since.was_logged("a researcher's name")
   })
 }

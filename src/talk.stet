@@ -1,18 +1,26 @@
 // Handles one connection: it reads each line, carries it out, and sends the reply.
 import net
+import server/auth_throttle
+import server/config
 import server/listener
 import ./protocol
 import ./queries
 import ./state { database }
 
+const max_greeting_size = 1 << 10
 const max_line_size = 64 << 10
 
 pub const options: listener.Options = listener.Options {
+  idle_timeout: 30s,  // until the client has signed in
+  request_read_timeout: 30s,
   shutdown_timeout: 4s,
   files_per_connection: 0,
 }
 
-pub fn handle_connection(edit connection: listener.Connection) {
+pub fn handle_connection(edit connection: listener.Connection, tokens: config.Tokens) {
+  researcher = sign_in(edit connection, tokens) else return connection.send("ERR denied\n")
+  connection.send("OK {researcher}\n")
+  connection.idle_timeout = forever  // A viewer may only listen. TCP keepalive drops a dead one.
   loop {
     connection.mark_idle()  // A shutdown doesn't wait for a connection that is between requests.
     line = connection.read_line(max_line_size)
@@ -23,6 +31,20 @@ pub fn handle_connection(edit connection: listener.Connection) {
     }
 
     connection.send("{reply}\n")
+  }
+}
+
+// Reads the first line, and returns the researcher's name if it has a valid token.
+fn sign_in(edit connection: listener.Connection, tokens: config.Tokens) -> Text? {
+  connection.mark_idle()
+  line = connection.read_line(max_greeting_size).utf8_lossy()
+  match auth_throttle.verify_token_text(
+    connection.socket,
+    try line.strip_prefix("HELLO "),
+    tokens,
+  ) {
+    :valid(name) => name
+    :invalid | :try_later => none
   }
 }
 
