@@ -1,9 +1,8 @@
 // These tests run the real main on a simulated network, disk and clock.
 import server/scenarios { checkpoint, power_loss, start, wait, write_bytes }
+import ./helpers { sample }
 
 with scenarios
-
-const sample: [u8] = embed "../sample/volume.txt"
 
 const researchers =
   "RESEARCHERS=ann:ann-0123456789abcdef,bo:bo-0123456789abcdef,cy:cy-0123456789abcdef"
@@ -42,15 +41,15 @@ fn restart_with(arguments: List<Text>) { start(["--listen", "127.0.0.1:8090"] + 
 
 test "a fragment's links are listed with their scores" {
   with_server(() => {
-    expect send("ann", "LINKS 2") == "OK 1:0.95:joined 3:0.9:joined 4:0.7:joined 8:0.2:apart"
-    expect send("ann", "LINKS 10") == "OK"
+    expect send("ann", "LINKS 2") == "OK 1:0.95:joined,3:0.9:joined,4:0.7:joined,8:0.2:apart"
+    expect send("ann", "LINKS 10") == "OK -"
     expect send("ann", "LINKS x") == "ERR syntax"
   })
 }
 
 test "the cells start out as the pieces that strong links hold together" {
   with_server(() => {
-    expect send("ann", "CELLS") == "OK c1:#3cf06f:7 c2:#a23cf0:2 c3:#f0d53c:1"
+    expect send("ann", "CELLS") == "OK c1:#3cf06f:7,c2:#a23cf0:2,c3:#f0d53c:1"
     expect send("ann", "FIND 9") == "OK c2:#a23cf0:2"
     expect send("ann", "FRAGMENTS c1") == "OK 1,2,3,4,5,6,7"
     expect send("ann", "FRAGMENTS c3") == "OK 10"
@@ -84,12 +83,22 @@ test "a line that isn't a command closes the connection, and the lines after it 
   })
 }
 
+test "a merge that was confirmed survives a power failure" {
+  with_server(() => {
+    expect send("ann", "MERGE 9 10") == "OK 1 ann merge c2,c3 c4:#a23cf0:3 9-10"
+    power_loss()
+    start([])
+    sign_in("later", "bo")
+    expect send("later", "CELLS") == "OK c1:#3cf06f:7,c4:#a23cf0:3"
+  })
+}
+
 test "the volume is kept, so a later start needs no file" {
   with_server(() => {
     power_loss()
     restart_with(["--data", "data"])
     sign_in("later", "ann")
-    expect send("later", "LINKS 9") == "OK 7:0.1:apart 8:0.9:joined"
+    expect send("later", "LINKS 9") == "OK 7:0.1:apart,8:0.9:joined"
   })
 }
 

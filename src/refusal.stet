@@ -6,6 +6,7 @@ pub type Refusal =
   | syntax   // The command's arguments are wrong.
   | missing_fragment(FragmentId)
   | missing_cell(CellId)
+  | same_cell(CellId)  // Both sides of a merge are in this cell already.
 
 pub fn Refusal.reply(self) -> Text {
   match self {
@@ -13,5 +14,6 @@ pub fn Refusal.reply(self) -> Text {
     :syntax => "ERR syntax"
     :missing_fragment(id) => "ERR missing {id}"
     :missing_cell(id) => "ERR missing {ids.show_cell(id)}"
+    :same_cell(id) => "ERR same {ids.show_cell(id)}"
   }
 }

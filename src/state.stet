@@ -2,7 +2,7 @@
 import server/saved_state
 import server/store
 import ./colors { Hue }
-import ./ids { CellId, FragmentId }
+import ./ids { CellId, EditId, FragmentId }
 import ./refusal { Refusal }
 import ./region { Region }
 import ./scores { Score }
@@ -26,17 +26,36 @@ pub FragmentIndexes is store.Indexes<FragmentId, Fragment> {
   fn add_keys(edit self, _id: FragmentId, fragment: Fragment) { @cell.add(fragment.cell) }
 }
 
-pub data Cell { hue: Hue, size: Size }
+// A cell never changes, except that an edit may end it. It's then outdated.
+pub data Cell { hue: Hue, size: Size, made_by: EditId?, ended_by: EditId? = none }
+pub data CellIndexes { current: store.Index<CellId> }
+
+pub CellIndexes is store.Indexes<CellId, Cell> {
+  fn add_keys(edit self, id: CellId, cell: Cell) {
+    if cell.ended_by is none { @current.add(id) }
+  }
+}
+
+// A cell's fragments, as a difference from an earlier cell's. Most edits move a few fragments into
+// or out of a large cell, so this keeps the history small.
+pub data Makeup { base: CellId? = none, gained: List<FragmentId> = [], lost: List<FragmentId> = [] }
+
+pub data Edit { researcher: Text, action: Action, retired: List<CellId>, created: List<CellId> }
+pub type Action = merge(link: Pair)
 
 pub type State {
   pub readonly volume_digest: Text? = none,  // Tells the volume's file from any other.
   pub readonly links: store.Table<Pair, Link, store.InMemory, LinkIndexes> = store.Table(),
   pub readonly fragments: store.Table<FragmentId, Fragment, store.InMemory, FragmentIndexes> =
     store.Table(),
-  pub readonly cells: store.Table<CellId, Cell> = store.Table(),
+  pub readonly cells: store.Table<CellId, Cell, store.InMemory, CellIndexes> = store.Table(),
+  pub readonly makeups: store.Table<CellId, Makeup> = store.Table(),
+  pub readonly edits: store.Table<EditId, Edit> = store.Table(),
 }
 
 pub State is store.Tables
+
+pub fn State.new() -> State { State {} }
 
 pub const database = saved_state.Database<State>.new()
 
@@ -55,35 +74,86 @@ pub fn State.load(edit self, volume: Volume, digest: Str) {
     if is_joined { region.add_link(ends, score) }
   }
 
-  for piece in region.pieces() { _ = @add_cell(piece) }
+  for piece in region.pieces() {
+    cell = Cell { hue: colors.for_cell(@next_cell()), size: piece.size, made_by: none }
+    _ = @add_cell(cell, piece, Makeup { gained: piece })
+  }
 }
 
 // ## Cells
 
-pub fn State.cell(self, id: CellId) -> Cell fails Refusal {
-  @cells.get(id) else fail Refusal.missing_cell(id)
-}
+// The id has to come from the State itself, and not from a request.
+pub fn State.cell(self, id: CellId) -> Cell { @cells.get(id) else panic("a cell is never removed") }
 
 pub fn State.cell_of(self, fragment: FragmentId) -> CellId fails Refusal {
   @fragments.get(fragment)?.cell else fail Refusal.missing_fragment(fragment)
 }
 
-pub fn State.current_cells(self) -> List<CellId> { @cells.all().keys() }
+pub fn State.current_cells(self) -> List<CellId> { @cells.all_by(it => it.current).keys() }
 
-// Returns a cell's fragments in ascending order.
+// Returns the fragments of any cell, current or outdated, in ascending order.
 pub fn State.fragments_of(self, id: CellId) -> List<FragmentId> fails Refusal {
-  _ = @cell(id)
+  cell = @cells.get(id) else fail Refusal.missing_cell(id)
+  if cell.ended_by is none { @members(id) } else { @recall_members(id) }
+}
+
+// Returns the fragments that are in a cell now, in ascending order.
+pub fn State.members(self, id: CellId) -> List<FragmentId> {
   @fragments.all_with_key(it => it.cell, id).keys()
 }
 
-fn State.add_cell(edit self, fragments: [FragmentId]) -> CellId {
-  id = CellId(@cells.size() + 1)
-  @cells.insert(id, Cell { hue: colors.for_cell(id), size: fragments.size })
+// Goes back through a cell's history, in which a fragment's latest move says where it was.
+fn State.recall_members(self, id: CellId) -> List<FragmentId> {
+  var is_member = Map<FragmentId, Bool>(), next: CellId? = id
+  while next is some(cell) {
+    makeup = @makeups.get(cell) else panic("every cell has a makeup")
+    for fragment in makeup.gained { _ = is_member.get_or_insert(fragment, true) }
+    for fragment in makeup.lost { _ = is_member.get_or_insert(fragment, false) }
+    next = makeup.base
+  }
+
+  is_member.filter((_, is_in) => is_in).keys().sorted()
+}
+
+// Replaces two cells with one, which keeps the color of the larger, or else of the older.
+pub fn State.merge_cells(edit self, a: CellId, b: CellId) -> CellId {
+  (larger, smaller) = @larger_first(a, b)
+  gained = @members(smaller)
+  fragments = @members(larger) + gained
+  cell = Cell { hue: @cell(larger).hue, size: fragments.size, made_by: @next_edit() }
+  for id in [a, b] { @retire(id) }
+  @add_cell(cell, fragments, Makeup { base: larger, gained })
+}
+
+pub fn State.larger_first(self, a: CellId, b: CellId) -> (CellId, CellId) {
+  if (-@cell(a).size, a) < (-@cell(b).size, b) { (a, b) } else { (b, a) }
+}
+
+fn State.next_cell(self) -> CellId { CellId(@cells.size() + 1) }
+
+fn State.add_cell(edit self, cell: Cell, fragments: [FragmentId], take makeup: Makeup) -> CellId {
+  id = @next_cell()
+  @cells.insert(id, cell)
+  @makeups.insert(id, makeup)
   for fragment in fragments { @fragments.put(fragment, Fragment { cell: id }) }
   id
 }
 
+fn State.retire(edit self, id: CellId) {
+  @cells.put(id, Cell { ..@cell(id), ended_by: @next_edit() })
+}
+
+// ## Edits
+
+// The number of the edit that's being made, until it's recorded.
+pub fn State.next_edit(self) -> EditId { EditId(@edits.size() + 1) }
+
+pub fn State.record(edit self, take entry: Edit) { @edits.insert(@next_edit(), entry) }
+
 // ## Links
+
+// A researcher has seen that these belong together, which outweighs the software's score.
+pub fn State.join(edit self, ends: Pair) { @links.put(ends, Link { score: 1, is_joined: true }) }
 
 // Returns each of a fragment's links, with the fragment at its other end, in ascending order.
 pub fn State.links_of(self, fragment: FragmentId) -> List<(FragmentId, Link)> {

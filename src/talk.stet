@@ -1,10 +1,15 @@
 // Handles one connection: it reads each line, carries it out, and sends the reply.
+import error
 import net
 import server/auth_throttle
 import server/config
 import server/listener
-import ./protocol
+import server/rules
+import ./edits
+import ./protocol { Command }
 import ./queries
+import ./refusal { Refusal }
+import ./replies
 import ./state { database }
 
 const max_greeting_size = 1 << 10
@@ -24,10 +29,16 @@ pub fn handle_connection(edit connection: listener.Connection, tokens: config.To
   loop {
     connection.mark_idle()  // A shutdown doesn't wait for a connection that is between requests.
     line = connection.read_line(max_line_size)
-    reply = respond(line) catch refusal {
-      // The client may be speaking another protocol, so its later lines mustn't run as commands.
-      if refusal is :unknown { return connection.send("{refusal.reply()}\n") }
-      refusal.reply()
+    reply = respond(researcher, line) catch e {
+      match e {
+        // The client may be speaking another protocol, so its later lines mustn't run as commands.
+        Refusal(:unknown) => return connection.send("ERR unknown\n")
+        Refusal(refusal) => refusal.reply()
+        error.Error(failure) => {
+          Log.line("can't save an edit: {failure}")
+          if failure.had_no_effect() { "ERR unsaved" } else { "ERR uncertain" }
+        }
+      }
     }
 
     connection.send("{reply}\n")
@@ -48,14 +59,17 @@ fn sign_in(edit connection: listener.Connection, tokens: config.Tokens) -> Text?
   }
 }
 
-fn respond(line: [u8]) -> Text {
+fn respond(researcher: Str, line: [u8]) -> Text {
   match protocol.parse(line) {
-    :query(query) => ok(queries.run(database.state(), query))
+    :query(query) => "OK {queries.run(database.state(), query)}"
+    :command(command) => "OK {save(researcher, command)}"
   }
 }
 
-fn ok(words: [Text]) -> Text {
-  if words.is_empty() { "OK" } else { "OK {words.join(" ")}" }
+// Makes an edit, and describes it once it's on disk.
+fn save(researcher: Str, command: Command) -> Text {
+  id = database.change(rules.no_caller(), (state, _) => edits.run(edit state, researcher, command))
+  replies.describe_edit(database.state(), id)
 }
 
 pub fn send_goodbye(socket: net.Conn, reason: listener.EndReason) {

@@ -1,0 +1,40 @@
+// Runs requests on a State as talk.stet does, but with no network and no disk.
+import ./edits
+import ./protocol
+import ./queries
+import ./replies
+import ./state { State }
+import ./volume
+
+pub const sample: [u8] = embed "../sample/volume.txt"
+
+pub fn state_from(text: [u8]) -> State {
+  var state = State()
+  state.load(volume.parse(text.utf8_lossy()) catch _ { panic("a bad volume") }, "digest")
+  state
+}
+
+// Returns the reply. A refused request's draft is discarded.
+pub fn send(edit state: State, line: Str, researcher: Str = "ann") -> Text {
+  var draft = copy state
+  reply = respond(edit draft, researcher, line) catch refusal { return refusal.reply() }
+  state = draft
+  "OK {reply}"
+}
+
+fn respond(edit state: State, researcher: Str, line: Str) -> Text {
+  match protocol.parse(line) {
+    :query(query) => queries.run(state, query)
+    :command(command) => {
+      id = edits.run(edit state, researcher, command)
+      replies.describe_edit(state, id)
+    }
+  }
+}
+
+// Returns the sample volume after these requests, which all have to succeed.
+pub fn sample_after(lines: [Str]) -> State {
+  var state = state_from(sample)
+  for line in lines { expect send(edit state, line).starts_with("OK ") }
+  state
+}
