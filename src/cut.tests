@@ -1,0 +1,31 @@
+fn edges_of(triples: [(Size, Size, u32)]) -> List<Edge> {
+  triples.map(((a, b, weight)) => Edge { a, b, weight })
+}
+
+test "two weak edges are cut in place of one that outweighs them" {
+  edges = edges_of([(0, 1, 9), (1, 2, 3), (1, 3, 4), (2, 4, 8), (3, 4, 8)])
+  marks: List<Mark> = [:first, :unmarked, :unmarked, :unmarked, :second]
+  expect weakest(marks, edges) == [true, true, false, false, false]
+}
+
+test "a tie is cut next to the first group" {
+  edges = edges_of([(0, 1, 5), (1, 2, 5)])
+  expect weakest([:first, :unmarked, :second], edges) == [true, false, false]
+  expect weakest([:second, :unmarked, :first], edges) == [false, false, true]
+}
+
+type Node = Int where 0 <= it < 7
+
+// The proof doesn't say that the library's flow passes the check.
+test "there's a cut for any graph" (marks: [Mark; 7], triples: List<(Node, Node, u32)>) {
+  edges = triples.map(((a, b, weight)) => Edge { a, b, weight })
+  expect weakest(marks, edges).size == 7
+}
+
+test "a long chain is cut at its weakest edge" {
+  var marks = List.filled(100_000, Mark.unmarked)
+  marks[0] = :first
+  marks[99_999] = :second
+  edges = List.filled_by(99_999, a => Edge { a, b: a + 1, weight: if a == 776 { 1 } else { 2 } })
+  expect weakest(marks, edges).count(is_first => is_first) == 777
+}
