@@ -12,6 +12,15 @@ const darkest = 60
 
 pub fn for_cell(id: CellId) -> Hue { Int(id).floor_mod(360) * step % 360 }
 
+// The color of a piece that's split off from a cell whose largest piece keeps the color `kept`.
+pub fn for_piece(id: CellId, kept: Hue) -> Hue {
+  // The cut is easy to see, as the two are at least a sixth of the color wheel apart.
+  claim 60 <= (result - kept).abs() <= 300
+
+  hue = for_cell(id)
+  if distance(hue, kept) >= 60 { hue } else { (hue + 180) % 360 }
+}
+
 // Returns the color as #rrggbb.
 pub fn show(hue: Hue) -> Text { "#{channel(hue, 0)}{channel(hue, 120)}{channel(hue, 240)}" }
 

@@ -1,4 +1,4 @@
-import ./helpers { sample_after, send }
+import ./helpers { sample_after, send, state_from }
 
 test "a merged cell has a new identity, and the color of its larger part" {
   var state = sample_after([])
@@ -30,4 +30,61 @@ test "an outdated cell still means the same fragments" {
   expect send(edit state, "FRAGMENTS c1") == "OK 1,2,3,4,5,6,7"
   expect send(edit state, "FRAGMENTS c2") == "OK 8,9"
   expect send(edit state, "FRAGMENTS c4") == "OK 8,9,10"
+}
+
+test "a split cuts the weakest link, wherever the marks are" {
+  var state = sample_after([])
+  expect send(edit state, "SPLIT 1 7") == "OK 1 ann split c1 c4:#3cf06f:4,c5:#f03ca5:3 4-5 0.6 1 7"
+  expect send(edit state, "FRAGMENTS c4") == "OK 1,2,3,4"
+  expect send(edit state, "FRAGMENTS c5") == "OK 5,6,7"
+  expect send(edit state, "LINKS 5") == "OK 4:0.6:apart,6:0.9:joined"
+}
+
+test "a split cuts every path between the groups" {
+  var state = sample_after([])
+  expect send(edit state, "SPLIT 2 4").ends_with(" 2-4,3-4 1.55 2 4")
+}
+
+test "a group that the cut divides becomes several cells" {
+  var state = sample_after([])
+  expect send(edit state, "SPLIT 1,7 5")
+    == "OK 1 ann split c1 c4:#3cf06f:4,c5:#f03ca5:2,c6:#ba3cf0:1 4-5,6-7 1.4 1,7 5"
+}
+
+test "a cell with just one group's marks keeps its identity" {
+  var state = sample_after([])
+  expect send(edit state, "SPLIT 1,8 9,10").starts_with("OK 1 ann split c2 c4:")
+  expect send(edit state, "SPLIT 1 10") == "OK 2 ann split - - - 0 1 10"
+  expect send(edit state, "FIND 1") == "OK c1:#3cf06f:7"
+}
+
+test "one split can cut several cells" {
+  var state = sample_after([])
+  reply = send(edit state, "SPLIT 9,1 8,7")
+  expect reply.starts_with("OK 1 ann split c1,c2 ") and reply.ends_with(" 4-5,8-9 1.5 9,1 8,7")
+}
+
+test "a researcher's link is cut only if nothing is weaker" {
+  var state = sample_after(["MERGE 1 8", "MERGE 1 10"])
+  expect send(edit state, "SPLIT 1 9").ends_with(" 8-9 0.9 1 9")
+  expect send(edit state, "SPLIT 1 10").ends_with(" 1-10 1 1 10")
+}
+
+test "the smallest difference in scores decides a cut" {
+  var state = state_from("link 1 2 0.700001\nlink 2 3 0.7\nlink 3 4 0.700001")
+  expect send(edit state, "SPLIT 1 4").ends_with(" 2-3 0.7 1 4")
+}
+
+test "a split needs two groups of fragments, with none in both" {
+  var state = sample_after([])
+  expect send(edit state, "SPLIT 1,2 3,2") == "ERR overlap 2"
+  expect send(edit state, "SPLIT 1 2,11") == "ERR missing 11"
+  expect send(edit state, each("SPLIT 1", "SPLIT 1, 2", "SPLIT 1 -", "SPLIT 1 2 3")) == "ERR syntax"
+}
+
+test "a cell's fragments are remembered through splits and merges" {
+  var state = sample_after(["SPLIT 1 7", "MERGE 1 8", "SPLIT 1 2", "MERGE 4 10"])
+  expect send(edit state, "FRAGMENTS c4") == "OK 1,2,3,4"
+  expect send(edit state, "FRAGMENTS c6") == "OK 1,2,3,4,8,9"
+  expect send(edit state, "FRAGMENTS c8") == "OK 2,3,4"
 }

@@ -6,7 +6,8 @@ pub type Refusal =
   | syntax   // The command's arguments are wrong.
   | missing_fragment(FragmentId)
   | missing_cell(CellId)
-  | same_cell(CellId)  // Both sides of a merge are in this cell already.
+  | same_cell(CellId)    // Both sides of a merge are in this cell already.
+  | overlap(FragmentId)  // It's in both groups of a split.
 
 pub fn Refusal.reply(self) -> Text {
   match self {
@@ -15,5 +16,6 @@ pub fn Refusal.reply(self) -> Text {
     :missing_fragment(id) => "ERR missing {id}"
     :missing_cell(id) => "ERR missing {ids.show_cell(id)}"
     :same_cell(id) => "ERR same {ids.show_cell(id)}"
+    :overlap(id) => "ERR overlap {id}"
   }
 }

@@ -1,7 +1,9 @@
 // Some fragments and the joined links among them, numbered for the graph algorithms.
+import ./cut
 import ./ids { FragmentId }
 import ./pieces { Edge }
 import ./scores { Score }
+import ./separation { Groups }
 import ./volume { Pair }
 
 pub type Region {
@@ -33,4 +35,12 @@ pub fn Region.pieces(self) -> List<List<FragmentId>> {
   }
 
   members.values()
+}
+
+// Removes the weakest set of links that separates the groups, and returns them.
+pub fn Region.cut_between(edit self, groups: Groups) -> List<Pair> {
+  sides = cut.weakest(@fragments.map(fragment => groups.mark_of(fragment)), @edges)
+  severed = @edges.filter(edge => sides[edge.a] != sides[edge.b])
+  @edges.retain(edge => sides[edge.a] == sides[edge.b])
+  severed.map(edge => (@fragments[edge.a], @fragments[edge.b]))
 }

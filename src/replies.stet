@@ -1,6 +1,7 @@
 // How cells and edits are written in replies.
 import ./colors
 import ./ids { CellId, EditId }
+import ./scores
 import ./state { State }
 import ./volume { Pair }
 
@@ -17,6 +18,11 @@ pub fn describe_edit(state: State, id: EditId) -> Text {
   cells = "{ids.show_cells(entry.retired)} {describe_cells(state, entry.created)}"
   match entry.action {
     :merge(link) => "{id} {entry.researcher} merge {cells} {show_link(link)}"
+    :split(first, second, severed, total) => {
+      groups = "{ids.show_fragments(first)} {ids.show_fragments(second)}"
+      cut = "{ids.show_list(severed.map(link => show_link(link)))} {scores.show(total)}"
+      "{id} {entry.researcher} split {cells} {cut} {groups}"
+    }
   }
 }
 

@@ -5,7 +5,8 @@ import ./colors { Hue }
 import ./ids { CellId, EditId, FragmentId }
 import ./refusal { Refusal }
 import ./region { Region }
-import ./scores { Score }
+import ./scores { Score, Total }
+import ./separation { Groups }
 import ./volume { Pair, Volume }
 
 // Only a joined link holds a cell together. The others record that two fragments touch.
@@ -41,7 +42,10 @@ pub CellIndexes is store.Indexes<CellId, Cell> {
 pub data Makeup { base: CellId? = none, gained: List<FragmentId> = [], lost: List<FragmentId> = [] }
 
 pub data Edit { researcher: Text, action: Action, retired: List<CellId>, created: List<CellId> }
-pub type Action = merge(link: Pair)
+
+pub type Action =
+  | merge(link: Pair)
+  | split(first: List<FragmentId>, second: List<FragmentId>, severed: List<Pair>, total: Total)
 
 pub type State {
   pub readonly volume_digest: Text? = none,  // Tells the volume's file from any other.
@@ -89,6 +93,17 @@ pub fn State.cell_of(self, fragment: FragmentId) -> CellId fails Refusal {
   @fragments.get(fragment)?.cell else fail Refusal.missing_fragment(fragment)
 }
 
+// Returns the cells that these fragments are in now, in ascending order.
+pub fn State.cells_of(self, fragments: [FragmentId]) -> List<CellId> fails Refusal {
+  Set.of(fragments.map(fragment => @cell_of(fragment))).keys().sorted()
+}
+
+pub fn State.cells_with_both(self, groups: Groups) -> List<CellId> fails Refusal {
+  first = @cells_of(groups.first.keys())
+  second = Set.of(@cells_of(groups.second.keys()))
+  first.filter(cell => second.has(cell))
+}
+
 pub fn State.current_cells(self) -> List<CellId> { @cells.all_by(it => it.current).keys() }
 
 // Returns the fragments of any cell, current or outdated, in ascending order.
@@ -129,6 +144,26 @@ pub fn State.larger_first(self, a: CellId, b: CellId) -> (CellId, CellId) {
   if (-@cell(a).size, a) < (-@cell(b).size, b) { (a, b) } else { (b, a) }
 }
 
+// Replaces a cell with its pieces. The largest keeps its color, or else the first of the largest.
+pub fn State.split_cell(edit self, id: CellId, pieces: [List<FragmentId>]) -> List<CellId> {
+  largest = pieces.find_min_by(piece => -piece.size) else panic("a cell has a fragment")
+  kept = @cell(id).hue
+  @retire(id)
+
+  var created = List<CellId>()
+  for index, piece in pieces {
+    (hue, makeup) = if index == largest {
+      (kept, Makeup { base: id, lost: (pieces[..index] + pieces[index + 1..]).flat_map(it => it) })
+    } else {
+      (colors.for_piece(@next_cell(), kept), Makeup { gained: piece })
+    }
+
+    created.push(@add_cell(Cell { hue, size: piece.size, made_by: @next_edit() }, piece, makeup))
+  }
+
+  created
+}
+
 fn State.next_cell(self) -> CellId { CellId(@cells.size() + 1) }
 
 fn State.add_cell(edit self, cell: Cell, fragments: [FragmentId], take makeup: Makeup) -> CellId {
@@ -154,6 +189,26 @@ pub fn State.record(edit self, take entry: Edit) { @edits.insert(@next_edit(), e
 
 // A researcher has seen that these belong together, which outweighs the software's score.
 pub fn State.join(edit self, ends: Pair) { @links.put(ends, Link { score: 1, is_joined: true }) }
+
+// The link keeps its score, which is returned.
+pub fn State.sever(edit self, ends: Pair) -> Score {
+  link = @links.get(ends) else panic("a link is never removed")
+  @links.put(ends, Link { ..link, is_joined: false })
+  link.score
+}
+
+pub fn State.region_of(self, cell: CellId) -> Region {
+  members = @members(cell)
+  var region = Region(members)
+  for fragment in members {
+    for row in @links.all().under(fragment) {
+      link = row.value()
+      if link.is_joined { region.add_link(row.key(), link.score) }
+    }
+  }
+
+  region
+}
 
 // Returns each of a fragment's links, with the fragment at its other end, in ascending order.
 pub fn State.links_of(self, fragment: FragmentId) -> List<(FragmentId, Link)> {
