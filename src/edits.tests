@@ -88,3 +88,42 @@ test "a cell's fragments are remembered through splits and merges" {
   expect send(edit state, "FRAGMENTS c6") == "OK 1,2,3,4,8,9"
   expect send(edit state, "FRAGMENTS c8") == "OK 2,3,4"
 }
+
+test "a merge is refused until the separation that it would undo is withdrawn" {
+  var state = sample_after(["SPLIT 1 7"])
+  expect send(edit state, "MERGE 4 5", "bo") == "ERR separated 1:ann"
+  expect send(edit state, "MERGE 7 1", "ann") == "ERR separated 1:ann"
+  expect send(edit state, "WITHDRAW 1", "bo") == "ERR forbidden ann"
+  expect send(edit state, "WITHDRAW 1", "ann") == "OK 2 ann withdraw - - 1"
+  expect send(edit state, "WITHDRAW 1", "ann") == "ERR missing 1"
+  expect send(edit state, "LINKS 5") == "OK 4:0.6:apart,6:0.9:joined"
+  expect send(edit state, "MERGE 4 5", "bo").starts_with("OK 3 bo merge c4,c5 ")
+}
+
+test "a separation can't be undone by way of a third cell" {
+  var state = sample_after(["SPLIT 1 7", "MERGE 1 8", "MERGE 10 5"])
+  expect send(edit state, "MERGE 9 10") == "ERR separated 1:ann"
+}
+
+test "a separation holds apart its marks, and not the rest of the cells that it made" {
+  var state = sample_after(["SPLIT 1 7", "SPLIT 1 4"])
+  expect send(edit state, "MERGE 4 5").starts_with("OK ")
+}
+
+test "fragments of the same group may be merged" {
+  var state = sample_after(["SPLIT 1,8 10"])
+  expect send(edit state, "MERGE 1 8").starts_with("OK ")
+}
+
+test "every separation that's in the way has to be withdrawn" {
+  var state = sample_after(["SPLIT 1 7"])
+  expect send(edit state, "SPLIT 1 7", "bo") == "OK 2 bo split - - - 0 1 7"
+  expect send(edit state, "MERGE 4 5") == "ERR separated 1:ann,2:bo"
+  expect send(edit state, "WITHDRAW 1").starts_with("OK ")
+  expect send(edit state, "MERGE 4 5") == "ERR separated 2:bo"
+}
+
+test "a split that's sent twice makes one separation" {
+  var state = sample_after(["SPLIT 1,2 7"])
+  expect send(edit state, each("SPLIT 1,2 7", "SPLIT 7 2,1,1")) == "ERR exists 1"
+}

@@ -1,13 +1,25 @@
 // Why a request was refused. A refused request changes nothing.
-import ./ids { CellId, FragmentId }
+import ./ids { CellId, EditId, FragmentId }
 
 pub type Refusal =
   | unknown  // There's no such command.
   | syntax   // The command's arguments are wrong.
   | missing_fragment(FragmentId)
   | missing_cell(CellId)
-  | same_cell(CellId)    // Both sides of a merge are in this cell already.
-  | overlap(FragmentId)  // It's in both groups of a split.
+  | missing_separation(EditId)  // It never existed, or has been withdrawn.
+  | same_cell(CellId)           // Both sides of a merge are in this cell already.
+  | separated(List<Standing>)   // The merge would undo these separations.
+  | overlap(FragmentId)         // It's in both groups of a split.
+  | exists(EditId)              // The researcher has separated these groups already.
+  | quota                       // The researcher's separations would mark too many fragments.
+  | forbidden(owner: Text)      // The separation is somebody else's.
+
+// A separation that stands, and whose it is.
+pub data Standing { id: EditId, researcher: Text }
+
+pub fn show_standing(separations: [Standing]) -> Text {
+  ids.show_list(separations.map(it => "{it.id}:{it.researcher}"))
+}
 
 pub fn Refusal.reply(self) -> Text {
   match self {
@@ -15,7 +27,12 @@ pub fn Refusal.reply(self) -> Text {
     :syntax => "ERR syntax"
     :missing_fragment(id) => "ERR missing {id}"
     :missing_cell(id) => "ERR missing {ids.show_cell(id)}"
+    :missing_separation(id) => "ERR missing {id}"
     :same_cell(id) => "ERR same {ids.show_cell(id)}"
+    :separated(separations) => "ERR separated {show_standing(separations)}"
     :overlap(id) => "ERR overlap {id}"
+    :exists(id) => "ERR exists {id}"
+    :quota => "ERR quota"
+    :forbidden(owner) => "ERR forbidden {owner}"
   }
 }

@@ -23,6 +23,7 @@ pub fn describe_edit(state: State, id: EditId) -> Text {
       cut = "{ids.show_list(severed.map(link => show_link(link)))} {scores.show(total)}"
       "{id} {entry.researcher} split {cells} {cut} {groups}"
     }
+    :withdraw(separation) => "{id} {entry.researcher} withdraw {cells} {separation}"
   }
 }
 

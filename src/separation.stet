@@ -1,9 +1,40 @@
 // Two groups of fragments that a researcher says are different cells.
 import ./cut { Mark }
-import ./ids { FragmentId }
+import ./ids { CellId, FragmentId }
+
+// It stands from the split that made it, whose number it has, until its researcher withdraws it.
+pub data Separation { researcher: Text, groups: Groups }
 
 pub data Groups { first: Set<FragmentId>, second: Set<FragmentId> }
 
 pub fn Groups.mark_of(self, fragment: FragmentId) -> Mark {
   if @first.has(fragment) { :first } else if @second.has(fragment) { :second } else { :unmarked }
+}
+
+pub fn Groups.size(self) -> Size { @first.size + @second.size }
+
+pub fn Groups.is_same_as(self, other: Groups) -> Bool {
+  self == other or (@first == other.second and @second == other.first)
+}
+
+// The cells that each group's fragments are in.
+pub data Placement { first: Set<CellId>, second: Set<CellId> }
+
+// Returns the cells that have fragments of both groups, in ascending order.
+pub fn Placement.shared_cells(self) -> List<CellId> { @first.intersection(@second).keys().sorted() }
+
+pub fn Placement.is_undone_by_merging(self, a: CellId, b: CellId) -> Bool {
+  // If the groups are apart, a merge is refused exactly when it would bring any two of their
+  // fragments together.
+  claim if every cell in @first { not @second.has(cell) } {
+    result == any one in @first {
+      any other in @second { after_merging(one, a, b) == after_merging(other, a, b) }
+    }
+  }
+
+  (@first.has(a) and @second.has(b)) or (@first.has(b) and @second.has(a))
+}
+
+spec fn after_merging(cell: CellId, a: CellId, b: CellId) -> CellId {
+  if cell == b { a } else { cell }
 }

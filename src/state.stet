@@ -6,8 +6,11 @@ import ./ids { CellId, EditId, FragmentId }
 import ./refusal { Refusal }
 import ./region { Region }
 import ./scores { Score, Total }
-import ./separation { Groups }
+import ./separation { Groups, Placement, Separation }
 import ./volume { Pair, Volume }
+
+// A merge reads every separation near it, so one researcher's mustn't grow without limit.
+const max_marks_per_researcher = 1_000_000
 
 // Only a joined link holds a cell together. The others record that two fragments touch.
 pub data Link { score: Score, is_joined: Bool }
@@ -46,6 +49,17 @@ pub data Edit { researcher: Text, action: Action, retired: List<CellId>, created
 pub type Action =
   | merge(link: Pair)
   | split(first: List<FragmentId>, second: List<FragmentId>, severed: List<Pair>, total: Total)
+  | withdraw(separation: EditId)
+
+pub data SeparationIndexes { marked: store.Index<FragmentId>, marks_by: store.Index<Text> }
+
+pub SeparationIndexes is store.Indexes<EditId, Separation> {
+  fn add_keys(edit self, _id: EditId, separation: Separation) {
+    for fragment in separation.groups.first { @marked.add(fragment) }
+    for fragment in separation.groups.second { @marked.add(fragment) }
+    @marks_by.add_amount(separation.researcher, separation.groups.size())
+  }
+}
 
 pub type State {
   pub readonly volume_digest: Text? = none,  // Tells the volume's file from any other.
@@ -55,6 +69,8 @@ pub type State {
   pub readonly cells: store.Table<CellId, Cell, store.InMemory, CellIndexes> = store.Table(),
   pub readonly makeups: store.Table<CellId, Makeup> = store.Table(),
   pub readonly edits: store.Table<EditId, Edit> = store.Table(),
+  pub readonly separations: store.Table<EditId, Separation, store.InMemory, SeparationIndexes> =
+    store.Table(),
 }
 
 pub State is store.Tables
@@ -96,12 +112,6 @@ pub fn State.cell_of(self, fragment: FragmentId) -> CellId fails Refusal {
 // Returns the cells that these fragments are in now, in ascending order.
 pub fn State.cells_of(self, fragments: [FragmentId]) -> List<CellId> fails Refusal {
   Set.of(fragments.map(fragment => @cell_of(fragment))).keys().sorted()
-}
-
-pub fn State.cells_with_both(self, groups: Groups) -> List<CellId> fails Refusal {
-  first = @cells_of(groups.first.keys())
-  second = Set.of(@cells_of(groups.second.keys()))
-  first.filter(cell => second.has(cell))
 }
 
 pub fn State.current_cells(self) -> List<CellId> { @cells.all_by(it => it.current).keys() }
@@ -184,6 +194,37 @@ fn State.retire(edit self, id: CellId) {
 pub fn State.next_edit(self) -> EditId { EditId(@edits.size() + 1) }
 
 pub fn State.record(edit self, take entry: Edit) { @edits.insert(@next_edit(), entry) }
+
+// ## Separations
+
+pub fn State.separation(self, id: EditId) -> Separation fails Refusal {
+  @separations.get(id) else fail Refusal.missing_separation(id)
+}
+
+// Returns the standing separations that mark any of these fragments, oldest first.
+pub fn State.separations_marking(self, fragments: [FragmentId]) -> List<EditId> {
+  var found = Set<EditId>()
+  for fragment in fragments {
+    @separations.scan_ids_by(it => it.marked, fragment, id => _ = found.add(id))
+  }
+
+  found.keys().sorted()
+}
+
+pub fn State.place(self, groups: Groups) -> Placement fails Refusal {
+  Placement {
+    first: Set.of(groups.first.map(fragment => @cell_of(fragment))),
+    second: Set.of(groups.second.map(fragment => @cell_of(fragment))),
+  }
+}
+
+pub fn State.add_separation(edit self, take separation: Separation) fails Refusal {
+  used = @separations.sum_by(it => it.marks_by, separation.researcher)
+  if used + separation.groups.size() > max_marks_per_researcher { fail Refusal.quota }
+  @separations.insert(@next_edit(), separation)
+}
+
+pub fn State.remove_separation(edit self, id: EditId) { @separations.remove(id) }
 
 // ## Links
 
