@@ -1,8 +1,8 @@
 // The commands that write. Each edits a draft of the State, which is discarded if it's refused.
-import ./ids { CellId, EditId, FragmentId }
+import ./ids { CellId, EditId, FragmentId, Target }
 import ./protocol { Command }
 import ./refusal { Refusal, Standing }
-import ./scores { Total }
+import ./scores { Score, Total }
 import ./separation { Groups, Separation }
 import ./state { Edit, State }
 import ./volume { Pair }
@@ -18,15 +18,40 @@ pub fn run(edit state: State, researcher: Str, command: Command) -> EditId fails
   id
 }
 
-fn merge(edit state: State, researcher: Str, a: FragmentId, b: FragmentId) -> Edit {
-  (first, second) = (state.cell_of(a), state.cell_of(b))
+fn merge(edit state: State, researcher: Str, a: Target, b: Target) -> Edit {
+  (from, to) = (state.fragments_of(a), state.fragments_of(b))
+  (first, second) = (only_cell(state, a, from), only_cell(state, b, to))
   if first == second { fail Refusal.same_cell(first) }
   check_separations(state, first, second)
 
-  link = volume.pair(a, b)
+  link = link_between(state, from, to)
   state.join(link)
   merged = state.merge_cells(first, second)
   Edit { researcher, action: :merge(link), retired: [first, second].sorted(), created: [merged] }
+}
+
+// If a cell has been split, there's no telling which piece the researcher meant.
+fn only_cell(state: State, target: Target, fragments: [FragmentId]) -> CellId {
+  cells = state.cells_of(fragments)
+  [cell] = cells else fail Refusal.ambiguous(target, cells)
+  cell
+}
+
+// Two fragments are linked whether or not they touch. Otherwise the strongest link is chosen, and
+// in a tie the lowest.
+fn link_between(state: State, from: [FragmentId], to: [FragmentId]) -> Pair {
+  if from is [a] and to is [b] { return volume.pair(a, b) }
+
+  (fewer, more) = if from.size < to.size { (from, Set.of(to)) } else { (to, Set.of(from)) }
+  var contacts = List<(Score, Pair)>()
+  for fragment in fewer {
+    for (other, link) in state.links_of(fragment) {
+      if more.has(other) { contacts.push((link.score, volume.pair(fragment, other))) }
+    }
+  }
+
+  (_, strongest) = contacts.min_by(((score, ends)) => (-score.units, ends)) else fail Refusal.apart
+  strongest
 }
 
 fn check_separations(state: State, a: CellId, b: CellId) {
@@ -43,23 +68,16 @@ fn check_separations(state: State, a: CellId, b: CellId) {
 
 // The marks may be in any number of cells, as after somebody else's split. Only a cell that has
 // fragments of both groups is cut.
-fn split(edit state: State, researcher: Str, first: [FragmentId], second: [FragmentId]) -> Edit {
-  groups = Groups { first: Set.of(first), second: Set.of(second) }
-  retired = state.place(groups).shared_cells()
-  if first.first_where(fragment => groups.second.has(fragment)) is some(fragment) {
+fn split(edit state: State, researcher: Str, first: [Target], second: [Target]) -> Edit {
+  groups = Groups { first: marked_by(state, first), second: marked_by(state, second) }
+  if groups.first.intersection(groups.second).keys().min() is some(fragment) {
     fail Refusal.overlap(fragment)
   }
 
-  // A client that lost its reply can safely send the split again.
-  for id in state.separations_marking(first[..1]) {
-    standing = state.separation(id)
-    if standing.researcher == researcher and standing.groups.is_same_as(groups) {
-      fail Refusal.exists(id)
-    }
-  }
-
+  check_is_new(state, researcher, groups)
   state.add_separation(Separation { researcher, groups })
 
+  retired = state.place(groups).shared_cells()
   var severed = List<Pair>(), created = List<CellId>()
   for cell in retired {
     var region = state.region_of(cell)
@@ -71,6 +89,22 @@ fn split(edit state: State, researcher: Str, first: [FragmentId], second: [Fragm
   var total: Total = 0
   for link in severed { total += state.sever(link) }
   Edit { researcher, action: :split(first, second, severed, total), retired, created }
+}
+
+fn marked_by(state: State, targets: [Target]) -> Set<FragmentId> {
+  var marked = Set<FragmentId>()
+  for target in targets { marked.extend(state.fragments_of(target)) }
+  marked
+}
+
+// A client that lost its reply can safely send the split again.
+fn check_is_new(state: State, researcher: Str, groups: Groups) {
+  for id in state.separations_marking(groups.first.keys().first_items(1)) {
+    standing = state.separation(id)
+    if standing.researcher == researcher and standing.groups.is_same_as(groups) {
+      fail Refusal.exists(id)
+    }
+  }
 }
 
 // This only allows a merge. The links that the split cut stay apart.

@@ -127,3 +127,48 @@ test "a split that's sent twice makes one separation" {
   var state = sample_after(["SPLIT 1,2 7"])
   expect send(edit state, each("SPLIT 1,2 7", "SPLIT 7 2,1,1")) == "ERR exists 1"
 }
+
+test "two cells are merged where they touch most strongly" {
+  var state = sample_after([])
+  expect send(edit state, each("MERGE c1 c2", "MERGE c2 c1", "MERGE 8 c1")).ends_with(" 1-8")
+}
+
+test "a fragment is merged with a cell where that fragment touches it" {
+  var state = sample_after([])
+  expect send(edit state, "MERGE c1 c3") == "ERR apart"
+  expect send(edit state, "MERGE 3 c2") == "ERR apart"
+  expect send(edit state, "MERGE 9 c1").ends_with(" 7-9")
+}
+
+test "a merge that names an outdated cell applies to the cell that took it in" {
+  var state = sample_after(["MERGE 9 10"])
+  expect send(edit state, "MERGE c2 c3") == "ERR same c4"
+  expect send(edit state, "MERGE c1 c2") == "OK 2 ann merge c1,c4 c5:#3cf06f:10 1-8"
+}
+
+test "a merge that names a cell that has been split is refused with its pieces" {
+  var state = sample_after(["SPLIT 1 7"])
+  expect send(edit state, each("MERGE c1 c2", "MERGE 8 c1")) == "ERR ambiguous c1 c4,c5"
+  expect send(edit state, "MERGE c1 c9") == "ERR missing c9"
+}
+
+test "a cell is traced only to the pieces that have its fragments" {
+  var state = sample_after(["MERGE 9 10", "SPLIT 9 10"])
+  expect send(edit state, "FIND c4") == "OK c5:#a23cf0:2,c6:#72f03c:1"
+  expect send(edit state, "FIND c2") == "OK c5:#a23cf0:2"
+  expect send(edit state, "MERGE c2 c1").starts_with("OK 3 ann merge c1,c5 ")
+}
+
+test "a split between two outdated cells takes back their merge" {
+  var state = sample_after(["MERGE c1 c2"])
+  expect send(edit state, "SPLIT c4 c2") == "ERR overlap 8"
+  expect send(edit state, "SPLIT c1 c2")
+    == "OK 2 ann split c4 c5:#3cf06f:7,c6:#ba3cf0:2 1-8 1 c1 c2"
+  expect send(edit state, "MERGE 7 9") == "ERR separated 2:ann"
+}
+
+test "a group can name 100 cells" {
+  var state = sample_after([])
+  expect send(edit state, "SPLIT {"c1,".repeat(100)}c1 10") == "ERR too-many"
+  expect send(edit state, "SPLIT {"c1,".repeat(99)}c1 10").starts_with("OK ")
+}

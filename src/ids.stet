@@ -18,6 +18,22 @@ pub fn show_cells(cells: [CellId]) -> Text { show_list(cells.map(id => show_cell
 
 pub fn show_fragments(fragments: [FragmentId]) -> Text { show_list(fragments.map(id => "{id}")) }
 
+// What a request names. A cell stands for its fragments, even after it has become outdated.
+pub type Target = fragment(FragmentId) | cell(CellId)
+
+pub fn parse_target(word: Str) -> Target? {
+  if parse_cell(word) is some(cell) { :cell(cell) } else { :fragment(try parse_fragment(word)) }
+}
+
+pub fn show_target(target: Target) -> Text {
+  match target {
+    :fragment(id) => "{id}"
+    :cell(id) => show_cell(id)
+  }
+}
+
+pub fn show_targets(targets: [Target]) -> Text { show_list(targets.map(it => show_target(it))) }
+
 // Edits count from 1, in the order that they were made.
 pub type EditId = distinct Int
 

@@ -1,24 +1,27 @@
 // Parses a line into a request. README.md lists the commands.
-import ./ids { CellId, EditId, FragmentId }
+import ./ids { CellId, EditId, FragmentId, Target }
 import ./refusal { Refusal }
+
+// Each outdated cell takes a search of the history, while other edits wait.
+const max_cells_per_group = 100
 
 pub type Request = query(Query) | command(Command)
 
-pub type Query = cells | find(FragmentId) | fragments(CellId) | links(FragmentId)
+pub type Query = cells | find(Target) | fragments(CellId) | links(FragmentId)
 
 pub type Command =
-  | merge(FragmentId, FragmentId)
-  | split(List<FragmentId>, List<FragmentId>)
+  | merge(Target, Target)
+  | split(List<Target>, List<Target>)
   | withdraw(separation: EditId)
 
 pub fn parse(line: [u8]) -> Request fails Refusal {
   text = line.utf8() else fail Refusal.unknown
   match text.words().list() {
     ["CELLS"] => :query(:cells)
-    ["FIND", fragment] => :query(:find(parse_fragment(fragment)))
+    ["FIND", target] => :query(:find(parse_target(target)))
     ["FRAGMENTS", cell] => :query(:fragments(parse_cell(cell)))
     ["LINKS", fragment] => :query(:links(parse_fragment(fragment)))
-    ["MERGE", a, b] => :command(:merge(parse_fragment(a), parse_fragment(b)))
+    ["MERGE", a, b] => :command(:merge(parse_target(a), parse_target(b)))
     ["SPLIT", first, second] => :command(:split(parse_group(first), parse_group(second)))
     ["WITHDRAW", separation] => :command(:withdraw(parse_edit(separation)))
     [word, ..] if is_command(word) => fail Refusal.syntax
@@ -34,6 +37,12 @@ fn parse_fragment(word: Str) -> FragmentId { ids.parse_fragment(word) else fail 
 
 fn parse_cell(word: Str) -> CellId { ids.parse_cell(word) else fail Refusal.syntax }
 
-fn parse_group(word: Str) -> List<FragmentId> { word.split(',').map(item => parse_fragment(item)) }
+fn parse_target(word: Str) -> Target { ids.parse_target(word) else fail Refusal.syntax }
+
+fn parse_group(word: Str) -> List<Target> {
+  group = word.split(',').map(item => parse_target(item))
+  if group.count(target => target is :cell(_)) > max_cells_per_group { fail Refusal.too_many }
+  group
+}
 
 fn parse_edit(word: Str) -> EditId { EditId(word.parse_digits(10) else fail Refusal.syntax) }

@@ -10,8 +10,8 @@ import ./state { State }
 pub fn run(state: State, query: Query) -> Text fails Refusal {
   match query {
     :cells => replies.describe_cells(state, state.current_cells())
-    :find(fragment) => replies.describe_cells(state, [state.cell_of(fragment)])
-    :fragments(cell) => ids.show_fragments(state.fragments_of(cell))
+    :find(target) => replies.describe_cells(state, state.trace(target))
+    :fragments(cell) => ids.show_fragments(state.fragments_of(:cell(cell)))
     :links(fragment) => {
       _ = state.cell_of(fragment)
       ids.show_list(state.links_of(fragment).map(((other, link)) => {

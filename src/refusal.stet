@@ -1,18 +1,20 @@
 // Why a request was refused. A refused request changes nothing.
-import ./ids { CellId, EditId, FragmentId }
+import ./ids { CellId, EditId, FragmentId, Target }
 
 pub type Refusal =
-  | unknown  // There's no such command.
-  | syntax   // The command's arguments are wrong.
-  | missing_fragment(FragmentId)
-  | missing_cell(CellId)
-  | missing_separation(EditId)  // It never existed, or has been withdrawn.
-  | same_cell(CellId)           // Both sides of a merge are in this cell already.
-  | separated(List<Standing>)   // The merge would undo these separations.
-  | overlap(FragmentId)         // It's in both groups of a split.
-  | exists(EditId)              // The researcher has separated these groups already.
-  | quota                       // The researcher's separations would mark too many fragments.
-  | forbidden(owner: Text)      // The separation is somebody else's.
+  | unknown                          // There's no such command.
+  | syntax                           // The command's arguments are wrong.
+  | too_many                         // A group names too many cells.
+  | missing(Target)                  // There has never been such a fragment or cell.
+  | missing_separation(EditId)       // It never existed, or has been withdrawn.
+  | ambiguous(Target, List<CellId>)  // One side of a merge has since been divided among these.
+  | same_cell(CellId)                // Both sides of a merge are in this cell already.
+  | separated(List<Standing>)        // The merge would undo these separations.
+  | apart                            // The sides of a merge don't touch, so it needs two fragments.
+  | overlap(FragmentId)              // It's in both groups of a split.
+  | exists(EditId)                   // The researcher has separated these groups already.
+  | quota                            // The researcher's separations would mark too many fragments.
+  | forbidden(owner: Text)           // The separation is somebody else's.
 
 // A separation that stands, and whose it is.
 pub data Standing { id: EditId, researcher: Text }
@@ -25,11 +27,13 @@ pub fn Refusal.reply(self) -> Text {
   match self {
     :unknown => "ERR unknown"
     :syntax => "ERR syntax"
-    :missing_fragment(id) => "ERR missing {id}"
-    :missing_cell(id) => "ERR missing {ids.show_cell(id)}"
+    :too_many => "ERR too-many"
+    :missing(target) => "ERR missing {ids.show_target(target)}"
     :missing_separation(id) => "ERR missing {id}"
+    :ambiguous(target, cells) => "ERR ambiguous {ids.show_target(target)} {ids.show_cells(cells)}"
     :same_cell(id) => "ERR same {ids.show_cell(id)}"
     :separated(separations) => "ERR separated {show_standing(separations)}"
+    :apart => "ERR apart"
     :overlap(id) => "ERR overlap {id}"
     :exists(id) => "ERR exists {id}"
     :quota => "ERR quota"

@@ -19,7 +19,7 @@ pub fn describe_edit(state: State, id: EditId) -> Text {
   match entry.action {
     :merge(link) => "{id} {entry.researcher} merge {cells} {show_link(link)}"
     :split(first, second, severed, total) => {
-      groups = "{ids.show_fragments(first)} {ids.show_fragments(second)}"
+      groups = "{ids.show_targets(first)} {ids.show_targets(second)}"
       cut = "{ids.show_list(severed.map(link => show_link(link)))} {scores.show(total)}"
       "{id} {entry.researcher} split {cells} {cut} {groups}"
     }

@@ -2,7 +2,7 @@
 import server/saved_state
 import server/store
 import ./colors { Hue }
-import ./ids { CellId, EditId, FragmentId }
+import ./ids { CellId, EditId, FragmentId, Target }
 import ./refusal { Refusal }
 import ./region { Region }
 import ./scores { Score, Total }
@@ -48,7 +48,7 @@ pub data Edit { researcher: Text, action: Action, retired: List<CellId>, created
 
 pub type Action =
   | merge(link: Pair)
-  | split(first: List<FragmentId>, second: List<FragmentId>, severed: List<Pair>, total: Total)
+  | split(first: List<Target>, second: List<Target>, severed: List<Pair>, total: Total)
   | withdraw(separation: EditId)
 
 pub data SeparationIndexes { marked: store.Index<FragmentId>, marks_by: store.Index<Text> }
@@ -106,7 +106,7 @@ pub fn State.load(edit self, volume: Volume, digest: Str) {
 pub fn State.cell(self, id: CellId) -> Cell { @cells.get(id) else panic("a cell is never removed") }
 
 pub fn State.cell_of(self, fragment: FragmentId) -> CellId fails Refusal {
-  @fragments.get(fragment)?.cell else fail Refusal.missing_fragment(fragment)
+  @fragments.get(fragment)?.cell else fail Refusal.missing(:fragment(fragment))
 }
 
 // Returns the cells that these fragments are in now, in ascending order.
@@ -116,10 +116,21 @@ pub fn State.cells_of(self, fragments: [FragmentId]) -> List<CellId> fails Refus
 
 pub fn State.current_cells(self) -> List<CellId> { @cells.all_by(it => it.current).keys() }
 
-// Returns the fragments of any cell, current or outdated, in ascending order.
-pub fn State.fragments_of(self, id: CellId) -> List<FragmentId> fails Refusal {
-  cell = @cells.get(id) else fail Refusal.missing_cell(id)
-  if cell.ended_by is none { @members(id) } else { @recall_members(id) }
+// Returns the fragments that a target stands for, in ascending order.
+pub fn State.fragments_of(self, target: Target) -> List<FragmentId> fails Refusal {
+  match target {
+    :fragment(id) => if @fragments.has(id) { [id] } else { fail Refusal.missing(target) }
+    :cell(id) => {
+      cell = @cells.get(id) else fail Refusal.missing(target)
+      if cell.ended_by is none { @members(id) } else { @recall_members(id) }
+    }
+  }
+}
+
+// Returns the cells that a target's fragments are in now. That's exact, where following the edits
+// from cell to cell would also lead to pieces that have none of them.
+pub fn State.trace(self, target: Target) -> List<CellId> fails Refusal {
+  @cells_of(@fragments_of(target))
 }
 
 // Returns the fragments that are in a cell now, in ascending order.
