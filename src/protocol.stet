@@ -7,7 +7,14 @@ const max_cells_per_group = 100
 
 pub type Request = query(Query) | command(Command)
 
-pub type Query = cells | find(Target) | fragments(CellId) | links(FragmentId)
+pub type Query =
+  | cells
+  | find(Target)
+  | fragments(CellId)
+  | links(FragmentId)
+  | history(CellId)
+  | past_edit(EditId)
+  | separations(Target)
 
 pub type Command =
   | merge(Target, Target)
@@ -21,6 +28,9 @@ pub fn parse(line: [u8]) -> Request fails Refusal {
     ["FIND", target] => :query(:find(parse_target(target)))
     ["FRAGMENTS", cell] => :query(:fragments(parse_cell(cell)))
     ["LINKS", fragment] => :query(:links(parse_fragment(fragment)))
+    ["HISTORY", cell] => :query(:history(parse_cell(cell)))
+    ["EDIT", number] => :query(:past_edit(parse_edit(number)))
+    ["SEPARATIONS", target] => :query(:separations(parse_target(target)))
     ["MERGE", a, b] => :command(:merge(parse_target(a), parse_target(b)))
     ["SPLIT", first, second] => :command(:split(parse_group(first), parse_group(second)))
     ["WITHDRAW", separation] => :command(:withdraw(parse_edit(separation)))
@@ -30,7 +40,8 @@ pub fn parse(line: [u8]) -> Request fails Refusal {
 }
 
 fn is_command(word: Str) -> Bool {
-  word is "CELLS" | "FIND" | "FRAGMENTS" | "LINKS" | "MERGE" | "SPLIT" | "WITHDRAW"
+  word is "CELLS" | "FIND" | "FRAGMENTS" | "LINKS" | "HISTORY" | "EDIT" | "SEPARATIONS" | "MERGE"
+    | "SPLIT" | "WITHDRAW"
 }
 
 fn parse_fragment(word: Str) -> FragmentId { ids.parse_fragment(word) else fail Refusal.syntax }

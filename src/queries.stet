@@ -1,7 +1,7 @@
 // The commands that only read.
-import ./ids
+import ./ids { EditId }
 import ./protocol { Query }
-import ./refusal { Refusal }
+import ./refusal { Refusal, Standing }
 import ./replies
 import ./scores
 import ./state { State }
@@ -18,5 +18,24 @@ pub fn run(state: State, query: Query) -> Text fails Refusal {
         "{other}:{scores.show(link.score)}:{if link.is_joined { "joined" } else { "apart" }}"
       }))
     }
+    :history(id) => {
+      cell = state.cells.get(id) else fail Refusal.missing(:cell(id))
+      "{replies.describe_cells(state, [id])} {show_edit(cell.made_by)} {show_edit(cell.ended_by)}"
+    }
+    :past_edit(id) => {
+      if not state.edits.has(id) { fail Refusal.missing_edit(id) }
+      replies.describe_edit(state, id)
+    }
+    :separations(target) => {
+      found = state.separations_marking(state.fragments_of(target))
+      refusal.show_standing(found.map(id => Standing {
+        id,
+        researcher: state.separation(id).researcher,
+      }))
+    }
   }
+}
+
+fn show_edit(id: EditId?) -> Text {
+  if id is some(number) { "{number}" } else { "-" }
 }

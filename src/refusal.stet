@@ -6,7 +6,7 @@ pub type Refusal =
   | syntax                           // The command's arguments are wrong.
   | too_many                         // A group names too many cells.
   | missing(Target)                  // There has never been such a fragment or cell.
-  | missing_separation(EditId)       // It never existed, or has been withdrawn.
+  | missing_edit(EditId)             // There's no such edit, or no such separation stands.
   | ambiguous(Target, List<CellId>)  // One side of a merge has since been divided among these.
   | same_cell(CellId)                // Both sides of a merge are in this cell already.
   | separated(List<Standing>)        // The merge would undo these separations.
@@ -29,7 +29,7 @@ pub fn Refusal.reply(self) -> Text {
     :syntax => "ERR syntax"
     :too_many => "ERR too-many"
     :missing(target) => "ERR missing {ids.show_target(target)}"
-    :missing_separation(id) => "ERR missing {id}"
+    :missing_edit(id) => "ERR missing {id}"
     :ambiguous(target, cells) => "ERR ambiguous {ids.show_target(target)} {ids.show_cells(cells)}"
     :same_cell(id) => "ERR same {ids.show_cell(id)}"
     :separated(separations) => "ERR separated {show_standing(separations)}"

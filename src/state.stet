@@ -209,7 +209,7 @@ pub fn State.record(edit self, take entry: Edit) { @edits.insert(@next_edit(), e
 // ## Separations
 
 pub fn State.separation(self, id: EditId) -> Separation fails Refusal {
-  @separations.get(id) else fail Refusal.missing_separation(id)
+  @separations.get(id) else fail Refusal.missing_edit(id)
 }
 
 // Returns the standing separations that mark any of these fragments, oldest first.
