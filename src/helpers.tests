@@ -29,6 +29,7 @@ fn respond(edit state: State, researcher: Str, line: Str) -> Text {
       id = edits.run(edit state, researcher, command)
       replies.describe_edit(state, id)
     }
+    :watch(_) | :unwatch(_) => panic("that needs a connection")
   }
 }
 

@@ -1,5 +1,7 @@
 // These tests run the real main on a simulated network, disk and clock.
-import server/scenarios { checkpoint, power_loss, start, wait, write_bytes }
+import server/scenarios {
+  checkpoint, power_loss, send_sigterm, set_disk_fault, start, wait, write_bytes,
+}
 import ./helpers { sample }
 
 with scenarios
@@ -123,5 +125,70 @@ test "the server doesn't start if a researcher's name could pass for other words
     since = checkpoint()
     start(["RESEARCHERS=ann lee:ann-0123456789abcdef"])
     expect since.exit_codes() == [2] and since.was_logged("a researcher's name")
+  })
+}
+
+// ## Viewers
+
+// Returns what arrives on a connection within a second, unasked.
+fn receive(connection: Str) -> Text {
+  write_bytes(connection, "", 1s).bytes().utf8_lossy().trim_end()
+}
+
+test "a viewer follows a cell through merges and splits, and isn't told of other cells" {
+  with_server(() => {
+    expect send("bo", "WATCH 8") == "OK c2:#a23cf0:2"
+    _ = send("ann", "SPLIT 1 7")
+    expect receive("bo") == ""
+
+    _ = send("ann", "MERGE 9 10")
+    expect receive("bo") == "CHANGED 2 ann merge c2,c3 c6:#a23cf0:3 9-10"
+    _ = send("ann", "SPLIT 8 10")
+    expect receive("bo") == "CHANGED 3 ann split c6 c7:#f0ed3c:1,c8:#a23cf0:2 8-9 0.9 8 10"
+    _ = send("ann", "MERGE 7 9")
+    expect receive("bo") == "CHANGED 4 ann merge c5,c8 c9:#f03ca5:5 7-9"
+  })
+}
+
+test "a viewer is told of its own edit once, before the reply" {
+  with_server(() => {
+    for cell in ["c2", "c3"] { _ = send("ann", "WATCH {cell}") }
+    merge = "1 ann merge c2,c3 c4:#a23cf0:3 9-10"
+    expect send("ann", "MERGE 9 10") == "CHANGED {merge}\nOK {merge}"
+  })
+}
+
+test "an outdated cell is traced when it's watched or unwatched" {
+  with_server(() => {
+    _ = send("ann", "SPLIT 1 7")
+    expect send("bo", "WATCH c1") == "OK c4:#3cf06f:4,c5:#f03ca5:3"
+    _ = send("ann", "MERGE 7 10")
+    expect receive("bo").starts_with("CHANGED 2 ")
+
+    expect send("bo", "UNWATCH c1") == "OK c4:#3cf06f:4,c6:#f03ca5:4"
+    _ = send("ann", "MERGE 1 8")
+    expect receive("bo") == ""
+    expect send("bo", "WATCH c9") == "ERR missing c9"
+  })
+}
+
+test "a refusal doesn't name a cell before that cell is on disk" {
+  with_server(() => {
+    _ = send("bo", "WATCH c2")
+    set_disk_fault(:slow(5s))
+    expect write_bytes("ann", "MERGE 9 10\n", 1s).bytes() == ""
+    expect write_bytes("bo", "MERGE 8 10\n", 1s).bytes() == ""
+    wait(20s)
+    expect receive("bo") == "CHANGED 1 ann merge c2,c3 c4:#a23cf0:3 9-10\nERR same c4"
+  })
+}
+
+test "a shutdown tells a viewer, and doesn't wait for it" {
+  with_server(() => {
+    _ = send("bo", "WATCH c2")
+    since = checkpoint()
+    send_sigterm()
+    expect since.exit_codes() == [0] and checkpoint().at - since.at < 3_000
+    expect receive("bo") == "BYE shutdown"
   })
 }

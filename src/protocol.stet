@@ -5,7 +5,7 @@ import ./refusal { Refusal }
 // Each outdated cell takes a search of the history, while other edits wait.
 const max_cells_per_group = 100
 
-pub type Request = query(Query) | command(Command)
+pub type Request = query(Query) | command(Command) | watch(Target) | unwatch(Target)
 
 pub type Query =
   | cells
@@ -34,6 +34,8 @@ pub fn parse(line: [u8]) -> Request fails Refusal {
     ["MERGE", a, b] => :command(:merge(parse_target(a), parse_target(b)))
     ["SPLIT", first, second] => :command(:split(parse_group(first), parse_group(second)))
     ["WITHDRAW", separation] => :command(:withdraw(parse_edit(separation)))
+    ["WATCH", target] => :watch(parse_target(target))
+    ["UNWATCH", target] => :unwatch(parse_target(target))
     [word, ..] if is_command(word) => fail Refusal.syntax
     else => fail Refusal.unknown
   }
@@ -41,7 +43,7 @@ pub fn parse(line: [u8]) -> Request fails Refusal {
 
 fn is_command(word: Str) -> Bool {
   word is "CELLS" | "FIND" | "FRAGMENTS" | "LINKS" | "HISTORY" | "EDIT" | "SEPARATIONS" | "MERGE"
-    | "SPLIT" | "WITHDRAW"
+    | "SPLIT" | "WITHDRAW" | "WATCH" | "UNWATCH"
 }
 
 fn parse_fragment(word: Str) -> FragmentId { ids.parse_fragment(word) else fail Refusal.syntax }

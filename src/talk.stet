@@ -1,16 +1,19 @@
-// Handles one connection: it reads each line, carries it out, and sends the reply.
-import error
+// Handles one connection: it carries out each line, and sends notices between the replies.
+//
+// Before a reply goes out, the client is told of every edit that came before it, and of none that
+// came after. So a client that applies its lines in order never goes back in time.
 import net
 import server/auth_throttle
 import server/config
-import server/listener
+import server/listener { Connection }
 import server/rules
 import ./edits
-import ./protocol { Command }
+import ./ids { CellId, Target }
+import ./protocol { Command, Query, Request }
 import ./queries
-import ./refusal { Refusal }
 import ./replies
 import ./state { database }
+import ./viewer { Viewer }
 
 const max_greeting_size = 1 << 10
 const max_line_size = 64 << 10
@@ -20,33 +23,46 @@ pub const options: listener.Options = listener.Options {
   request_read_timeout: 30s,
   shutdown_timeout: 4s,
   files_per_connection: 0,
+  memory_per_connection: 4 << 20,  // A reply can list every cell of the largest volume.
 }
 
-pub fn handle_connection(edit connection: listener.Connection, tokens: config.Tokens) {
+// A reply, and the number of edits that had been made when it was true.
+data Reply { line: Text, edit_count: Size, view: ViewChange = :unchanged }
+type ViewChange = unchanged | watch(List<CellId>) | unwatch(List<CellId>)
+
+pub fn handle_connection(edit connection: Connection, tokens: config.Tokens) {
   researcher = sign_in(edit connection, tokens) else return connection.send("ERR denied\n")
   connection.send("OK {researcher}\n")
   connection.idle_timeout = forever  // A viewer may only listen. TCP keepalive drops a dead one.
+
+  var viewer = Viewer(database.state().edits.size())
   loop {
-    connection.mark_idle()  // A shutdown doesn't wait for a connection that is between requests.
-    line = connection.read_line(max_line_size)
-    reply = respond(researcher, line) catch e {
-      match e {
-        // The client may be speaking another protocol, so its later lines mustn't run as commands.
-        Refusal(:unknown) => return connection.send("ERR unknown\n")
-        Refusal(refusal) => refusal.reply()
-        error.Error(failure) => {
-          Log.line("can't save an edit: {failure}")
-          if failure.had_no_effect() { "ERR unsaved" } else { "ERR uncertain" }
-        }
-      }
+    line = wait_for_line(edit connection, edit viewer)
+    request = protocol.parse(line) catch refusal {
+      connection.send("{refusal.reply()}\n")
+
+      // The client may be speaking another protocol, so its later lines mustn't run as commands.
+      if refusal is :unknown { return }
+      continue
     }
 
-    connection.send("{reply}\n")
+    // The replies so far shouldn't wait for the disk.
+    if request is :command(_) { connection.flush() }
+
+    reply = respond(researcher, request)
+    send_notices(edit connection, edit viewer, reply.edit_count)
+    match reply.view {
+      :unchanged => {}
+      :watch(cells) => viewer.watch(cells)
+      :unwatch(cells) => viewer.unwatch(cells)
+    }
+
+    connection.send("{reply.line}\n")
   }
 }
 
 // Reads the first line, and returns the researcher's name if it has a valid token.
-fn sign_in(edit connection: listener.Connection, tokens: config.Tokens) -> Text? {
+fn sign_in(edit connection: Connection, tokens: config.Tokens) -> Text? {
   connection.mark_idle()
   line = connection.read_line(max_greeting_size).utf8_lossy()
   match auth_throttle.verify_token_text(
@@ -59,17 +75,68 @@ fn sign_in(edit connection: listener.Connection, tokens: config.Tokens) -> Text?
   }
 }
 
-fn respond(researcher: Str, line: [u8]) -> Text {
-  match protocol.parse(line) {
-    :query(query) => "OK {queries.run(database.state(), query)}"
-    :command(command) => "OK {save(researcher, command)}"
+// Sends notices as edits are saved, until the client sends a line.
+fn wait_for_line(edit connection: Connection, edit viewer: Viewer) -> List<u8> {
+  loop {
+    send_notices(edit connection, edit viewer, database.state().edits.size())
+    next = viewer.next_edit()
+    news = database.watch(state => state.edits.has(next)) catch _ {
+      fail listener.EndReason.aborted
+    }
+
+    connection.mark_idle()  // A shutdown doesn't wait for a connection that is between requests.
+    return connection.read_line_or(max_line_size, news.key, () => news.is_due()) else continue
   }
 }
 
-// Makes an edit, and describes it once it's on disk.
-fn save(researcher: Str, command: Command) -> Text {
-  id = database.change(rules.no_caller(), (state, _) => edits.run(edit state, researcher, command))
-  replies.describe_edit(database.state(), id)
+fn send_notices(edit connection: Connection, edit viewer: Viewer, edit_count: Size) {
+  while viewer.edits_seen < edit_count {
+    if next_notice(edit viewer) is some(notice) { connection.send(notice) }
+  }
+}
+
+fn next_notice(edit viewer: Viewer) -> Text? {
+  (state, id) = (database.state(), viewer.next_edit())
+  entry = state.edits.get(id) else panic("a reply depends only on edits that have been saved")
+  if viewer.follow(entry) { "CHANGED {replies.describe_edit(state, id)}\n" } else { none }
+}
+
+fn respond(researcher: Str, request: Request) -> Reply {
+  match request {
+    :query(query) => answer(query)
+    :command(command) => save(researcher, command)
+    :watch(target) => change_view(target, cells => :watch(cells))
+    :unwatch(target) => change_view(target, cells => :unwatch(cells))
+  }
+}
+
+fn answer(query: Query) -> Reply {
+  state = database.state()
+  line = "OK {queries.run(state, query)}" catch refusal { refusal.reply() }
+  Reply { line, edit_count: state.edits.size() }
+}
+
+fn change_view(target: Target, change: fn(List<CellId>) -> ViewChange) -> Reply {
+  state = database.state()
+  edit_count = state.edits.size()
+  cells = state.trace(target) catch refusal { return Reply { line: refusal.reply(), edit_count } }
+  Reply { line: "OK {replies.describe_cells(state, cells)}", edit_count, view: change(cells) }
+}
+
+// Makes an edit, and returns once it's on disk.
+fn save(researcher: Str, command: Command) -> Reply {
+  database.change(rules.no_caller(), (state, tx) => {
+    id = edits.run(edit state, researcher, command) catch refusal {
+      tx.rollback()
+      return Reply { line: refusal.reply(), edit_count: state.edits.size() }
+    }
+
+    Reply { line: "OK {replies.describe_edit(state, id)}", edit_count: state.edits.size() }
+  }) catch failure {
+    Log.line("can't save an edit: {failure}")
+    line = if failure.had_no_effect() { "ERR unsaved" } else { "ERR uncertain" }
+    Reply { line, edit_count: database.state().edits.size() }
+  }
 }
 
 pub fn send_goodbye(socket: net.Conn, reason: listener.EndReason) {
