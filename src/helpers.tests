@@ -1,4 +1,5 @@
 // Runs requests on a State as talk.stet does, but with no network and no disk.
+import server/saved_state
 import ./edits
 import ./protocol
 import ./queries
@@ -18,8 +19,15 @@ pub fn state_from(text: [u8]) -> State {
 pub fn send(edit state: State, line: Str, researcher: Str = "ann") -> Text {
   var draft = copy state
   reply = respond(edit draft, researcher, line) catch refusal { return refusal.reply() }
+  expect broken_rule(state, draft) is none
   state = draft
   "OK {reply}"
+}
+
+pub fn broken_rule(before: State, after: State) -> Text? {
+  var tx = saved_state.fake_tx("", Moment.epoch())
+  saved_state.run_rules(before, after, edit tx)
+  (try tx.broken_rule).operator_message()
 }
 
 fn respond(edit state: State, researcher: Str, line: Str) -> Text {

@@ -1,7 +1,8 @@
-// The stored tables.
+// The stored tables, and the steps that edits are made of.
 import server/saved_state
 import server/store
 import ./colors { Hue }
+import ./consistency
 import ./ids { CellId, EditId, FragmentId, Target }
 import ./refusal { Refusal }
 import ./region { Region }
@@ -80,7 +81,9 @@ pub fn State.new() -> State { State {} }
 pub const database = saved_state.Database<State>.new()
 
 pub State is saved_state.Stored {
-  fn rules(_before: State, _after: State, edit _tx: saved_state.Tx) {}
+  fn rules(before: State, after: State, edit tx: saved_state.Tx) {
+    consistency.check(before, after, edit tx)
+  }
 }
 
 pub fn State.load(edit self, volume: Volume, digest: Str) {

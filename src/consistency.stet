@@ -1,0 +1,103 @@
+// The rules that every change to the State has to keep. Nothing is saved if one is broken. They
+// read only the cells that a change touched, and share no search with the code that edits them.
+import graph
+import server/saved_state
+import ./ids { CellId, EditId, FragmentId }
+import ./state { Cell, State }
+
+pub fn check(before: State, after: State, edit tx: saved_state.Tx) {
+  none_is_lost = after.fragments.all_changes(before.fragments, (_, _, now) => now is not none)
+  tx.guard_rule("a fragment always belongs to a cell", none_is_lost)
+
+  touched = Touched.between(before, after)
+  are_whole = touched.cells.all(id => is_whole(after, id))
+  tx.guard_rule("each cell is one connected piece", are_whole)
+
+  tx.guard_rule("an identity always means the same cell", keeps_identities(before, after))
+
+  separations = touched.separations + after.separations_marking(touched.fragments)
+  are_apart = separations.all(id => is_kept_apart(after, id))
+  tx.guard_rule("no cell has fragments from both sides of a separation", are_apart)
+
+  tx.guard_rule("only its researcher withdraws a separation", keeps_separations(before, after))
+}
+
+data Touched {
+  cells: Set<CellId> = Set(),
+  fragments: List<FragmentId> = [],
+  separations: List<EditId> = [],
+}
+
+fn Touched.between(before: State, after: State) -> Touched {
+  var touched = Touched {}
+  _ = after.fragments.all_changes(before.fragments, (id, was, now) => {
+    touched.fragments.push(id)
+    if was is some(fragment) { touched.cells.add(fragment.cell) }
+    if now is some(fragment) { touched.cells.add(fragment.cell) }
+    true
+  })
+
+  _ = after.links.all_changes(before.links, (ends, _, _) => {
+    for id in [ends.0, ends.1] {
+      if after.fragments.get(id) is some(fragment) { touched.cells.add(fragment.cell) }
+    }
+
+    true
+  })
+
+  _ = after.cells.all_changes(before.cells, (id, _, _) => {
+    touched.cells.add(id)
+    true
+  })
+
+  _ = after.separations.all_changes(before.separations, (id, _, _) => {
+    touched.separations.push(id)
+    true
+  })
+
+  touched
+}
+
+// An outdated cell has no fragments. A current one has just those that its joined links reach.
+fn is_whole(state: State, id: CellId) -> Bool {
+  cell = state.cells.get(id) else return false
+  members = state.members(id)
+  if cell.ended_by is not none { return members.is_empty() }
+
+  start = members.first() else return false
+  reached = graph.reachable([start], fragment => {
+    state.links_of(fragment)
+      .filter_map(((other, link)) => if link.is_joined { other } else { none })
+  })
+
+  cell.size == members.size and reached == Set.of(members)
+}
+
+fn keeps_identities(before: State, after: State) -> Bool {
+  only_end = after.cells.all_changes(before.cells, (_, was, now) => {
+    earlier = was else return true
+    now is some(later) and earlier == Cell { ..later, ended_by: none }
+  })
+
+  only_new_cells_gain =
+    after.fragments.all_new_values(before.fragments, it => it.cell, id => not before.cells.has(id))
+
+  only_end
+    and only_new_cells_gain
+    and after.makeups.all_old_rows(before.makeups, _ => false)
+    and after.edits.all_old_rows(before.edits, _ => false)
+}
+
+fn is_kept_apart(state: State, id: EditId) -> Bool {
+  separation = state.separations.get(id) else return true
+  first_cells = Set.of(separation.groups.first.map(fragment => state.fragments.get(fragment)?.cell))
+  separation.groups.second.all(fragment => not first_cells.has(state.fragments.get(fragment)?.cell))
+}
+
+fn keeps_separations(before: State, after: State) -> Bool {
+  after.separations.all_changes(before.separations, (id, was, now) => {
+    separation = was else return true
+    entry = after.edits.get(before.next_edit()) else return false
+    now is none and entry.action == :withdraw(id) and entry.researcher == separation.researcher
+  })
+}
