@@ -1,4 +1,5 @@
 // These tests run the real main on a simulated network, disk and clock.
+import tasks
 import server/scenarios {
   checkpoint, power_loss, send_sigterm, set_disk_fault, start, wait, write_bytes,
 }
@@ -190,5 +191,125 @@ test "a shutdown tells a viewer, and doesn't wait for it" {
     send_sigterm()
     expect since.exit_codes() == [0] and checkpoint().at - since.at < 3_000
     expect receive("bo") == "BYE shutdown"
+  })
+}
+
+// ## Races and failures
+
+// Sends each line on its own connection at the same time, and returns the replies.
+fn send_together(requests: [(Str, Str)]) -> List<Text> {
+  tasks.map(requests, ((connection, line)) => send(connection, line))
+}
+
+test "of two merges that together would undo a separation, one is refused" {
+  with_server(() => {
+    _ = send("ann", "SPLIT 1 7")
+    replies = simulate(only: [], () => send_together([("ann", "MERGE 1 8"), ("bo", "MERGE 7 9")]))
+    [refused, merged] = replies.sorted() else panic("there are two")
+    expect refused == "ERR separated 1:ann" and merged.starts_with("OK 2 ")
+  })
+}
+
+test "when a merge races with a split of its cell, it's applied first or is refused" {
+  with_server(() => {
+    replies = simulate(only: [], () => send_together([("ann", "SPLIT 1 7"), ("bo", "MERGE c1 c2")]))
+    if replies[0].starts_with("OK 1 ") {
+      expect replies[1] == "ERR ambiguous c1 c4,c5"
+    } else {
+      expect replies[0].starts_with("OK 2 ann split c4 ") and replies[1].starts_with("OK 1 ")
+    }
+  })
+}
+
+// Returns the cells that a client shows after applying these replies to WATCH, and notices.
+fn cells_shown(transcript: Str) -> List<Text> {
+  var shown = List<Text>()
+  for line in transcript.lines() {
+    (retired, created) = match line.words().list() {
+      ["OK", cells] => ("-", cells)
+      ["CHANGED", _, _, _, before, after, ..] => (before, after)
+      else => panic("unexpected: {line}")
+    }
+
+    shown.retain(cell => not retired.split(',').has(cell.cut(':').0))
+    for cell in created.split(',') { shown.push_unique(cell) }
+  }
+
+  shown.sorted()
+}
+
+test "viewers who start watching during edits all end up with the current cells" {
+  with_server(() => {
+    for viewer in ["early", "late"] { sign_in(viewer, "cy") }
+    watch_all = "WATCH c1\nWATCH c2\nWATCH c3"
+    early = send("early", watch_all)
+    late = simulate(only: [], () => {
+      send_together([
+        ("ann", "SPLIT 1 7\nMERGE 1 8"),
+        ("late", watch_all),
+        ("bo", "MERGE 9 10\nSPLIT 2 4"),
+      ])
+    })[1]
+
+    notices = receive("early")
+    expect notices.lines().map(line => line.first_bytes(9))
+      == ["CHANGED 1", "CHANGED 2", "CHANGED 3", "CHANGED 4"]
+
+    current = cells_shown(send("ann", "CELLS"))
+    expect cells_shown("{early}\n{notices}") == current
+    expect cells_shown("{late}\n{receive("late")}") == current
+  })
+}
+
+test "a viewer that stops reading holds up nobody, and then misses nothing" {
+  with_server(() => {
+    _ = send("bo", "WATCH c2")
+
+    // Each notice repeats the marks, so these are far more than a socket holds.
+    marks = "{"8,".repeat(20_000)}8"
+    for round in 0..5 {
+      expect send("ann", "SPLIT {marks} 9").starts_with("OK ")
+      expect send("ann", "WITHDRAW {3 * round + 1}").starts_with("OK ")
+      expect send("ann", "MERGE 8 9").starts_with("OK ")
+    }
+
+    numbers = receive("bo").lines().map(line => "{line.words().get(1) else ""}")
+    expect numbers.join(" ") == "1 3 4 6 7 9 10 12 13 15"
+  })
+}
+
+test "nobody sees an edit that can't be saved" {
+  with_server(() => {
+    _ = send("bo", "WATCH c2")
+    set_disk_fault(:full)
+    expect send("ann", "MERGE 9 10") == "ERR unsaved"
+    expect send("bo", "FIND 9") == "OK c2:#a23cf0:2"
+
+    set_disk_fault(:ok)
+    expect send("ann", "MERGE 1 8") == "OK 1 ann merge c1,c2 c4:#3cf06f:9 1-8"
+    expect receive("bo") == "CHANGED 1 ann merge c1,c2 c4:#3cf06f:9 1-8"
+  })
+}
+
+// This runs many times, with a crash, a power loss, a full disk or a failed sync at each step.
+test "whatever fails, a split happens whole or not at all, and is kept if anyone was told of it" {
+  with_server(() => {
+    _ = send("bo", "WATCH c1")
+    (reply, notice) = simulate(() => tasks.all(() => send("ann", "SPLIT 1 7"), () => receive("bo")))
+
+    sign_in("later", "cy")
+    found = ["FIND c1", "LINKS 5", "SEPARATIONS 1"].map(line => send("later", line))
+    was_saved = found == ["OK c4:#3cf06f:4,c5:#f03ca5:3", "OK 4:0.6:apart,6:0.9:joined", "OK 1:ann"]
+    was_dropped = found == ["OK c1:#3cf06f:7", "OK 4:0.6:joined,6:0.9:joined", "OK -"]
+    was_told = reply.starts_with("OK") or notice.starts_with("CHANGED")
+    expect (was_saved and reply != "ERR unsaved") or (was_dropped and not was_told)
+  })
+}
+
+test "whatever fails, a refusal isn't caused by an edit that's then lost" {
+  with_server(() => {
+    replies = simulate(() => send_together([("ann", "MERGE 9 10"), ("bo", "MERGE 8 10")]))
+    sign_in("later", "cy")
+    if replies.has("ERR same c4") { expect send("later", "FIND 10") == "OK c4:#a23cf0:3" }
   })
 }
