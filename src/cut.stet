@@ -1,8 +1,8 @@
 // Finds the weakest set of edges that separates two groups of nodes.
 //
-// The library's maximum flow proposes a cut, and the flow is then checked. If it fills each edge of
-// the cut, no other cut can be weaker, since the same flow has to get across that one too.
-import graph
+// A maximum flow proposes a cut, and the flow is then checked. If it fills each edge of the cut, no
+// other cut can be weaker, since the same flow has to get across that one too.
+import ./flow { Flow, maximum }
 import ./pieces { are_within, Edge }
 
 pub type Mark = first | second | unmarked
@@ -30,7 +30,7 @@ pub fn weakest(marks: [Mark], edges: [Edge]) -> List<Bool> {
     if separates(other, marks) { cost(result, edges) <= cost(other, edges) }
   }
 
-  (sides, flows) = propose(marks, edges)
+  Flow { flows, sides } = maximum(marks, edges)
   if not is_certain(marks, edges, sides, flows) { panic("the flow doesn't fill its own cut") }
   prove every other: List<Bool> {
     if separates(other, marks) { cost(sides, edges) <= cost(other, edges) }
@@ -39,30 +39,6 @@ pub fn weakest(marks: [Mark], edges: [Edge]) -> List<Bool> {
   }
 
   sides
-}
-
-// Returns a division, and the flow along each edge from `a` to `b`, which may be negative.
-fn propose(marks: [Mark], edges: [Edge]) -> (List<Bool>, List<Int>) {
-  // Each group becomes a single node, so that no cut can go through it.
-  (source, sink) = (marks.size, marks.size + 1)
-  nodes = List.filled_by(marks.size, node => match marks[node] {
-    :first => source
-    :second => sink
-    :unmarked => node
-  })
-
-  var arcs = List<(Int, Int)>(), capacities = List<u32>()
-  for edge in edges {
-    arcs.extend([(nodes[edge.a], nodes[edge.b]), (nodes[edge.b], nodes[edge.a])])
-    capacities.extend([edge.weight, edge.weight])
-  }
-
-  network = graph.Network.from_edges(marks.size + 2, arcs) else panic("the graph is too large")
-  flow = network.max_flow(source, sink, capacities)
-  (
-    nodes.map(node => flow.is_source_side[node]),
-    List.filled_by(edges.size, i => Int(flow.edge_flows[2 * i]) - flow.edge_flows[2 * i + 1]),
-  )
 }
 
 // Whether a flow shows that a division is a weakest one.

@@ -1,3 +1,6 @@
+import graph
+import random
+
 fn edges_of(triples: [(Size, Size, u32)]) -> List<Edge> {
   triples.map(((a, b, weight)) => Edge { a, b, weight })
 }
@@ -16,7 +19,7 @@ test "a tie is cut next to the first group" {
 
 type Node = Int where 0 <= it < 7
 
-// The proof doesn't say that the library's flow passes the check.
+// The proof doesn't say that the flow passes the check.
 test "there's a cut for any graph" (marks: [Mark; 7], triples: List<(Node, Node, u32)>) {
   edges = triples.map(((a, b, weight)) => Edge { a, b, weight })
   expect weakest(marks, edges).size == 7
@@ -28,4 +31,21 @@ test "a long chain is cut at its weakest edge" {
   marks[99_999] = :second
   edges = List.filled_by(99_999, a => Edge { a, b: a + 1, weight: if a == 776 { 1 } else { 2 } })
   expect weakest(marks, edges).count(is_first => is_first) == 777
+}
+
+test "a larger graph is cut where the library's maximum flow cuts it" (seed: u32) {
+  var rng = random.new(seed), edges = List<Edge>()
+  (size, reach) = (2 + rng.below(80), 1 + rng.below(20))
+  for _ in 0..rng.below(4 * size) {
+    a = rng.below(size)
+    edges.push(Edge { a, b: (a + 1 + rng.below(reach)) % size, weight: u32(1 + rng.below(9)) })
+  }
+
+  var marks = List.filled(size, Mark.unmarked)
+  marks[0] = :first
+  marks[size / 2] = :second
+  network = graph.Network.undirected(size, edges.map(edge => (Int(edge.a), Int(edge.b))))
+    else panic("the edges are in range")
+  expect weakest(marks, edges)
+    == network.max_flow(0, size / 2, edges.map(edge => edge.weight)).is_source_side
 }
