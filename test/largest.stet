@@ -1,0 +1,103 @@
+// Runs the built server on the largest volume, which is one long thin cell, with many viewers.
+//
+// This starts in an empty folder, with the program's path in PROGRAM and a free port in PORT.
+import exec
+import io
+import net
+import random
+import settings
+
+const fragment_count = 100_000
+const link_count = 500_000
+const middle = fragment_count / 2
+
+// Each fragment is linked to the next five, and the 15 links across the middle are the weakest cut.
+fn volume() -> Text {
+  var rng = random.new(1), text = "threshold 0.01\n", links = 0
+  for a in 0..fragment_count {
+    for b in a + 1..min(a + 6, fragment_count) {
+      score: Text = if a < middle <= b { "0.1" } else { "0.{500_000 + rng.below(500_000)}" }
+      text.add("link {a} {b} {score}\n")
+      links += 1
+    }
+  }
+
+  for b in 10..10 + link_count - links { text.add("link 0 {b} 0\n") }
+  text
+}
+
+fn start_server(port: net.Port, file: Str) -> exec.Child {
+  program = Env.get("PROGRAM") else panic("PROGRAM isn't set")
+  arguments: List<Text> = ["--listen", "127.0.0.1:{port}", "--data", "data", "--volume", file]
+  options = exec.Start {
+    output: :pipe,
+    error: :inherit,
+    settings: [exec.EnvVar { name: "RESEARCHERS", value: "ann:ann-0123456789abcdef" }],
+  }
+
+  :started(server) =
+    exec.start(exec.any_program(program, arguments), options) else panic("the server didn't start")
+  server
+}
+
+fn is_listening(server: exec.Child) -> Bool { Exec.stream(server, :output)?.next() is not none }
+
+fn connect(port: net.Port) -> net.Conn {
+  client = net.connect("127.0.0.1", port)
+  check(send(client, "HELLO ann-0123456789abcdef"), "OK ann")
+  client
+}
+
+// The server never has a second line on its way here.
+fn receive(client: net.Conn) -> Text {
+  var line = List<u8>()
+  while not line.ends_with("\n") { line.extend(client.next() else panic("the server hung up")) }
+  line.utf8_lossy().trim_end()
+}
+
+fn send(client: net.Conn, line: Str) -> Text {
+  client.add("{line}\n".bytes)
+  receive(client)
+}
+
+fn check(reply: Str, part: Str) {
+  if not reply.contains(part) { panic("expected {part} in {reply.first_bytes(300)}") }
+}
+
+fn main() {
+  port = settings.port("PORT") else panic("PORT isn't set")
+  io.save("too-large.txt", volume() + "link 1 99 0\n")
+  if is_listening(start_server(port, "too-large.txt")) { panic("one link too many was accepted") }
+
+  io.save("volume.txt", volume())
+  server = start_server(port, "volume.txt")
+  if not is_listening(server) { panic("the server didn't start") }
+
+  editor = connect(port)
+  var viewers = List<net.Conn>()
+  for _ in 0..50 { viewers.push(connect(port)) }
+  for viewer in viewers { check(send(viewer, "WATCH 7"), "OK c1:#3cf06f:100000") }
+
+  split = send(editor, "SPLIT 0 {fragment_count - 1}")
+  check(split, "OK 1 ann split c1 c2:#3cf06f:50000,c3:#f0d53c:50000 49995-50000,")
+  check(split, ",49999-50004 1.5 ")
+  for viewer in viewers { check(receive(viewer), "CHANGED {split.trim_prefix("OK ")}") }
+
+  // Each of these marks 50,001 fragments, so the 20th would go over a million.
+  for i in 0..19 { check(send(editor, "SPLIT c2 {middle + i}"), "OK {i + 2} ") }
+  check(send(editor, "SPLIT c2 {middle + 19}"), "ERR quota")
+  check(send(editor, "MERGE c2 c3"), "ERR separated 1:ann,2:ann,")
+  for number in 1..=20 { check(send(editor, "WITHDRAW {number}"), "OK ") }
+
+  check(send(editor, "MERGE c2 c3"), "OK 41 ann merge c2,c3 c4:#3cf06f:100000 49995-50000")
+  check(send(editor, "SPLIT {"c2,".repeat(99)}c2 {"c3,".repeat(99)}c3"), " 49995-50000 1 ")
+
+  _ = exec.stop(server, :kill, 10s)
+  restarted = start_server(port, "volume.txt")
+  if not is_listening(restarted) { panic("the server didn't start again") }
+
+  reader = connect(port)
+  check(send(reader, "FIND c1"), "OK c5:#3cf06f:50000,c6:#ba3cf0:50000")
+  check(send(reader, "FRAGMENTS c4"), List.filled_by(fragment_count, id => "{id}").join(","))
+  if exec.stop(restarted, :term, 30s) is not :exited(0) { panic("the server didn't stop cleanly") }
+}
