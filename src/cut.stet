@@ -50,7 +50,6 @@ fn is_certain(marks: [Mark], edges: [Edge], sides: [Bool], flows: [Int]) -> Bool
   if sides.size != marks.size or flows.size != edges.size { return false }
   var outflows = List.filled(marks.size, 0)
   for i, edge in edges {
-    invariant outflows.size == marks.size
     invariant every node, total in outflows { total == outflow(edges, flows, i, node) }
     invariant every j in 0..i {
       fits(edges[j], flows[j]) and is_full(edges[j], flows[j], sides)
@@ -128,26 +127,10 @@ proof fn no_cut_is_weaker(
 
   outflow_is_within_cost(edges, flows, edges.size, sides)
   outflow_is_within_cost(edges, flows, edges.size, other)
-  outflow_is_the_same(marks, edges, flows, sides, other, marks.size)
-}
 
-// Two divisions differ only in unmarked nodes, which add nothing to what leaves a side.
-proof fn outflow_is_the_same(
-  marks: [Mark],
-  edges: [Edge],
-  flows: [Int],
-  sides: [Bool],
-  other: [Bool],
-  limit: Int,
-) {
-  require is_flow(marks, edges, flows), separates(sides, marks), separates(other, marks)
-  require 0 <= limit <= marks.size
-  claim side_outflow(edges, flows, edges.size, sides, limit)
-    == side_outflow(edges, flows, edges.size, other, limit)
-
-  if limit > 0 {
-    outflow_is_the_same(marks, edges, flows, sides, other, limit - 1)
-  }
+  // Two divisions differ only in unmarked nodes, which add nothing to what leaves a side.
+  prove side_outflow(edges, flows, edges.size, sides, marks.size)
+    == side_outflow(edges, flows, edges.size, other, marks.size)
 }
 
 // All that leaves a side goes through the edges that are cut.

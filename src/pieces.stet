@@ -31,7 +31,6 @@ pub fn label(node_count: Size, edges: [Edge]) -> List<Size> {
 
   var parents: List<Size> = List.filled_by(node_count, node => node)
   for done, edge in edges {
-    invariant parents.size == node_count and is_forest(parents)
     invariant every labels: List<Size> {
       if labels.size == node_count {
         follows(labels, parents) == cuts_nothing(labels, edges[..done])
@@ -42,6 +41,8 @@ pub fn label(node_count: Size, edges: [Edge]) -> List<Size> {
   }
 
   flatten(edit parents)
+
+  // The roots are a labeling too, so by the invariant they cut no edge.
   prove follows(parents, parents)
   parents
 }
@@ -67,7 +68,6 @@ fn join(edit parents: List<Size>, a: Size, b: Size) {
   var low = a, high = b
   while low != high {
     invariant parents.size == old parents.size and is_forest(parents)
-    invariant low < parents.size and high < parents.size
     invariant every labels: List<Size> {
       (follows(labels, parents) and labels[low] == labels[high])
         == (follows(labels, old parents) and labels[a] == labels[b])
@@ -90,11 +90,5 @@ fn flatten(edit parents: List<Size>) {
   claim every parent in parents { parents[parent] == parent }
   claim every labels: List<Size> { follows(labels, parents) == follows(labels, old parents) }
 
-  for node in 0..parents.size {
-    invariant parents.size == old parents.size and is_forest(parents)
-    invariant every done in 0..node { parents[parents[done]] == parents[done] }
-    invariant every labels: List<Size> { follows(labels, parents) == follows(labels, old parents) }
-
-    parents[node] = parents[parents[node]]
-  }
+  for node in 0..parents.size { parents[node] = parents[parents[node]] }
 }

@@ -19,13 +19,7 @@ pub fn Viewer.unwatch(edit self, cells: [CellId]) {
     @cells.has(cell) == ((old @cells).has(cell) and not cells.has(cell))
   }
 
-  for done, gone in cells {
-    invariant every cell: CellId {
-      @cells.has(cell) == ((old @cells).has(cell) and not cells[..done].has(cell))
-    }
-
-    @cells.swap_remove(gone)
-  }
+  for gone in cells { @cells.swap_remove(gone) }
 }
 
 // Takes in the next edit, and returns whether the client has to be told of it.
