@@ -1,3 +1,100 @@
 # Joint Cell Tracing
 
-A TCP server where researchers merge and split fragments of nerve cells together.
+A TCP server where researchers correct a volume of nerve cell fragments together. They merge cells, or mark two groups of fragments that must be separate, and the server cuts the weakest links between them. Changed cells get new identities, and whoever is viewing them is told.
+
+## Running it
+
+    stet build
+    RESEARCHERS=ann:ann-0123456789abcdef,bo:bo-0123456789abcdef \
+      tmp/main --listen 127.0.0.1:7400 --data data --volume sample/volume.txt
+
+RESEARCHERS has a name and a token for each person. Make real tokens from 16 random bytes. Nothing is encrypted, so use a tunnel on a network that you don't trust.
+
+The first start copies the volume into the data folder, and later starts need no `--volume`. The file has lines of `link A B SCORE` for fragments that touch, `fragment A` for one that touches nothing, and comments after `#`. A score is from 0 to 1, with up to six places. Links that score at least 0.5, or what a line `threshold SCORE` says, start out *joined*, and a cell is a set of fragments that joined links connect.
+
+Here is a session, in any client that sends lines to that port. What's sent is marked with `>`.
+
+    > HELLO ann-0123456789abcdef
+    OK ann
+    > WATCH 1
+    OK c1:#3cf06f:7
+    > SPLIT 1 7
+    CHANGED 1 ann split c1 c4:#3cf06f:4,c5:#f03ca5:3 4-5 0.6 1 7
+    OK 1 ann split c1 c4:#3cf06f:4,c5:#f03ca5:3 4-5 0.6 1 7
+    > MERGE c1 c2
+    ERR ambiguous c1 c4,c5
+    > MERGE c4 c2
+    CHANGED 2 ann merge c2,c4 c6:#3cf06f:6 1-8
+    OK 2 ann merge c2,c4 c6:#3cf06f:6 1-8
+    > MERGE 9 7
+    ERR separated 1:ann
+    > WITHDRAW 1
+    OK 3 ann withdraw - - 1
+    > FIND c2
+    OK c6:#3cf06f:6
+
+## The protocol
+
+Each request is a line, and gets one line that begins with `OK` or `ERR`. A list has commas between its items, or is `-` if it's empty. A cell is described by its identity, color and number of fragments, as in `c4:#3cf06f:4`.
+
+A TARGET is a fragment, such as `7`, or a cell, such as `c4`. An identity always means the same fragments, so an outdated cell is traced to wherever those are now.
+
+| Request | What it does, and what follows `OK` |
+|-|-|
+| `HELLO TOKEN` | Signs in, and has to come first. Your name. |
+| `CELLS` | All the current cells. |
+| `FIND TARGET` | The current cells that have its fragments. |
+| `FRAGMENTS CELL` | Its fragments, even if it's outdated. |
+| `LINKS FRAGMENT` | Its links, each as `OTHER:SCORE:joined` or `OTHER:SCORE:apart`. |
+| `HISTORY CELL` | The cell, the edit that made it, and the edit that ended it, with `-` for none. |
+| `EDIT NUMBER` | That edit. |
+| `SEPARATIONS TARGET` | The standing separations that mark its fragments, as `NUMBER:RESEARCHER`. |
+| `WATCH TARGET`, `UNWATCH TARGET` | Starts or stops viewing the cells that `FIND` would list. Those cells. |
+| `MERGE TARGET TARGET` | Joins two fragments, or else the strongest link between the targets. The edit. |
+| `SPLIT TARGETS TARGETS` | Cuts the weakest links between two lists of targets, and keeps them apart by a separation, which has this edit's number. The edit. |
+| `WITHDRAW NUMBER` | Ends a separation of yours, without joining anything. The edit. |
+
+An edit is written in one of these ways, where OLD lists the identities that it ended, NEW describes the cells that it made, and a link is `A-B`.
+
+    NUMBER RESEARCHER merge OLD NEW LINK
+    NUMBER RESEARCHER split OLD NEW CUT-LINKS TOTAL-SCORE TARGETS TARGETS
+    NUMBER RESEARCHER withdraw - - SEPARATION
+
+When an edit ends a cell that you're viewing, you get `CHANGED` and the edit, and you're then viewing all of NEW in place of OLD. Notices and replies come in the order that things happened, and only for edits that are on disk. After you reconnect, `WATCH` the cells that you last knew.
+
+| `ERR` | Why |
+|-|-|
+| `denied`, `unknown` | The token is wrong, or there's no such command. The connection is closed. |
+| `syntax` | The arguments are wrong. |
+| `missing X` | There's no such fragment, cell, edit or standing separation. |
+| `same CELL` | Both sides of the merge are in this cell already. |
+| `ambiguous CELL CELLS` | One side of the merge has been split into these, so choose among them. |
+| `separated SEPARATIONS` | The merge would undo these. |
+| `apart` | The sides of the merge don't touch, so name two fragments. |
+| `overlap FRAGMENT` | It's in both groups. |
+| `exists NUMBER` | You've separated these groups already. |
+| `forbidden RESEARCHER` | The separation is theirs. |
+| `too-many`, `quota` | A group can name 100 cells, and your standing separations can mark 1,000,000 fragments in all. |
+| `unsaved`, `uncertain` | The edit wasn't saved, or may not have been, as when the disk fails. |
+
+A refused request changes nothing, apart from `uncertain`. Before the server hangs up, it may send `BYE` with `shutdown`, `full`, `idle` or `too-long`, which is for a line of over 64 KB.
+
+A volume can have 100,000 fragments and 500,000 links, in a file of 64 MB, and then needs about 350 MB of memory. Edits are made one at a time. One takes up to 0.1 s in a cell of 5,000 fragments, and 1 to 3 s in a cell of 100,000.
+
+## What's proved
+
+- Given some fragments and links, the pieces that are found are exactly the connected ones (pieces.stet).
+- A cut has the two groups on opposite sides, and no other division of the cell's fragments that does so cuts a lower total score (cut.stet). That's checked on every split, and what's proved is that the check is enough. That a cut is always found is only tested.
+- Given the cells that a separation's marks are in, it stops a merge exactly when that would bring the two groups together (separation.stet). Finding the separations and those cells is only tested.
+- Given an edit, a viewer is due a notice exactly when it ends a cell in their view. They then view the new cells in place of the old, and lose no others (viewer.stet). Delivering the notices is only tested.
+- The hue that's chosen for a split-off piece is at least 60 degrees from the one that the largest piece keeps (colors.stet).
+
+These are **checked before each change is saved** (consistency.stet): every fragment is in one current cell, each cell is connected and joined to no other, no cell has both sides of a separation, only its researcher withdraws a separation, and no cell's color, fragments or history is ever changed.
+
+The rest is **only tested.** That includes reading the volume and the requests, passing the stored links to the proved code and saving its answers, tracing outdated cells, sign-in, the order of notices, and that edits survive a crash. Random edits are compared with a model that tries every cut (model.tests), races and disk faults are simulated (main.tests), and test/largest.stet runs the built server on the largest volume.
+
+## The code
+
+- main.stet loads the volume (volume.stet) and listens. talk.stet handles a connection, with protocol.stet, replies.stet and refusal.stet for its lines.
+- edits.stet and queries.stet carry out requests on the tables in state.stet. Nothing in them waits.
+- region.stet turns a cell into a graph for pieces.stet and cut.stet, whose cuts come from flow.stet.
