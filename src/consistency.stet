@@ -15,6 +15,12 @@ pub fn check(before: State, after: State, edit tx: saved_state.Tx) {
 
   tx.guard_rule("an identity always means the same cell", keeps_identities(before, after))
 
+  are_described = after.cells.all_changes(before.cells, (id, was, _) => {
+    was is not none or has_true_makeup(before, after, id)
+  })
+
+  tx.guard_rule("a new cell's makeup has just its fragments", are_described)
+
   separations = touched.separations + after.separations_marking(touched.fragments)
   are_apart = separations.all(id => is_kept_apart(after, id))
   tx.guard_rule("no cell has fragments from both sides of a separation", are_apart)
@@ -86,6 +92,22 @@ fn keeps_identities(before: State, after: State) -> Bool {
     and only_new_cells_gain
     and after.makeups.all_old_rows(before.makeups, _ => false)
     and after.edits.all_old_rows(before.edits, _ => false)
+}
+
+// Nothing reads a makeup until its cell is outdated, and by then a wrong one can't be put right.
+// Its base has to be a cell that was current, so that this needn't search the history.
+fn has_true_makeup(before: State, after: State, id: CellId) -> Bool {
+  makeup = after.makeups.get(id) else return false
+  var described = Set<FragmentId>()
+  if makeup.base is some(base) {
+    cell = before.cells.get(base) else return false
+    if base >= id or cell.ended_by is not none { return false }
+    described.extend(before.members(base))
+  }
+
+  for fragment in makeup.lost { described.swap_remove(fragment) }
+  described.extend(makeup.gained)
+  described == Set.of(after.members(id))
 }
 
 fn is_kept_apart(state: State, id: EditId) -> Bool {

@@ -44,6 +44,54 @@ test "a cell's color and history can't change" {
   }
 }
 
+fn fragments(numbers: [Int]) -> List<FragmentId> { numbers.map(number => FragmentId(number)) }
+
+// Merges c2 and c3 into c6, and returns the edit that should be recorded.
+fn merge_speck(edit state: State) -> Edit {
+  state.join(ends(9, 10))
+  merged = state.merge_cells(CellId(2), CellId(3))
+  Edit {
+    researcher: "bo",
+    action: :merge(ends(9, 10)),
+    retired: [CellId(2), CellId(3)],
+    created: [merged],
+  }
+}
+
+fn rule_broken_by_makeup(makeup: Makeup?) -> Text {
+  rule_broken_by(state => {
+    state.record(merge_speck(edit state))
+    state.makeups.remove(CellId(6))
+    if makeup is some(row) { state.makeups.put(CellId(6), row) }
+  })
+}
+
+test "a new cell's makeup has to describe just its fragments" {
+  wrong: List<Makeup?> = [
+    none,
+    Makeup { base: CellId(2) },
+    Makeup { base: CellId(3), gained: fragments([10]) },
+    Makeup { base: CellId(2), gained: fragments([7]) },
+    Makeup { base: CellId(2), gained: fragments([7, 10]) },
+    Makeup { base: CellId(2), gained: fragments([10]), lost: fragments([8]) },
+    Makeup { gained: fragments([10]) },
+  ]
+
+  for makeup in wrong { expect rule_broken_by_makeup(makeup).contains("makeup") }
+  for makeup in [
+    Makeup { base: CellId(2), gained: fragments([10]) },
+    Makeup { base: CellId(5), gained: fragments([8, 9, 10]), lost: fragments([5, 6, 7]) },
+    Makeup { gained: fragments([10, 9, 8]) },
+  ] {
+    expect rule_broken_by_makeup(makeup) == "none"
+  }
+}
+
+test "a makeup can't be based on an outdated cell, on its own or on a missing one" {
+  makeup = Makeup { base: CellId(each(1, 6, 0)), gained: fragments([8, 9, 10]) }
+  expect rule_broken_by_makeup(makeup).contains("makeup")
+}
+
 test "a separation can't be undone by a merge, or be made without a cut" {
   merging = rule_broken_by(state => {
     state.join(ends(4, 5))
