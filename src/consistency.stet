@@ -2,6 +2,7 @@
 // read only the cells that a change touched, and share no search with the code that edits them.
 import graph
 import server/saved_state
+import ./audit
 import ./ids { CellId, EditId, FragmentId }
 import ./state { Cell, State }
 
@@ -26,6 +27,7 @@ pub fn check(before: State, after: State, edit tx: saved_state.Tx) {
   tx.guard_rule("no cell has fragments from both sides of a separation", are_apart)
 
   tx.guard_rule("only its researcher withdraws a separation", keeps_separations(before, after))
+  tx.guard_rule("an edit's record says what it did", audit.is_recorded(before, after))
 }
 
 data Touched {

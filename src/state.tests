@@ -1,4 +1,5 @@
-// These tests break each rule in consistency.stet on purpose, which the commands never do.
+// These tests break each rule in consistency.stet and audit.stet on purpose, which the commands
+// never do.
 import ./helpers { broken_rule, sample_after }
 
 // Starts from c2 (8, 9), c3 (10), c4 (1 to 4) and c5 (5 to 7), with 1 separated from 7 by ann.
@@ -25,7 +26,8 @@ test "a cell can't be in two pieces, or be joined to another" {
     expect rule.contains("one connected piece")
   }
 
-  expect rule_broken_by(state => _ = state.sever(ends(2, 4))) == "none"
+  // The cell is still connected without this link, so only the last rule objects.
+  expect rule_broken_by(state => _ = state.sever(ends(2, 4))).contains("says what it did")
 }
 
 test "a cell's color and history can't change" {
@@ -117,4 +119,94 @@ test "a separation can't be removed in somebody else's name" {
   })
 
   expect rule.contains(expected)
+}
+
+// ## An edit's record
+
+fn cells(numbers: [Int]) -> List<CellId> { numbers.map(number => CellId(number)) }
+
+// Splits c2 into c6 and c7, and returns the edit that should be recorded.
+fn split_branch(edit state: State) -> Edit {
+  groups = Groups { first: Set.of(fragments([8])), second: Set.of(fragments([9])) }
+  state.separations.put(EditId(2), Separation { researcher: "bo", groups })
+  total = state.sever(ends(8, 9))
+  created = state.split_cell(CellId(2), [fragments([8]), fragments([9])])
+  Edit {
+    researcher: "bo",
+    action: :split([], [], [ends(8, 9)], total),
+    retired: cells([2]),
+    created,
+  }
+}
+
+// Whether it's the check of the record that refuses an edit, after `spoil` has changed it.
+fn is_misrecorded(make_edit: fn(edit State) -> Edit, spoil: fn(edit State, edit Edit)) -> Bool {
+  expect rule_broken_by(state => state.record(make_edit(edit state))) == "none"
+  rule = rule_broken_by(state => {
+    var entry = make_edit(edit state)
+    spoil(edit state, edit entry)
+    state.record(entry)
+  })
+
+  rule.contains("says what it did")
+}
+
+test "an edit lists just the cells that it ended and made, once each" {
+  wrong: List<(List<Int>, List<Int>)> = [
+    ([2], [6]),
+    ([2, 4], [6]),
+    ([1, 2, 3], [6]),
+    ([2, 3, 3], [6]),
+    ([2, 3], []),
+    ([2, 3], [5]),
+    ([2, 3], [6, 7]),
+    ([6], [2, 3]),
+  ]
+
+  for (retired, created) in wrong {
+    expect is_misrecorded(merge_speck, (_, entry) => {
+      entry.retired = cells(retired)
+      entry.created = cells(created)
+    })
+  }
+}
+
+test "a cell names the edits that really made it and ended it" {
+  (made, ended) = (CellId(6), CellId(3))
+  expect is_misrecorded(merge_speck, (state, _) => {
+    state.cells.put(made, Cell { ..state.cell(made), made_by: EditId(1) })
+  })
+
+  expect is_misrecorded(merge_speck, (state, _) => {
+    state.cells.put(ended, Cell { ..state.cell(ended), ended_by: EditId(1) })
+  })
+}
+
+test "an edit lists just the links that it changed, and a split their total" {
+  expect is_misrecorded(merge_speck, (_, entry) => entry.action = :merge(ends(8, 10)))
+  expect is_misrecorded(merge_speck, (state, _) => _ = state.sever(ends(2, 4)))
+  expect is_misrecorded(split_branch, (state, _) => _ = state.sever(ends(2, 4)))
+  expect is_misrecorded(split_branch, (_, entry) => entry.action = :split([], [], [], 0))
+  expect is_misrecorded(split_branch, (_, entry) => entry.action = :split([], [], [ends(8, 9)], 1))
+  expect is_misrecorded(split_branch, (state, _) => {
+    state.links.put(ends(8, 9), Link { score: 0, is_joined: false })
+  })
+}
+
+test "a split leaves its researcher's separation, and a withdrawal removes one" {
+  expect is_misrecorded(split_branch, (state, _) => state.remove_separation(EditId(2)))
+  expect is_misrecorded(split_branch, (_, entry) => entry.researcher = "ann")
+
+  entry = Edit { researcher: "ann", action: :withdraw(EditId(1)), retired: [], created: [] }
+  expect rule_broken_by(state => state.record(entry)).contains("says what it did")
+}
+
+test "a change is recorded once, under the next number" {
+  expect is_misrecorded(merge_speck, (state, entry) => state.record(entry))
+  for rule in [
+    rule_broken_by(state => _ = merge_speck(edit state)),
+    rule_broken_by(state => state.edits.put(EditId(3), merge_speck(edit state))),
+  ] {
+    expect rule.contains("says what it did")
+  }
 }
