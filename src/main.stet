@@ -24,7 +24,9 @@ data Options is cli.Cli {
 
 // The exit code is 2 for a bad setting or volume, 3 if the data is in use, 4 if it's damaged, and 1
 // for any other failure.
-fn main() {
+fn main() { run(talk.options) }
+
+fn run(limits: listener.Options) {
   system.private_file_modes()  // so that this machine's other users can't read what it saves
   options = cli.read<Options>("tracing")
   tokens = read_tokens()
@@ -34,7 +36,7 @@ fn main() {
       fail config.exit_error(2, "the data folder has no volume yet, so pass --volume")
     }
 
-    database.upkeep().run(() => serve(options.listen, tokens))
+    database.upkeep().run(() => serve(options.listen, limits, tokens))
   }
 }
 
@@ -75,11 +77,11 @@ fn load_volume(path: Path) {
   database.change(rules.no_caller(), (state, _) => state.load(parsed, digest))
 }
 
-fn serve(address: net.Address, tokens: config.Tokens) {
+fn serve(address: net.Address, limits: listener.Options, tokens: config.Tokens) {
   has_listened = listener.serve(
     address.host,
     address.port,
-    talk.options,
+    limits,
     port => Console.line("listening on {address.line_with_port(port)}"),
     connection => talk.handle_connection(edit connection, tokens),
     talk.send_goodbye,

@@ -1,28 +1,32 @@
 // These tests run the real main on a simulated network, disk and clock.
 import tasks
 import server/scenarios {
-  checkpoint, power_loss, send_sigterm, set_disk_fault, start, wait, write_bytes,
+  Checkpoint, checkpoint, close, count_writes_containing, kill, power_loss, send_sigterm,
+  set_disk_fault, start, wait, write_bytes,
 }
 import ./helpers { sample }
 
 with scenarios
 
 const researchers =
-  "RESEARCHERS=ann:ann-0123456789abcdef,bo:bo-0123456789abcdef,cy:cy-0123456789abcdef"
+  "RESEARCHERS=ann:ann-0123456789abcdef,bo:bo-0123456789abcdef,cy:cy-0123456789abcdef,"
+    + "visitor:visitor-0123456789abcdef"
+
+const settings: [Str] = [
+  researchers,
+  "--listen",
+  "127.0.0.1:8090",
+  "--data",
+  "data",
+  "--volume",
+  "sample.txt",
+]
 
 // Starts the server, with ann and bo signed in on connections of those names.
 fn with_server(scenario: fn()) {
   scenarios.run(
     main,
-    settings: [
-      researchers,
-      "--listen",
-      "127.0.0.1:8090",
-      "--data",
-      "data",
-      "--volume",
-      "sample.txt",
-    ],
+    settings: settings,
     files: [("sample.txt", sample), ("other.txt", "link 1 2 1\n"), ("bad.txt", "link 1 1 1\n")],
     () => {
       for name in ["ann", "bo"] { sign_in(name, name) }
@@ -67,6 +71,43 @@ test "a client gets nothing without a researcher's token" {
     greeting = each("CELLS", "HELLO", "HELLO ", "HELLO ann", "HELLO ann-0123456789abcdeg")
     reply = write_bytes("stranger", "{greeting}\nCELLS\n", 1s)
     expect reply.bytes() == "ERR denied\n" and reply.is_closed()
+  })
+}
+
+test "no token is logged, saved or sent back" {
+  with_server(() => {
+    (secret, since) = ("0123456789abcde", checkpoint())
+    expect send("stranger", "HELLO ann-{secret}g") == "ERR denied"
+    expect send("bo", "HELLO bo-{secret}f") == "ERR unknown"
+    sign_in("visitor", "visitor")
+    expect send("visitor", "SPLIT 1 10") == "OK 1 visitor split - - - 0 1 10"
+    expect send("ann", "WITHDRAW 1") == "ERR forbidden visitor"
+    set_disk_fault(:full)
+    expect send("ann", "MERGE 9 10") == "ERR unsaved"
+
+    expect since.places_reached("can't save") == [:log] and count_writes_containing("visitor") > 0
+    expect Checkpoint {}.places_reached(secret).is_empty() and count_writes_containing(secret) == 0
+  })
+}
+
+fn run_with_two_places() -> u8 {
+  run(listener.Options { ..talk.options, max_connections: 2 }) catch _ { return 1 }
+  0
+}
+
+test "a full server turns a newcomer away, and keeps the researchers who have signed in" {
+  scenarios.run(run_with_two_places, settings: settings, files: [("sample.txt", sample)], () => {
+    for name in ["ann", "bo"] { sign_in(name, name) }
+    _ = send("bo", "WATCH c2")
+    wait(1m)
+    reply = write_bytes("third", "", 10s)
+    expect reply.bytes() == "BYE full\n" and reply.is_closed()
+
+    _ = send("ann", "MERGE 9 10")
+    expect receive("bo") == "CHANGED 1 ann merge c2,c3 c4:#a23cf0:3 9-10"
+    close("bo")
+    wait(5s)
+    sign_in("later", "bo")
   })
 }
 
@@ -288,6 +329,38 @@ test "nobody sees an edit that can't be saved" {
     set_disk_fault(:ok)
     expect send("ann", "MERGE 1 8") == "OK 1 ann merge c1,c2 c4:#3cf06f:9 1-8"
     expect receive("bo") == "CHANGED 1 ann merge c1,c2 c4:#3cf06f:9 1-8"
+  })
+}
+
+test "nobody sees an uncertain edit, and it's made once if it's sent again" {
+  with_server(() => {
+    _ = send("bo", "WATCH c2")
+    set_disk_fault(:error)
+    expect send("ann", "MERGE 9 10") == "ERR uncertain"
+    expect send("bo", "FIND 9") == "OK c2:#a23cf0:2"
+
+    set_disk_fault(:ok)
+    wait(10s)
+    merge = "1 ann merge c2,c3 c4:#a23cf0:3 9-10"
+    expect send("ann", "MERGE 9 10") == "OK {merge}"
+    expect receive("bo") == "CHANGED {merge}"
+  })
+}
+
+test "an uncertain edit doesn't come back after another has taken its number and identity" {
+  with_server(() => {
+    set_disk_fault(:error)
+    expect send("ann", "MERGE 9 10") == "ERR uncertain"
+    set_disk_fault(:ok)
+    wait(10s)
+    merge = "OK 1 bo merge c1,c2 c4:#3cf06f:9 1-8"
+    expect send("bo", "MERGE 1 8") == merge
+
+    if each(true, false) { power_loss() } else { kill() }
+    start([])
+    sign_in("later", "cy")
+    expect send("later", "EDIT 1") == merge
+    expect send("later", "CELLS") == "OK c3:#f0d53c:1,c4:#3cf06f:9"
   })
 }
 

@@ -28,3 +28,10 @@ test "a volume can't have too many fragments" {
   for id in 0..=max_fragments { text.add("fragment {id}\n") }
   expect parse(text) fails InvalidLine { line_number: 100_001, problem: :too_large }
 }
+
+test "a volume can't have too many links" {
+  set_time_limit(120s)
+  var text = ""
+  for i in 0..=500_000 { text.add("link {i / 1_000} {1_000 + i % 1_000} 1\n") }
+  expect parse(text) fails InvalidLine { line_number: 500_001, problem: :too_large }
+}
