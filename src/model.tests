@@ -1,28 +1,64 @@
-// Compares the server with a slow, plain model on random edits of small volumes. The model sees
-// only requests and replies, and tries every division of the fragments to find a cut's cost.
+// A slow, plain model of the server, written from README.md and NOTES.md. It shares no code with
+// the server, tries every division of the fragments to find a cut, and predicts each reply in full.
 import random
 import ./helpers { send, state_from }
-import ./state { State }
 
-const fragment_count = 7
-const top_score = 10  // Scores here are in tenths, so that there are many ties.
+const top_score = 1_000_000  // Scores here are in millionths.
+
+type Ends = (Int, Int)
 
 data Standing { number: Int, researcher: Text, first: List<Int>, second: List<Int> }
+data Cell { name: Text, fragments: List<Int>, color: Text, made_by: Text, ended_by: Text = "-" }
+data Refused { reason: Text }
 
-data Model {
-  scores: Map<(Int, Int), Int> = Map(),
-  joined: Set<(Int, Int)> = Set(),
+pub type Model {
+  fragments: List<Int> = [],  // In ascending order.
+  scores: Map<Ends, Int> = Map(),
+  joined: Set<Ends> = Set(),
+  cells: List<Cell> = [],  // Every cell that there has ever been, oldest first.
   separations: List<Standing> = [],
-  edit_count: Int = 0,
-  meanings: Map<Text, List<Int>> = Map(),  // The fragments of each cell that has been seen.
-  names: Map<List<Int>, Text> = Map(),     // How each current cell was described.
+  edits: List<Text> = [],
 }
 
-fn ordered(a: Int, b: Int) -> (Int, Int) { (min(a, b), max(a, b)) }
+// Makes the first cells, in the colors that the server's reply to CELLS gave them.
+pub fn Model.start(edit self, reply: Str) {
+  for piece in @pieces(@fragments) { _ = @add_cell(piece, @chosen_color(reply), "-") }
+  expect reply == @predict("", "CELLS", reply)
+}
+
+// Returns the right reply to a request. It reads the server's only for a split-off piece's color,
+// which the server is free to choose.
+pub fn Model.predict(edit self, researcher: Str, request: Str, reply: Str) -> Text {
+  "OK {@respond(researcher, request, reply)}" catch refused { "ERR {refused.reason}" }
+}
+
+fn Model.respond(edit self, researcher: Str, request: Str, reply: Str) -> Text {
+  match request.words().list() {
+    ["CELLS"] => describe(@cells_with(@fragments))
+    ["FIND" | "WATCH" | "UNWATCH", target] => describe(@cells_with(@meaning(target)))
+    ["FRAGMENTS", name] => show_list(@meaning(name).map(fragment => "{fragment}"))
+    ["LINKS", fragment] => @show_links(@meaning(fragment)[0])
+    ["HISTORY", name] => {
+      cell = @cell(name)
+      "{describe([cell])} {cell.made_by} {cell.ended_by}"
+    }
+    ["EDIT", word] => @edits.get(number(word) - 1) else fail Refused { reason: "missing {word}" }
+    ["SEPARATIONS", target] => {
+      fragments = @meaning(target)
+      show_standing(@separations.filter(it => overlap(it.first + it.second, fragments)))
+    }
+    ["MERGE", a, b] => @merge(researcher, a, b)
+    ["SPLIT", a, b] => @split(researcher, a, b, reply)
+    ["WITHDRAW", word] => @withdraw(researcher, number(word))
+    else => panic("the model doesn't know {request}")
+  }
+}
+
+// ## Cells
 
 fn Model.piece_with(self, fragment: Int) -> List<Int> {
   var piece = Set.of([fragment])
-  for _ in 0..fragment_count {
+  for _ in @fragments {
     for (a, b) in @joined {
       if piece.has(a) or piece.has(b) { piece.extend([a, b]) }
     }
@@ -31,183 +67,288 @@ fn Model.piece_with(self, fragment: Int) -> List<Int> {
   piece.keys().sorted()
 }
 
-fn Model.connects(self, first: [Int], second: [Int]) -> Bool {
-  first.any(a => @piece_with(a).any(b => second.has(b)))
+fn Model.pieces(self, fragments: [Int]) -> List<List<Int>> {
+  Set.of(fragments.map(fragment => @piece_with(fragment))).keys().sorted()
 }
 
-fn Model.lowest_cost(self, first: [Int], second: [Int]) -> Int {
-  var lowest = Int.max_value()
-  for division in 0..(1 << fragment_count) {
-    sides = List.filled_by(fragment_count, fragment => ((division >> fragment) & 1) == 1)
-    if first.all(a => sides[a]) and second.all(b => not sides[b]) {
-      lowest =
-        min(lowest, @joined.keys().filter(((a, b)) => sides[a] != sides[b]).sum(it => @score(it)))
+fn Model.cell(self, name: Str) -> Cell {
+  @cells.first_where(cell => cell.name == name) else fail Refused { reason: "missing {name}" }
+}
+
+fn Model.cells_with(self, fragments: [Int]) -> List<Cell> {
+  @cells.filter(cell => cell.ended_by == "-" and overlap(cell.fragments, fragments))
+}
+
+fn Model.meaning(self, targets: Str) -> List<Int> {
+  var fragments = Set<Int>()
+  for target in targets.split(',') {
+    if target.starts_with("c") {
+      fragments.extend(@cell(target).fragments)
+    } else {
+      if not @fragments.has(number(target)) { fail Refused { reason: "missing {target}" } }
+      fragments.add(number(target))
     }
   }
 
-  lowest
+  fragments.keys().sorted()
 }
 
-fn Model.score(self, link: (Int, Int)) -> Int { @scores.get(link) else panic("no such link") }
-
-fn Model.meaning(self, names: Str) -> List<Int> {
-  lists = names.split(',').map(name => @meanings.get(name) else numbers(name, ','))
-  Set.of(lists.flat_map(it => it)).keys().sorted()
+fn Model.add_cell(edit self, fragments: [Int], color: Str, made_by: Str) -> Cell {
+  cell = Cell { name: "c{@cells.size + 1}", fragments, color, made_by }
+  @cells.push(cell)
+  cell
 }
 
-fn numbers(text: Str, separator: Char) -> List<Int> {
-  text.split_text("{separator}").map(word => word.to_int() else panic("not a number: {word}"))
+// The color that a reply gives the next cell.
+fn Model.chosen_color(self, reply: Str) -> Text {
+  (_, rest) = reply.cut_text("c{@cells.size + 1}:")
+  (rest else "").first_bytes(7)
 }
 
-// Returns how the reply has to begin.
-fn Model.merge(edit self, a: Str, b: Str) -> Text {
+// ## Edits
+
+fn Model.merge(edit self, researcher: Str, a: Str, b: Str) -> Text {
   (from, to) = (@meaning(a), @meaning(b))
-  for side in [from, to] {
-    if side.any(fragment => not @connects([side[0]], [fragment])) { return "ERR ambiguous " }
+  for target in [a, b] {
+    heirs = @cells_with(@meaning(target))
+    if heirs.size > 1 { fail Refused { reason: "ambiguous {target} {names(heirs)}" } }
   }
 
-  if @connects(from, to) { return "ERR same " }
+  parts = @cells_with(from + to)
+  if parts.size == 1 { fail Refused { reason: "same {names(parts)}" } }
 
-  var trial = copy self
-  trial.joined.add(ordered(from[0], to[0]))
-  undone = @separations.filter(it => trial.connects(it.first, it.second))
-  if not undone.is_empty() {
-    return "ERR separated {undone.map(it => "{it.number}:{it.researcher}").join(",")}"
-  }
+  whole = parts.flat_map(cell => cell.fragments).sorted()
+  undone = @separations.filter(it => overlap(it.first, whole) and overlap(it.second, whole))
+  if not undone.is_empty() { fail Refused { reason: "separated {show_standing(undone)}" } }
 
   pairs = from.flat_map(one => to.map(other => ordered(one, other))).sorted()
   link = if pairs.size == 1 {
     pairs[0]
   } else {
-    pairs.filter(it => @scores.has(it)).min_by(it => -@score(it)) else return "ERR apart"
+    touching = pairs.filter(ends => @scores.has(ends))
+    touching.min_by(ends => -@score(ends)) else fail Refused { reason: "apart" }
   }
 
   @scores[link] = top_score
   @joined.add(link)
-  @accept()
+  larger = if parts[1].fragments.size > parts[0].fragments.size { parts[1] } else { parts[0] }
+  merged = @add_cell(whole, larger.color, @next_edit())
+  @record("{researcher} merge", parts, [merged], show_ends([link]))
 }
 
-// Several cuts may be equally weak, so this takes the reply's, and checks it.
 fn Model.split(edit self, researcher: Str, a: Str, b: Str, reply: Str) -> Text {
   (first, second) = (@meaning(a), @meaning(b))
-  if first.any(fragment => second.has(fragment)) { return "ERR overlap " }
+  if first.first_where(it => second.has(it)) is some(fragment) {
+    fail Refused { reason: "overlap {fragment}" }
+  }
+
   for it in @separations {
     is_same = [it.first, it.second].sorted() == [first, second].sorted()
-    if is_same and it.researcher == researcher { return "ERR exists {it.number}" }
+    if is_same and it.researcher == researcher { fail Refused { reason: "exists {it.number}" } }
   }
 
-  ["OK", _, _, "split", _, _, severed, total, _, _] =
-    reply.words().list() else return "OK and a split"
-  lowest = @lowest_cost(first, second)
-  var cost = 0
-  for link in severed.split(',').filter(it => it != "-").map(it => numbers(it, '-')) {
-    expect @joined.has((link[0], link[1]))
-    @joined.swap_remove((link[0], link[1]))
-    cost += @score((link[0], link[1]))
-  }
+  @separations.push(Standing { number: @edits.size + 1, researcher, first, second })
+  severed = @weakest_cut(first, second)
+  for ends in severed { @joined.swap_remove(ends) }
 
-  expect cost == lowest and total == tenths(lowest) and not @connects(first, second)
-  @separations.push(Standing { number: @edit_count + 1, researcher, first, second })
-  @accept()
-}
-
-fn Model.withdraw(edit self, researcher: Str, number: Int) -> Text {
-  index = @separations.find_where(it => it.number == number) else return "ERR missing "
-  if @separations[index].researcher != researcher { return "ERR forbidden " }
-  _ = @separations.remove(index)
-  @accept()
-}
-
-fn Model.accept(edit self) -> Text {
-  @edit_count += 1
-  "OK {@edit_count} "
-}
-
-fn tenths(n: Int) -> Text {
-  if n % 10 == 0 { "{n / 10}" } else { "{n / 10}.{n % 10}" }
-}
-
-// Checks every cell that there has ever been.
-fn Model.compare(edit self, edit state: State) {
-  var names = Map<List<Int>, Text>()
-  for fragment in 0..fragment_count {
-    piece = @piece_with(fragment)
-    description = send(edit state, "FIND {fragment}").trim_prefix("OK ")
-    (name, _) = description.cut(':')
-    expect description.ends_with(":{piece.size}")
-
-    // A cell that didn't change keeps its identity and color, and any other has a new identity.
-    if (names.get(piece) else @names.get(piece)) is some(earlier) {
-      expect description == earlier
-    } else {
-      expect not @meanings.has(name)
+  broken = @cells_with(@fragments).filter(cell => @pieces(cell.fragments).size > 1)
+  var created = List<Cell>()
+  for cell in broken {
+    pieces = @pieces(cell.fragments)
+    largest = pieces.min_by(piece => (-piece.size, piece[0]))
+    for piece in pieces {
+      color = if largest == piece { copy cell.color } else { @chosen_color(reply) }
+      expect largest == piece or color != cell.color
+      created.push(@add_cell(piece, color, @next_edit()))
     }
-
-    names[piece] = description
-    @meanings[name] = piece
   }
 
-  @names = names
-  expect listed(send(edit state, "CELLS")) == Set.of(names.values())
-  for name, fragments in @meanings {
-    expect send(edit state, "FRAGMENTS {name}") == "OK {fragments.map(it => "{it}").join(",")}"
-    heirs = names.filter((piece, _) => piece.any(it => fragments.has(it))).values()
-    expect listed(send(edit state, "FIND {name}")) == Set.of(heirs)
+  cut = "{show_ends(severed)} {show_score(severed.sum(ends => @score(ends)))}"
+  @record("{researcher} split", broken, created, "{cut} {a} {b}")
+}
+
+// Of several equally weak cuts, the nearest to the first group has the fewest fragments on its
+// side.
+fn Model.weakest_cut(self, first: [Int], second: [Int]) -> List<Ends> {
+  var sides: List<List<Int>> = [first]
+  for fragment in @fragments.filter(it => not first.has(it) and not second.has(it)) {
+    sides += sides.map(side => side + [fragment])
   }
+
+  best = sides.min_by(side => (@leaving(side).sum(ends => @score(ends)), side.size))
+  @leaving(best else panic("there's a side")).sorted()
 }
 
-fn listed(reply: Str) -> Set<Text> {
-  Set.of(reply.trim_prefix("OK ").split(',').map(it => "{it}"))
+fn Model.leaving(self, side: [Int]) -> List<Ends> {
+  @joined.keys().filter(((a, b)) => side.has(a) != side.has(b))
 }
 
-fn Model.any_target(self, edit rng: random.Rng) -> Text {
-  if rng.below(4) == 0 { "c{1 + rng.below(@meanings.size)}" } else { "{rng.below(fragment_count)}" }
+fn Model.score(self, ends: Ends) -> Int { @scores.get(ends) else panic("no such link") }
+
+fn Model.withdraw(edit self, researcher: Str, wanted: Int) -> Text {
+  index = @separations.find_where(it => it.number == wanted)
+    else fail Refused { reason: "missing {wanted}" }
+  owner = @separations[index].researcher
+  if owner != researcher { fail Refused { reason: "forbidden {owner}" } }
+  _ = @separations.remove(index)
+  @record("{researcher} withdraw", [], [], "{wanted}")
+}
+
+fn Model.next_edit(self) -> Text { "{@edits.size + 1}" }
+
+fn Model.record(edit self, title: Str, retired: [Cell], created: [Cell], details: Str) -> Text {
+  id = @next_edit()
+  for edit cell in @cells {
+    if retired.has(cell) { cell.ended_by = id }
+  }
+
+  entry = "{id} {title} {names(retired)} {describe(created)} {details}"
+  @edits.push(entry)
+  entry
+}
+
+fn ordered(a: Int, b: Int) -> Ends { (min(a, b), max(a, b)) }
+
+fn overlap(a: [Int], b: [Int]) -> Bool { a.any(fragment => b.has(fragment)) }
+
+// ## Words
+
+fn number(word: Str) -> Int { word.to_int() else panic("not a number: {word}") }
+
+fn show_list(items: [Text]) -> Text {
+  if items.is_empty() { "-" } else { items.join(",") }
+}
+
+fn names(cells: [Cell]) -> Text { show_list(cells.map(cell => copy cell.name)) }
+
+fn describe(cells: [Cell]) -> Text {
+  show_list(cells.map(cell => "{cell.name}:{cell.color}:{cell.fragments.size}"))
+}
+
+fn show_ends(links: [Ends]) -> Text { show_list(links.map(((a, b)) => "{a}-{b}")) }
+
+fn show_standing(separations: [Standing]) -> Text {
+  show_list(separations.map(it => "{it.number}:{it.researcher}"))
+}
+
+fn show_score(millionths: Int) -> Text {
+  var text = "{millionths / top_score}.{(millionths % top_score).zero_pad(6)}"
+  while text.ends_with("0") { _ = text.pop() }
+  text.trim_suffix(".")
+}
+
+fn Model.show_links(self, fragment: Int) -> Text {
+  show_list(@fragments.filter_map(other => {
+    ends = ordered(fragment, other)
+    score = show_score(try @scores.get(ends))
+    "{other}:{score}:{if @joined.has(ends) { "joined" } else { "apart" }}"
+  }))
+}
+
+// ## Random volumes and requests
+
+// These sort differently as numbers and as text, and some don't fit in 32 bits or in a float.
+const odd_fragments = [
+  0,
+  1,
+  2,
+  9,
+  10,
+  100,
+  255,
+  256,
+  65_536,
+  1 << 32,
+  (1 << 53) + 1,
+  Int.max_value(),
+]
+
+// Returns a model of a random volume, and that volume's file.
+pub fn any_volume(edit rng: random.Rng) -> (Model, Text) {
+  var fragments: List<Int> = odd_fragments
+  rng.shuffle(edit fragments)
+  fragments.truncate(4 + rng.below(7))
+
+  var model = Model { fragments: fragments.sorted() }, lines = List<Text>(), threshold = 500_000
+  if rng.below(4) > 0 {
+    threshold = [1, 300_000, 1 + rng.below(top_score), top_score][rng.below(4)]
+    lines.push("threshold {show_score(threshold)}")
+  }
+
+  (step, sparseness) = ([1, 100_000, 500_000][rng.below(3)], 1 + rng.below(3))
+  for index, a in fragments {
+    lines.push("fragment {a}")
+    for b in fragments[..index] {
+      if rng.below(4) < sparseness { continue }
+      score = any_score(edit rng, step, threshold)
+      lines.push("link {a} {b} {show_score(score)}")
+      model.scores[ordered(a, b)] = score
+      if score >= threshold { model.joined.add(ordered(a, b)) }
+    }
+  }
+
+  rng.shuffle(edit lines)
+  (model, lines.join("\n"))
+}
+
+// A large step makes many ties, and the scores around the threshold make near ones.
+fn any_score(edit rng: random.Rng, step: Int, threshold: Int) -> Int {
+  if rng.below(4) == 0 { return min(threshold - 1 + rng.below(3), top_score) }
+  step * rng.below(top_score / step + 1)
+}
+
+pub fn Model.any_target(self, edit rng: random.Rng) -> Text {
+  match rng.below(40) {
+    0 => "3"
+    1 => "c{@cells.size + 1}"
+    2..=11 => @cells[rng.below(@cells.size)].name
+    else => "{@fragments[rng.below(@fragments.size)]}"
+  }
 }
 
 fn Model.any_group(self, edit rng: random.Rng) -> Text {
   var group = @any_target(edit rng)
-  while rng.below(3) == 0 { group.add(",{@any_target(edit rng)}") }
+  while rng.below(4) == 0 { group.add(",{@any_target(edit rng)}") }
   group
 }
 
-fn Model.take_step(edit self, edit state: State, edit rng: random.Rng) {
-  researcher = ["ann", "bo"][rng.below(2)]
-  match rng.below(5) {
-    0 | 1 => {
-      (a, b) = (@any_target(edit rng), @any_target(edit rng))
-      expect send(edit state, "MERGE {a} {b}", researcher).starts_with(@merge(a, b))
-    }
-    2 => {
-      (a, b) = (@any_group(edit rng), @any_group(edit rng))
-      reply = send(edit state, "SPLIT {a} {b}", researcher)
-      expect reply.starts_with(@split(researcher, a, b, reply))
-    }
-    else => {
-      number = rng.choice(@separations)?.number else rng.below(@edit_count + 1)
-      expect send(edit state, "WITHDRAW {number}", researcher)
-        .starts_with(@withdraw(researcher, number))
+pub fn Model.any_edit(self, edit rng: random.Rng) -> Text {
+  match rng.below(3) {
+    0 => "MERGE {@any_target(edit rng)} {@any_target(edit rng)}"
+    1 => "SPLIT {@any_group(edit rng)} {@any_group(edit rng)}"
+    else => "WITHDRAW {rng.choice(@separations)?.number else rng.below(@edits.size + 1)}"
+  }
+}
+
+// Asks about every fragment, every cell and every edit that there has been, and one edit more.
+pub fn Model.every_query(self) -> List<Text> {
+  var queries: List<Text> = ["CELLS"]
+  for fragment in @fragments {
+    for word in ["FIND", "LINKS", "SEPARATIONS"] { queries.push("{word} {fragment}") }
+  }
+
+  for cell in @cells {
+    for word in ["FIND", "FRAGMENTS", "HISTORY", "SEPARATIONS"] {
+      queries.push("{word} {cell.name}")
     }
   }
+
+  for id in 1..=@edits.size + 1 { queries.push("EDIT {id}") }
+  queries
 }
 
 test "random edits agree with the model" (seed: u32) {
   set_time_limit(120s)
-  var rng = random.new(seed), model = Model {}, volume = ""
-  for b in 0..fragment_count {
-    volume.add("fragment {b}\n")
-    for a in 0..b {
-      if rng.below(3) == 0 { continue }
-      score = rng.below(top_score + 1)
-      volume.add("link {a} {b} {tenths(score)}\n")
-      model.scores[(a, b)] = score
-      if score >= 5 { model.joined.add((a, b)) }
-    }
-  }
-
+  var rng = random.new(seed)
+  var (model, volume) = any_volume(edit rng)
   var state = state_from(volume)
-  model.compare(edit state)
-  for _ in 0..25 {
-    model.take_step(edit state, edit rng)
-    model.compare(edit state)
+  model.start(send(edit state, "CELLS"))
+  for _ in 0..30 {
+    (researcher, request) = (["ann", "bo"][rng.below(2)], model.any_edit(edit rng))
+    reply = send(edit state, request, researcher)
+    expect reply == model.predict(researcher, request, reply)
+    for query in model.every_query() {
+      expect send(edit state, query) == model.predict("ann", query, "")
+    }
   }
 }
