@@ -101,8 +101,8 @@ fn Model.add_cell(edit self, fragments: [Int], color: Str, made_by: Str) -> Cell
 
 // The color that a reply gives the next cell.
 fn Model.chosen_color(self, reply: Str) -> Text {
-  (_, rest) = reply.cut_text("c{@cells.size + 1}:")
-  (rest else "").first_bytes(7)
+  (_, rest) = reply.cut_text("c{@cells.size + 1}:#")
+  "#{(rest else "").first_bytes(6)}"
 }
 
 // ## Edits
