@@ -3,15 +3,20 @@
 import graph
 import server/saved_state
 import ./audit
+import ./changes
 import ./ids { CellId, EditId, FragmentId }
 import ./state { Cell, State }
 
 pub fn check(before: State, after: State, edit tx: saved_state.Tx) {
+  claim if tx.broken_rule is none and after.is_draft_of(before) and before.is_valid() {
+    after.is_valid()
+  }
+
   none_is_lost = after.fragments.all_changes(before.fragments, (_, _, now) => now is not none)
   tx.guard_rule("a fragment always belongs to a cell", none_is_lost)
 
-  touched = Touched.between(before, after)
-  are_whole = touched.cells.all(id => is_whole(after, id))
+  moved = changes.keys(before.fragments, after.fragments).keys()
+  are_whole = touched_cells(before, after, moved).all(id => is_whole(after, id))
   tx.guard_rule("each cell is one connected piece", are_whole)
 
   tx.guard_rule("an identity always means the same cell", keeps_identities(before, after))
@@ -22,46 +27,24 @@ pub fn check(before: State, after: State, edit tx: saved_state.Tx) {
 
   tx.guard_rule("a new cell's makeup has just its fragments", are_described)
 
-  separations = touched.separations + after.separations_marking(touched.fragments)
-  are_apart = separations.all(id => is_kept_apart(after, id))
+  are_apart = keeps_groups_apart(before, after, moved)
   tx.guard_rule("no cell has fragments from both sides of a separation", are_apart)
 
   tx.guard_rule("only its researcher withdraws a separation", keeps_separations(before, after))
   tx.guard_rule("an edit's record says what it did", audit.is_recorded(before, after))
 }
 
-data Touched {
-  cells: Set<CellId> = Set(),
-  fragments: List<FragmentId> = [],
-  separations: List<EditId> = [],
-}
+fn touched_cells(before: State, after: State, moved: [FragmentId]) -> Set<CellId> {
+  var touched = changes.keys(before.cells, after.cells)
+  for id in moved {
+    if before.fragments.get(id) is some(fragment) { touched.add(fragment.cell) }
+    if after.fragments.get(id) is some(fragment) { touched.add(fragment.cell) }
+  }
 
-fn Touched.between(before: State, after: State) -> Touched {
-  var touched = Touched {}
-  _ = after.fragments.all_changes(before.fragments, (id, was, now) => {
-    touched.fragments.push(id)
-    if was is some(fragment) { touched.cells.add(fragment.cell) }
-    if now is some(fragment) { touched.cells.add(fragment.cell) }
-    true
-  })
-
-  _ = after.links.all_changes(before.links, (ends, _, _) => {
-    for id in [ends.0, ends.1] {
-      if after.fragments.get(id) is some(fragment) { touched.cells.add(fragment.cell) }
-    }
-
-    true
-  })
-
-  _ = after.cells.all_changes(before.cells, (id, _, _) => {
-    touched.cells.add(id)
-    true
-  })
-
-  _ = after.separations.all_changes(before.separations, (id, _, _) => {
-    touched.separations.push(id)
-    true
-  })
+  for (a, b) in changes.keys(before.links, after.links) {
+    if after.fragments.get(a) is some(fragment) { touched.add(fragment.cell) }
+    if after.fragments.get(b) is some(fragment) { touched.add(fragment.cell) }
+  }
 
   touched
 }
@@ -112,7 +95,25 @@ fn has_true_makeup(before: State, after: State, id: CellId) -> Bool {
   described == Set.of(after.members(id))
 }
 
+spec fn has_every_move(before: State, after: State, moved: [FragmentId]) -> Bool {
+  every id: FragmentId { moved.has(id) or after.home(id) == before.home(id) }
+}
+
+// A separation can only be broken if it's new, or if one of its marks has moved.
+fn keeps_groups_apart(before: State, after: State, moved: [FragmentId]) -> Bool {
+  claim if result and after.is_draft_of(before) and has_every_move(before, after, moved) {
+    if before.honors_separations() { after.honors_separations() }
+  }
+
+  changes.keys(before.separations, after.separations).all(id => is_kept_apart(after, id))
+    and after.separations_marking(moved).all(id => is_kept_apart(after, id))
+}
+
 fn is_kept_apart(state: State, id: EditId) -> Bool {
+  claim if result and state.separations.row(id) is some(separation) {
+    state.holds_apart(separation.groups)
+  }
+
   separation = state.separations.get(id) else return true
   first_cells = Set.of(separation.groups.first.map(fragment => state.fragments.get(fragment)?.cell))
   separation.groups.second.all(fragment => not first_cells.has(state.fragments.get(fragment)?.cell))

@@ -10,6 +10,8 @@ import ./scores { Score, Total }
 import ./separation { Groups, Placement, Separation }
 import ./volume { Pair, Volume }
 
+part validity
+
 // A merge reads every separation near it, so one researcher's mustn't grow without limit.
 const max_marks_per_researcher = 1_000_000
 
@@ -56,6 +58,13 @@ pub data SeparationIndexes { marked: store.Index<FragmentId>, marks_by: store.In
 
 pub SeparationIndexes is store.Indexes<EditId, Separation> {
   fn add_keys(edit self, _id: EditId, separation: Separation) {
+    claim every fragment: FragmentId {
+      @marked.has(fragment)
+        == ((old @marked).has(fragment)
+          or separation.groups.first.has(fragment)
+          or separation.groups.second.has(fragment))
+    }
+
     for fragment in separation.groups.first { @marked.add(fragment) }
     for fragment in separation.groups.second { @marked.add(fragment) }
     @marks_by.add_amount(separation.researcher, separation.groups.size())
@@ -82,6 +91,8 @@ pub const database = saved_state.Database<State>.new()
 
 pub State is saved_state.Stored {
   fn rules(before: State, after: State, edit tx: saved_state.Tx) {
+    proved require tx.skips_proof or after.is_draft_of(before)
+
     consistency.check(before, after, edit tx)
   }
 }
@@ -138,6 +149,8 @@ pub fn State.trace(self, target: Target) -> List<CellId> fails Refusal {
 
 // Returns the fragments that are in a cell now, in ascending order.
 pub fn State.members(self, id: CellId) -> List<FragmentId> {
+  claim every fragment: FragmentId { result.has(fragment) == (@home(fragment) == id) }
+
   @fragments.all_with_key(it => it.cell, id).keys()
 }
 
@@ -217,12 +230,26 @@ pub fn State.separation(self, id: EditId) -> Separation fails Refusal {
 
 // Returns the standing separations that mark any of these fragments, oldest first.
 pub fn State.separations_marking(self, fragments: [FragmentId]) -> List<EditId> {
+  claim every id: EditId {
+    result.has(id) == any fragment in fragments { @marks(id, fragment) }
+  }
+
   var found = Set<EditId>()
-  for fragment in fragments {
-    @separations.scan_ids_by(it => it.marked, fragment, id => _ = found.add(id))
+  for done, fragment in fragments {
+    invariant every id: EditId {
+      found.has(id) == any earlier in fragments[..done] { @marks(id, earlier) }
+    }
+
+    found.extend(@separations_of(fragment))
   }
 
   found.keys().sorted()
+}
+
+fn State.separations_of(self, fragment: FragmentId) -> List<EditId> {
+  claim every id: EditId { result.has(id) == @marks(id, fragment) }
+
+  @separations.all_with_key(it => it.marked, fragment).keys()
 }
 
 pub fn State.place(self, groups: Groups) -> Placement fails Refusal {
