@@ -1,11 +1,13 @@
 // The rules that every change to the State has to keep. Nothing is saved if one is broken. They
 // read only the cells that a change touched, and share no search with the code that edits them.
-import graph
 import server/saved_state
 import ./audit
 import ./changes
 import ./ids { CellId, EditId, FragmentId }
 import ./state { Cell, State }
+import ./volume { Pair }
+
+part wholeness
 
 pub fn check(before: State, after: State, edit tx: saved_state.Tx) {
   claim if tx.broken_rule is none and after.is_draft_of(before) and before.is_valid() {
@@ -16,7 +18,7 @@ pub fn check(before: State, after: State, edit tx: saved_state.Tx) {
   tx.guard_rule("a fragment always belongs to a cell", none_is_lost)
 
   moved = changes.keys(before.fragments, after.fragments).keys()
-  are_whole = touched_cells(before, after, moved).all(id => is_whole(after, id))
+  are_whole = keeps_cells_whole(before, after, moved)
   tx.guard_rule("each cell is one connected piece", are_whole)
 
   tx.guard_rule("an identity always means the same cell", keeps_identities(before, after))
@@ -32,36 +34,6 @@ pub fn check(before: State, after: State, edit tx: saved_state.Tx) {
 
   tx.guard_rule("only its researcher withdraws a separation", keeps_separations(before, after))
   tx.guard_rule("an edit's record says what it did", audit.is_recorded(before, after))
-}
-
-fn touched_cells(before: State, after: State, moved: [FragmentId]) -> Set<CellId> {
-  var touched = changes.keys(before.cells, after.cells)
-  for id in moved {
-    if before.fragments.get(id) is some(fragment) { touched.add(fragment.cell) }
-    if after.fragments.get(id) is some(fragment) { touched.add(fragment.cell) }
-  }
-
-  for (a, b) in changes.keys(before.links, after.links) {
-    if after.fragments.get(a) is some(fragment) { touched.add(fragment.cell) }
-    if after.fragments.get(b) is some(fragment) { touched.add(fragment.cell) }
-  }
-
-  touched
-}
-
-// An outdated cell has no fragments. A current one has just those that its joined links reach.
-fn is_whole(state: State, id: CellId) -> Bool {
-  cell = state.cells.get(id) else return false
-  members = state.members(id)
-  if cell.ended_by is not none { return members.is_empty() }
-
-  start = members.first() else return false
-  reached = graph.reachable([start], fragment => {
-    state.links_of(fragment)
-      .filter_map(((other, link)) => if link.is_joined { other } else { none })
-  })
-
-  cell.size == members.size and reached == Set.of(members)
 }
 
 fn keeps_identities(before: State, after: State) -> Bool {

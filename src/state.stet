@@ -299,3 +299,22 @@ pub fn State.links_of(self, fragment: FragmentId) -> List<(FragmentId, Link)> {
     (if low == fragment { high } else { low }, row.value())
   })
 }
+
+pub fn State.joined_at(self, fragment: FragmentId) -> List<Pair> {
+  claim every ends: Pair {
+    result.has(ends) == (@is_joined(ends) and (ends.0 == fragment or ends.1 == fragment))
+  }
+
+  rows = @links.all_with_key(it => it.ends, fragment).to_list()
+  prove every row in rows {
+    @links.row(row.0) == row.1 and (row.0.0 == fragment or row.0.1 == fragment)
+  }
+
+  prove every ends: Pair {
+    if @is_joined(ends) and (ends.0 == fragment or ends.1 == fragment) {
+      rows.map(row => row.0).has(ends)
+    }
+  }
+
+  rows.filter(row => row.1.is_joined).map(row => row.0)
+}

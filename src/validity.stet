@@ -2,7 +2,7 @@
 // themselves, and no index or search.
 part of state
 
-pub spec fn State.is_valid(self) -> Bool { @honors_separations() }
+pub spec fn State.is_valid(self) -> Bool { @has_whole_cells() and @honors_separations() }
 
 pub proof fn new_state_is_valid() { claim State {}.is_valid() }
 
@@ -17,6 +17,53 @@ pub spec fn State.is_draft_of(self, before: State) -> Bool {
 }
 
 pub spec fn State.home(self, fragment: FragmentId) -> CellId? { @fragments.row(fragment)?.cell }
+
+pub spec fn State.is_current(self, id: CellId) -> Bool {
+  @cells.row(id) is some(cell) and cell.ended_by is none
+}
+
+pub spec fn State.is_joined(self, ends: Pair) -> Bool {
+  @links.row(ends) is some(link) and link.is_joined
+}
+
+// ## Cells
+
+// Every fragment is in a current cell, which is connected, and is joined to no other.
+pub spec fn State.has_whole_cells(self) -> Bool {
+  every id: CellId { @is_whole(id) }
+}
+
+pub spec fn State.is_whole(self, id: CellId) -> Bool {
+  @is_current(id) == @is_inhabited(id) and @is_closed(id) and @is_connected(id)
+}
+
+pub spec fn State.is_inhabited(self, id: CellId) -> Bool {
+  any fragment: FragmentId { @home(fragment) == id }
+}
+
+pub spec fn State.is_closed(self, id: CellId) -> Bool {
+  every ends: Pair {
+    if @is_joined(ends) { (@home(ends.0) == id) == (@home(ends.1) == id) }
+  }
+}
+
+// However the cell is divided, a joined link of its own is cut.
+pub spec fn State.is_connected(self, id: CellId) -> Bool {
+  every side: Set<FragmentId> {
+    if @divides(side, id) { @cuts_link(side, id) }
+  }
+}
+
+pub spec fn State.divides(self, side: Set<FragmentId>, id: CellId) -> Bool {
+  any inside: FragmentId { @home(inside) == id and side.has(inside) }
+    and any outside: FragmentId { @home(outside) == id and not side.has(outside) }
+}
+
+pub spec fn State.cuts_link(self, side: Set<FragmentId>, id: CellId) -> Bool {
+  any ends: Pair {
+    @is_joined(ends) and @home(ends.0) == id and side.has(ends.0) != side.has(ends.1)
+  }
+}
 
 // ## Separations
 
