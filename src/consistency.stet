@@ -7,11 +7,11 @@ import ./ids { CellId, EditId, FragmentId }
 import ./state { Cell, State }
 import ./volume { Pair }
 
-part wholeness
+part identity, wholeness
 
 pub fn check(before: State, after: State, edit tx: saved_state.Tx) {
   claim if tx.broken_rule is none and after.is_draft_of(before) and before.is_valid() {
-    after.is_valid()
+    after.is_valid() and after.keeps_meanings(before) and after.keeps_cells(before)
   }
 
   none_is_lost = after.fragments.all_changes(before.fragments, (_, _, now) => now is not none)
@@ -23,48 +23,19 @@ pub fn check(before: State, after: State, edit tx: saved_state.Tx) {
 
   tx.guard_rule("an identity always means the same cell", keeps_identities(before, after))
 
-  are_described = after.cells.all_changes(before.cells, (id, was, _) => {
-    was is not none or has_true_makeup(before, after, id)
-  })
-
+  are_described = has_true_makeups(before, after)
   tx.guard_rule("a new cell's makeup has just its fragments", are_described)
+  prove if tx.broken_rule is none and after.is_draft_of(before) and before.has_true_history() {
+    after.has_true_history() and after.keeps_meanings(before)
+  } by {
+    history_stays_true(before, after)
+  }
 
   are_apart = keeps_groups_apart(before, after, moved)
   tx.guard_rule("no cell has fragments from both sides of a separation", are_apart)
 
   tx.guard_rule("only its researcher withdraws a separation", keeps_separations(before, after))
   tx.guard_rule("an edit's record says what it did", audit.is_recorded(before, after))
-}
-
-fn keeps_identities(before: State, after: State) -> Bool {
-  only_end = after.cells.all_changes(before.cells, (_, was, now) => {
-    earlier = was else return true
-    now is some(later) and earlier == Cell { ..later, ended_by: none }
-  })
-
-  only_new_cells_gain =
-    after.fragments.all_new_values(before.fragments, it => it.cell, id => not before.cells.has(id))
-
-  only_end
-    and only_new_cells_gain
-    and after.makeups.all_old_rows(before.makeups, _ => false)
-    and after.edits.all_old_rows(before.edits, _ => false)
-}
-
-// Nothing reads a makeup until its cell is outdated, and by then a wrong one can't be put right.
-// Its base has to be a cell that was current, so that this needn't search the history.
-fn has_true_makeup(before: State, after: State, id: CellId) -> Bool {
-  makeup = after.makeups.get(id) else return false
-  var described = Set<FragmentId>()
-  if makeup.base is some(base) {
-    cell = before.cells.get(base) else return false
-    if base >= id or cell.ended_by is not none { return false }
-    described.extend(before.members(base))
-  }
-
-  for fragment in makeup.lost { described.swap_remove(fragment) }
-  described.extend(makeup.gained)
-  described == Set.of(after.members(id))
 }
 
 spec fn has_every_move(before: State, after: State, moved: [FragmentId]) -> Bool {

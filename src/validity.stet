@@ -2,7 +2,9 @@
 // themselves, and no index or search.
 part of state
 
-pub spec fn State.is_valid(self) -> Bool { @has_whole_cells() and @honors_separations() }
+pub spec fn State.is_valid(self) -> Bool {
+  @has_whole_cells() and @has_true_history() and @honors_separations()
+}
 
 pub proof fn new_state_is_valid() { claim State {}.is_valid() }
 
@@ -62,6 +64,67 @@ pub spec fn State.divides(self, side: Set<FragmentId>, id: CellId) -> Bool {
 pub spec fn State.cuts_link(self, side: Set<FragmentId>, id: CellId) -> Bool {
   any ends: Pair {
     @is_joined(ends) and @home(ends.0) == id and side.has(ends.0) != side.has(ends.1)
+  }
+}
+
+// ## Identities
+
+// Whether an identity stands for a fragment. It's defined for outdated cells as well as current
+// ones.
+pub spec fn State.means(self, id: CellId, fragment: FragmentId) -> Bool {
+  decreases Int(id) - Int.min_value()
+
+  makeup = @makeups.row(id) else return false
+  if makeup.gained.has(fragment) { return true }
+  if makeup.lost.has(fragment) { return false }
+  makeup.base is some(base) and base < id and @means(base, fragment)
+}
+
+pub spec fn State.stands_for(self, target: Target, fragment: FragmentId) -> Bool {
+  match target {
+    :fragment(id) => fragment == id
+    :cell(id) => @means(id, fragment)
+  }
+}
+
+pub spec fn State.knows(self, id: CellId) -> Bool { @cells.row(id) is not none }
+
+// A current cell's identity stands for just the fragments that are in it.
+pub spec fn State.has_true_history(self) -> Bool {
+  @has_makeups() and every id: CellId {
+    if @is_current(id) { @means_its_members(id) }
+  }
+}
+
+pub spec fn State.means_its_members(self, id: CellId) -> Bool {
+  every fragment: FragmentId { @means(id, fragment) == (@home(fragment) == id) }
+}
+
+pub spec fn State.has_makeups(self) -> Bool {
+  every id: CellId { not @knows(id) or @has_makeup(id) }
+}
+
+pub spec fn State.has_makeup(self, id: CellId) -> Bool {
+  makeup = @makeups.row(id) else return false
+  base = makeup.base else return true
+  base < id and @knows(base)
+}
+
+// Every identity that there was stands for the same fragments.
+pub spec fn State.keeps_meanings(self, before: State) -> Bool {
+  every id: CellId {
+    every fragment: FragmentId {
+      not before.knows(id) or @means(id, fragment) == before.means(id, fragment)
+    }
+  }
+}
+
+// Every cell that there was has the same color, and one that was outdated still is.
+pub spec fn State.keeps_cells(self, before: State) -> Bool {
+  every id: CellId {
+    if before.cells.row(id) is some(cell) {
+      @cells.row(id)?.hue == cell.hue and (before.is_current(id) or not @is_current(id))
+    }
   }
 }
 
