@@ -1,11 +1,14 @@
 // Checks that an edit's record says what the change really did. Replies, notices and the history
 // are all written from the record, so viewers would never learn of anything that it leaves out.
+import ./changes
 import ./ids { CellId, EditId }
 import ./scores { Total }
 import ./state { Edit, Link, State }
 import ./volume { Pair }
 
 pub fn is_recorded(before: State, after: State) -> Bool {
+  claim if result and after.is_draft_of(before) { after.reports_cells(before) }
+
   id = before.next_edit()
   if not after.edits.all_changes(before.edits, (number, _, _) => number == id) { return false }
   entry = after.edits.get(id) else return is_first_load(before, after) or is_idle(before, after)
@@ -21,37 +24,42 @@ fn is_first_load(before: State, after: State) -> Bool {
 }
 
 fn is_idle(before: State, after: State) -> Bool {
+  claim if result and after.is_draft_of(before) {
+    every id: CellId { after.is_current(id) == before.is_current(id) }
+  }
+
   after.cells.all_changes(before.cells, (_, _, _) => false)
     and after.links.all_changes(before.links, (_, _, _) => false)
     and after.separations.all_changes(before.separations, (_, _, _) => false)
 }
 
 fn lists_cells(before: State, after: State, id: EditId, entry: Edit) -> Bool {
-  var ended = List<CellId>(), made = List<CellId>()
-  _ = after.cells.all_changes(before.cells, (cell, was, _) => {
-    if was is none { made.push(cell) } else { ended.push(cell) }
-    true
-  })
+  claim if result and after.is_draft_of(before) {
+    every cell: CellId {
+      entry.retired.has(cell) == (before.is_current(cell) and not after.is_current(cell))
+        and entry.created.has(cell) == (after.is_current(cell) and not before.is_current(cell))
+    }
+  }
 
-  entry.retired == ended.sorted()
-    and entry.created == made.sorted()
-    and ended.all(cell => after.cells.get(cell)?.ended_by == id)
+  changed = changes.keys(before.cells, after.cells).keys().sorted()
+  ended = changed.filter(cell => before.cells.has(cell))
+  made = changed.filter(cell => not before.cells.has(cell))
+  entry.retired == ended
+    and entry.created == made
+    and ended.all(
+      cell => before.cell(cell).ended_by is none and after.cells.get(cell)?.ended_by == id
+    )
     and made.all(cell => {
       after.cells.get(cell) is some(row) and row.made_by == id and row.ended_by is none
     })
 }
 
 fn lists_links(before: State, after: State, entry: Edit) -> Bool {
-  var changed = List<Pair>()
-  _ = after.links.all_changes(before.links, (ends, _, _) => {
-    changed.push(ends)
-    true
-  })
-
+  changed = changes.keys(before.links, after.links).keys().sorted()
   match entry.action {
     :merge(ends) => changed == [ends] and after.links.get(ends)?.is_joined == true
     :split(_, _, severed, total) =>
-      severed == changed.sorted() and total_severed(before, after, severed) == total
+      severed == changed and total_severed(before, after, severed) == total
     :withdraw(_) => changed.is_empty()
   }
 }
@@ -72,12 +80,7 @@ fn total_severed(before: State, after: State, severed: [Pair]) -> Total? {
 }
 
 fn lists_separation(before: State, after: State, id: EditId, entry: Edit) -> Bool {
-  var changed = List<EditId>()
-  _ = after.separations.all_changes(before.separations, (number, _, _) => {
-    changed.push(number)
-    true
-  })
-
+  changed = changes.keys(before.separations, after.separations).keys()
   match entry.action {
     :merge(_) => changed.is_empty()
     :split(_, _, _, _) =>

@@ -11,11 +11,15 @@ part identity, wholeness
 
 pub fn check(before: State, after: State, edit tx: saved_state.Tx) {
   claim if tx.broken_rule is none and after.is_draft_of(before) and before.is_valid() {
-    after.is_valid() and after.keeps_meanings(before) and after.keeps_cells(before)
+    after.is_valid()
+      and after.keeps_fragments(before)
+      and after.keeps_cells(before)
+      and after.keeps_meanings(before)
+      and after.keeps_separations(before)
+      and after.reports_cells(before)
   }
 
-  none_is_lost = after.fragments.all_changes(before.fragments, (_, _, now) => now is not none)
-  tx.guard_rule("a fragment always belongs to a cell", none_is_lost)
+  tx.guard_rule("a fragment always belongs to a cell", keeps_fragments(before, after))
 
   moved = changes.keys(before.fragments, after.fragments).keys()
   are_whole = keeps_cells_whole(before, after, moved)
@@ -36,6 +40,12 @@ pub fn check(before: State, after: State, edit tx: saved_state.Tx) {
 
   tx.guard_rule("only its researcher withdraws a separation", keeps_separations(before, after))
   tx.guard_rule("an edit's record says what it did", audit.is_recorded(before, after))
+}
+
+fn keeps_fragments(before: State, after: State) -> Bool {
+  claim if result and after.is_draft_of(before) { after.keeps_fragments(before) }
+
+  after.fragments.all_changes(before.fragments, (_, _, now) => now is not none)
 }
 
 spec fn has_every_move(before: State, after: State, moved: [FragmentId]) -> Bool {
@@ -63,6 +73,8 @@ fn is_kept_apart(state: State, id: EditId) -> Bool {
 }
 
 fn keeps_separations(before: State, after: State) -> Bool {
+  claim if result and after.is_draft_of(before) { after.keeps_separations(before) }
+
   after.separations.all_changes(before.separations, (id, was, now) => {
     separation = was else return true
     entry = after.edits.get(before.next_edit()) else return false

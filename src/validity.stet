@@ -30,6 +30,10 @@ pub spec fn State.is_joined(self, ends: Pair) -> Bool {
 
 // ## Cells
 
+pub spec fn State.keeps_fragments(self, before: State) -> Bool {
+  every fragment: FragmentId { before.home(fragment) is none or @home(fragment) is not none }
+}
+
 // Every fragment is in a current cell, which is connected, and is joined to no other.
 pub spec fn State.has_whole_cells(self) -> Bool {
   every id: CellId { @is_whole(id) }
@@ -146,4 +150,30 @@ pub spec fn State.honors_separations(self) -> Bool {
 pub spec fn State.marks(self, id: EditId, fragment: FragmentId) -> Bool {
   @separations.row(id) is some(separation)
     and (separation.groups.first.has(fragment) or separation.groups.second.has(fragment))
+}
+
+// A separation stays as it is, unless this edit is its own researcher's withdrawal of it.
+pub spec fn State.keeps_separations(self, before: State) -> Bool {
+  every id: EditId {
+    if before.separations.row(id) is some(separation) and @separations.row(id) != separation {
+      @edits.row(before.next_edit()) is some(entry)
+        and entry.action == :withdraw(id)
+        and entry.researcher == separation.researcher
+    }
+  }
+}
+
+// ## Edits
+
+// The edit's OLD and NEW are just the cells that stopped and started being current. Only the
+// loading of the volume makes cells with no edit.
+pub spec fn State.reports_cells(self, before: State) -> Bool {
+  every id: CellId {
+    if @edits.row(before.next_edit()) is some(entry) {
+      entry.retired.has(id) == (before.is_current(id) and not @is_current(id))
+        and entry.created.has(id) == (@is_current(id) and not before.is_current(id))
+    } else {
+      before.volume_digest is none or @is_current(id) == before.is_current(id)
+    }
+  }
 }
