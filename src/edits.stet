@@ -2,12 +2,14 @@
 import ./ids { CellId, EditId, FragmentId, Target }
 import ./protocol { Command }
 import ./refusal { Refusal, Standing }
-import ./scores { Score, Total }
+import ./scores { Score }
 import ./separation { Groups, Separation }
-import ./state { Edit, State }
+import ./state { Cut, Edit, State }
 import ./volume { Pair }
 
 pub fn run(edit state: State, researcher: Str, command: Command) -> EditId fails Refusal {
+  claim state.is_draft_of(old state)
+
   id = state.next_edit()
   state.record(match command {
     :merge(a, b) => merge(edit state, researcher, a, b)
@@ -69,6 +71,22 @@ fn check_separations(state: State, a: CellId, b: CellId) {
 // The marks may be in any number of cells, as after somebody else's split. Only a cell that has
 // fragments of both groups is cut.
 fn split(edit state: State, researcher: Str, first: [Target], second: [Target]) -> Edit {
+  claim state.is_draft_of(old state)
+
+  // It leaves a separation of just the fragments that were named, and reports a weakest cut.
+  claim if succeeds and (old state).is_valid() {
+    state.separations.row((old state).next_edit()) is some(separation)
+      and separation.researcher == researcher
+      and (old state).stand_for(first, separation.groups.first)
+      and (old state).stand_for(second, separation.groups.second)
+      and result.action is :split(_, _, links, sum)
+      and state.has_severed(old state, links)
+      and sum.units == (old state).total(links)
+      and every other: List<Pair> {
+        if (old state).is_cut(other, separation.groups) { sum.units <= (old state).total(other) }
+      }
+  }
+
   groups = Groups { first: marked_by(state, first), second: marked_by(state, second) }
   if groups.first.intersection(groups.second).keys().min() is some(fragment) {
     fail Refusal.overlap(fragment)
@@ -78,22 +96,30 @@ fn split(edit state: State, researcher: Str, first: [Target], second: [Target]) 
   state.add_separation(Separation { researcher, groups })
 
   retired = state.place(groups).shared_cells()
-  var severed = List<Pair>(), created = List<CellId>()
-  for cell in retired {
-    var region = state.region_of(cell)
-    severed += region.cut_between(groups)
-    created += state.split_cell(cell, region.pieces())
+  prove every other: List<Pair> {
+    if (old state).is_cut(other, groups) {
+      state.is_cut(other, groups) and state.total(other) == (old state).total(other)
+    }
   }
 
-  severed.sort()
-  var total: Total = 0
-  for link in severed { total += state.sever(link) }
-  Edit { researcher, action: :split(first, second, severed, total), retired, created }
+  prove if (old state).is_valid() {
+    every id in retired { state.is_current(id) }
+  }
+
+  Cut { severed, total, created } = state.cut_cells(retired, groups)
+  Edit { researcher, action: :split(first, second, severed.sorted(), total), retired, created }
 }
 
 fn marked_by(state: State, targets: [Target]) -> Set<FragmentId> {
+  claim if succeeds and state.has_true_history() { state.stand_for(targets, result) }
+
   var marked = Set<FragmentId>()
-  for target in targets { marked.extend(state.fragments_of(target)) }
+  for done, target in targets {
+    invariant if state.has_true_history() { state.stand_for(targets[..done], marked) }
+
+    marked.extend(state.fragments_of(target))
+  }
+
   marked
 }
 

@@ -11,6 +11,12 @@ pub fn Groups.mark_of(self, fragment: FragmentId) -> Mark {
   if @first.has(fragment) { :first } else if @second.has(fragment) { :second } else { :unmarked }
 }
 
+// Whether a side has all of the first group, and none of the second.
+pub spec fn Groups.is_divided_by(self, side: Set<FragmentId>) -> Bool {
+  every fragment in @first { side.has(fragment) }
+    and every fragment in @second { not side.has(fragment) }
+}
+
 pub fn Groups.size(self) -> Size { @first.size + @second.size }
 
 pub fn Groups.is_same_as(self, other: Groups) -> Bool {
@@ -21,7 +27,12 @@ pub fn Groups.is_same_as(self, other: Groups) -> Bool {
 pub data Placement { first: Set<CellId>, second: Set<CellId> }
 
 // Returns the cells that have fragments of both groups, in ascending order.
-pub fn Placement.shared_cells(self) -> List<CellId> { @first.intersection(@second).keys().sorted() }
+pub fn Placement.shared_cells(self) -> List<CellId> {
+  claim every id: CellId { result.has(id) == (@first.has(id) and @second.has(id)) }
+  claim result.all_distinct(id => id)
+
+  @first.intersection(@second).keys().sorted()
+}
 
 pub fn Placement.is_undone_by_merging(self, a: CellId, b: CellId) -> Bool {
   // If the groups are apart, a merge is refused exactly when it would bring any two of their

@@ -5,12 +5,12 @@ import ./colors { Hue }
 import ./consistency
 import ./ids { CellId, EditId, FragmentId, Target }
 import ./refusal { Refusal }
-import ./region { Region }
+import ./region { Bond, crosses, Region }
 import ./scores { Score, Total }
 import ./separation { Groups, Placement, Separation }
 import ./volume { Pair, Volume }
 
-part validity
+part cutting, validity
 
 // A merge reads every separation near it, so one researcher's mustn't grow without limit.
 const max_marks_per_researcher = 1_000_000
@@ -101,11 +101,11 @@ pub fn State.load(edit self, volume: Volume, digest: Str) {
   require @volume_digest is none
 
   @volume_digest = digest
-  var region = Region(volume.fragments.keys())
+  var region = Region { fragments: volume.fragments.keys().sorted() }
   for ends, score in volume.links {
     is_joined = score >= volume.threshold
     @links.insert(ends, Link { score, is_joined })
-    if is_joined { region.add_link(ends, score) }
+    if is_joined { region.bonds.push(Bond { ends, score }) }
   }
 
   for piece in region.pieces() {
@@ -172,6 +172,7 @@ pub fn State.trace(self, target: Target) -> List<CellId> fails Refusal {
 // Returns the fragments that are in a cell now, in ascending order.
 pub fn State.members(self, id: CellId) -> List<FragmentId> {
   claim every fragment: FragmentId { result.has(fragment) == (@home(fragment) == id) }
+  claim result.all_distinct(fragment => fragment)
 
   @fragments.all_with_key(it => it.cell, id).keys()
 }
@@ -230,12 +231,16 @@ pub fn State.larger_first(self, a: CellId, b: CellId) -> (CellId, CellId) {
 
 // Replaces a cell with its pieces. The largest keeps its color, or else the first of the largest.
 pub fn State.split_cell(edit self, id: CellId, pieces: [List<FragmentId>]) -> List<CellId> {
+  claim @is_draft_of(old self) and @only_new_cells_gain(old self)
+
   largest = pieces.find_min_by(piece => -piece.size) else panic("a cell has a fragment")
   kept = @cell(id).hue
   @retire(id)
 
   var created = List<CellId>()
   for index, piece in pieces {
+    invariant @only_new_cells_gain(old self)
+
     (hue, makeup) = if index == largest {
       (kept, Makeup { base: id, lost: (pieces[..index] + pieces[index + 1..]).flat_map(it => it) })
     } else {
@@ -251,6 +256,17 @@ pub fn State.split_cell(edit self, id: CellId, pieces: [List<FragmentId>]) -> Li
 fn State.next_cell(self) -> CellId { CellId(@cells.size() + 1) }
 
 fn State.add_cell(edit self, cell: Cell, fragments: [FragmentId], take makeup: Makeup) -> CellId {
+  claim @is_draft_of(old self)
+  claim not (old self).knows(result) and @cells.row(result) == cell
+  claim every other: CellId {
+    other == result or @cells.row(other) == (old @cells).row(other)
+  }
+
+  claim every fragment: FragmentId {
+    @home(fragment)
+      == if fragments.has(fragment) { some(result) } else { (old self).home(fragment) }
+  }
+
   id = @next_cell()
   @cells.insert(id, cell)
   @makeups.insert(id, makeup)
@@ -300,6 +316,13 @@ fn State.separations_of(self, fragment: FragmentId) -> List<EditId> {
 }
 
 pub fn State.place(self, groups: Groups) -> Placement fails Refusal {
+  claim if succeeds {
+    every id: CellId {
+      result.first.has(id) == @has_any(id, groups.first)
+        and result.second.has(id) == @has_any(id, groups.second)
+    }
+  }
+
   Placement {
     first: Set.of(groups.first.map(fragment => @cell_of(fragment))),
     second: Set.of(groups.second.map(fragment => @cell_of(fragment))),
@@ -324,19 +347,6 @@ pub fn State.sever(edit self, ends: Pair) -> Score {
   link = @links.get(ends) else panic("a link is never removed")
   @links.put(ends, Link { ..link, is_joined: false })
   link.score
-}
-
-pub fn State.region_of(self, cell: CellId) -> Region {
-  members = @members(cell)
-  var region = Region(members)
-  for fragment in members {
-    for row in @links.all().under(fragment) {
-      link = row.value()
-      if link.is_joined { region.add_link(row.key(), link.score) }
-    }
-  }
-
-  region
 }
 
 // Returns each of a fragment's links, with the fragment at its other end, in ascending order.

@@ -91,6 +91,12 @@ pub spec fn State.stands_for(self, target: Target, fragment: FragmentId) -> Bool
   }
 }
 
+pub spec fn State.stand_for(self, targets: [Target], group: Set<FragmentId>) -> Bool {
+  every fragment: FragmentId {
+    group.has(fragment) == any target in targets { @stands_for(target, fragment) }
+  }
+}
+
 pub spec fn State.knows(self, id: CellId) -> Bool { @cells.row(id) is not none }
 
 // A current cell's identity stands for just the fragments that are in it.
@@ -134,6 +140,10 @@ pub spec fn State.keeps_cells(self, before: State) -> Bool {
 
 // ## Separations
 
+pub spec fn State.has_any(self, id: CellId, group: Set<FragmentId>) -> Bool {
+  any fragment in group { @home(fragment) == id }
+}
+
 pub spec fn State.holds_apart(self, groups: Groups) -> Bool {
   every a in groups.first {
     every b in groups.second { @home(a) != @home(b) }
@@ -160,6 +170,35 @@ pub spec fn State.keeps_separations(self, before: State) -> Bool {
         and entry.action == :withdraw(id)
         and entry.researcher == separation.researcher
     }
+  }
+}
+
+// ## Cuts
+
+// A link's score, in millionths.
+pub spec fn State.score(self, ends: Pair) -> Int {
+  if @links.row(ends) is some(link) { link.score.units } else { 0 }
+}
+
+pub spec fn State.total(self, links: [Pair]) -> Int { links.sum(ends => @score(ends)) }
+
+// Whether the groups would be disconnected without these links: some side has just the first group,
+// and no other joined link leaves it.
+pub spec fn State.is_cut(self, links: [Pair], groups: Groups) -> Bool {
+  any side: Set<FragmentId> { groups.is_divided_by(side) and @surrounds(links, side) }
+}
+
+pub spec fn State.surrounds(self, links: [Pair], side: Set<FragmentId>) -> Bool {
+  every ends: Pair {
+    if @is_joined(ends) and side.has(ends.0) != side.has(ends.1) { links.has(ends) }
+  }
+}
+
+// These links were joined and are now apart, and nothing else about any link has changed.
+pub spec fn State.has_severed(self, before: State, links: [Pair]) -> Bool {
+  every ends in links { before.is_joined(ends) } and every ends: Pair {
+    @score(ends) == before.score(ends)
+      and @is_joined(ends) == (before.is_joined(ends) and not links.has(ends))
   }
 }
 

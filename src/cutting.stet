@@ -1,0 +1,218 @@
+// Cuts cells: from their stored links to a Region, and from its weakest cut back to those links.
+part of state
+
+pub data Cut { severed: List<Pair> = [], total: Total = 0, created: List<CellId> = [] }
+
+// Severs the weakest links between the groups in each of these cells, and replaces it with its
+// pieces.
+pub fn State.cut_cells(edit self, cells: [CellId], groups: Groups) -> Cut {
+  proved require cells.all_distinct(id => id)
+  claim @is_draft_of(old self)
+  claim @has_severed(old self, result.severed)
+  claim result.total.units == (old self).total(result.severed)
+  claim every other: List<Pair> {
+    if (old self).knows_all(cells) and (old self).is_cut(other, groups) {
+      result.total.units <= (old self).total(other)
+    }
+  }
+
+  var all = Cut {}
+  for done, cell in cells {
+    invariant @has_severed(old self, all.severed)
+    invariant all.total.units == (old self).total(all.severed)
+
+    invariant @only_new_cells_gain(old self)
+    invariant every other: List<Pair> {
+      if (old self).knows_all(cells) and (old self).is_cut(other, groups) {
+        all.total.units <= (old self).total_in(cells[..done], other)
+      }
+    }
+
+    prove every other: List<Pair> {
+      if (old self).knows_all(cells) and (old self).is_cut(other, groups) {
+        @is_cut(other, groups)
+          and (old self).total_in(cells[..done], other) + @total_in([cell], other)
+            <= (old self).total_in(cells[..done + 1], other)
+      }
+    } by {
+      shares_add_up(old self, self, cells, done, other)
+    }
+
+    one = @cut_cell(cell, groups)
+    all.severed += one.severed
+    all.total += one.total
+    all.created += one.created
+  }
+
+  prove every other: List<Pair> { (old self).total_in(cells, other) <= (old self).total(other) }
+  all
+}
+
+fn State.cut_cell(edit self, cell: CellId, groups: Groups) -> Cut {
+  claim @is_draft_of(old self) and @only_new_cells_gain(old self)
+  claim @has_severed(old self, result.severed)
+  claim result.total.units == (old self).total(result.severed)
+  claim every other: List<Pair> {
+    if (old self).is_cut(other, groups) { result.total.units <= (old self).total_in([cell], other) }
+  }
+
+  (severed, pieces) = @plan_cut(cell, groups)
+  total = @sever_all(severed)
+  Cut { severed, total, created: @split_cell(cell, pieces) }
+}
+
+// Returns the links to sever, and the pieces that will be left.
+fn State.plan_cut(self, cell: CellId, groups: Groups) -> (List<Pair>, List<List<FragmentId>>) {
+  claim every ends in result.0 { @is_joined(ends) and @home(ends.0) == cell }
+  claim every other: List<Pair> {
+    if @is_cut(other, groups) { @total(result.0) <= @total_in([cell], other) }
+  }
+
+  var region = @region_of(cell)
+  side = region.first_side(groups)
+  severed = region.bonds.filter(bond => crosses(side, bond.ends)).map(bond => bond.ends)
+  prove @total(severed) == region.cost(side)
+  prove every other: List<Pair> {
+    every other_side: Set<FragmentId> {
+      if @surrounds(other, other_side) { region.cost(other_side) <= @total_in([cell], other) }
+    }
+  } by {
+    cost_is_within_total(self, cell, region, other, other_side)
+  }
+
+  region.bonds.retain(bond => not crosses(side, bond.ends))
+  (severed, region.pieces())
+}
+
+fn State.sever_all(edit self, links: [Pair]) -> Total {
+  claim @is_draft_of(old self) and identical(self, State { ..old self, links: @links })
+  claim if every ends in links { (old self).is_joined(ends) } { @has_severed(old self, links) }
+  claim result.units == (old self).total(links)
+
+  var total: Total = 0
+  for done, ends in links {
+    invariant total.units == (old self).total(links[..done])
+    invariant every link: Pair {
+      @score(link) == (old self).score(link)
+        and @is_joined(link) == ((old self).is_joined(link) and not links[..done].has(link))
+    }
+
+    total += @sever(ends)
+  }
+
+  total
+}
+
+fn State.region_of(self, cell: CellId) -> Region {
+  claim every fragment: FragmentId { result.fragments.has(fragment) == (@home(fragment) == cell) }
+  claim @are_stored(result.bonds)
+  claim every bond in result.bonds { @home(bond.ends.0) == cell }
+  claim every ends: Pair {
+    if @is_joined(ends) and @home(ends.0) == cell {
+      any bond in result.bonds { bond.ends == ends }
+    }
+  }
+
+  fragments = @members(cell)
+  var bonds = List<Bond>()
+  for done, fragment in fragments {
+    invariant @are_stored(bonds)
+    invariant every bond in bonds { fragments[..done].has(bond.ends.0) }
+    invariant every ends: Pair {
+      if @is_joined(ends) and fragments[..done].has(ends.0) {
+        any bond in bonds { bond.ends == ends }
+      }
+    }
+
+    bonds += @bonds_from(fragment)
+  }
+
+  Region { fragments, bonds }
+}
+
+// Returns the joined links whose lower end is this fragment.
+fn State.bonds_from(self, fragment: FragmentId) -> List<Bond> {
+  claim @are_stored(result)
+  claim every bond in result { bond.ends.0 == fragment }
+  claim every ends: Pair {
+    if @is_joined(ends) and ends.0 == fragment {
+      any bond in result { bond.ends == ends }
+    }
+  }
+
+  rows = @links.all().under(fragment).to_list()
+  prove every row in rows { @links.row(row.0) == row.1 and row.0.0 == fragment }
+  prove rows.all_distinct(row => row.0)
+  prove every ends: Pair {
+    if @is_joined(ends) and ends.0 == fragment { rows.map(row => row.0).has(ends) }
+  }
+
+  rows.filter(((_, link)) => link.is_joined).map(((ends, link)) => Bond { ends, score: link.score })
+}
+
+// Each is a joined link with its stored score, and none comes twice.
+spec fn State.are_stored(self, bonds: [Bond]) -> Bool {
+  bonds.all_distinct(bond => bond.ends) and every bond in bonds {
+    @is_joined(bond.ends) and bond.score.units == @score(bond.ends)
+  }
+}
+
+// The total score of those of the links that are in these cells.
+spec fn State.total_in(self, cells: [CellId], links: [Pair]) -> Int {
+  links.sum(ends => @score_in(cells, ends))
+}
+
+spec fn State.score_in(self, cells: [CellId], ends: Pair) -> Int {
+  if @home(ends.0) is some(cell) and cells.has(cell) { @score(ends) } else { 0 }
+}
+
+proof fn cost_is_within_total(
+  state: State,
+  cell: CellId,
+  region: Region,
+  links: [Pair],
+  side: Set<FragmentId>,
+) {
+  require state.are_stored(region.bonds), state.surrounds(links, side)
+  require every bond in region.bonds { state.home(bond.ends.0) == cell }
+  claim region.cost(side) <= state.total_in([cell], links)
+
+  spec leaving = region.bonds.filter(bond => side.has(bond.ends.0) != side.has(bond.ends.1))
+  prove region.cost(side) == leaving.sum(bond => bond.score.units)
+  bonds_are_within_total(state, cell, leaving, links)
+}
+
+proof fn bonds_are_within_total(state: State, cell: CellId, bonds: [Bond], links: [Pair]) {
+  require state.are_stored(bonds)
+  require every bond in bonds { state.home(bond.ends.0) == cell and links.has(bond.ends) }
+  claim bonds.sum(bond => bond.score.units) <= state.total_in([cell], links)
+
+  if bonds.last() is some(last) and links.find(last.ends) is some(at) {
+    bonds_are_within_total(state, cell, bonds[..bonds.size - 1], links.without(at))
+    sum_without(links, at, ends => state.score_in([cell], ends))
+  }
+}
+
+spec fn State.knows_all(self, cells: [CellId]) -> Bool {
+  every id in cells { @knows(id) }
+}
+
+spec fn State.only_new_cells_gain(self, before: State) -> Bool {
+  every id: CellId { @knows(id) or not before.knows(id) } and every fragment: FragmentId {
+    if @home(fragment) is some(id) and before.knows(id) { before.home(fragment) == id }
+  }
+}
+
+// No link counts toward two cells.
+proof fn shares_add_up(before: State, now: State, cells: [CellId], done: Int, links: [Pair]) {
+  require 0 <= done < cells.size, cells.all_distinct(id => id), before.knows(cells[done])
+  require now.only_new_cells_gain(before),
+    every ends: Pair { now.score(ends) == before.score(ends) }
+  claim before.total_in(cells[..done], links) + now.total_in([cells[done]], links)
+    <= before.total_in(cells[..done + 1], links)
+
+  prove every ends in links {
+    before.score_in(cells[..done], ends) + now.score_in([cells[done]], ends)
+      <= before.score_in(cells[..done + 1], ends)
+  }
+}
