@@ -4,6 +4,7 @@ import server/saved_state
 import ./audit
 import ./changes
 import ./ids { CellId, EditId, FragmentId }
+import ./reasons { is_untouched, stays_whole }
 import ./state { Cell, State }
 import ./volume { Pair }
 
@@ -69,7 +70,9 @@ fn is_kept_apart(state: State, id: EditId) -> Bool {
 
   separation = state.separations.get(id) else return true
   first_cells = Set.of(separation.groups.first.map(fragment => state.fragments.get(fragment)?.cell))
-  separation.groups.second.all(fragment => not first_cells.has(state.fragments.get(fragment)?.cell))
+  not first_cells.has(none) and separation.groups.second.all(fragment => {
+    state.fragments.get(fragment) is some(row) and not first_cells.has(row.cell)
+  })
 }
 
 fn keeps_separations(before: State, after: State) -> Bool {

@@ -1,6 +1,7 @@
 // The commands that write. Each edits a draft of the State, which is discarded if it's refused.
 import ./ids { CellId, EditId, FragmentId, Target }
 import ./protocol { Command }
+import ./reasons
 import ./refusal { Refusal, Standing }
 import ./scores { Score }
 import ./separation { Groups, Separation }
@@ -21,6 +22,26 @@ pub fn run(edit state: State, researcher: Str, command: Command) -> EditId fails
 }
 
 fn merge(edit state: State, researcher: Str, a: Target, b: Target) -> Edit {
+  claim state.is_draft_of(old state)
+  claim if succeeds and (old state).is_valid() {
+    state.has_whole_cells() and state.honors_separations()
+  }
+
+  // It joins a fragment that one target stands for to one that the other does, however outdated.
+  claim if succeeds and (old state).is_valid() {
+    result.action is :merge(ends)
+      and state.is_joined(ends)
+      and (((old state).stands_for(a, ends.0) and (old state).stands_for(b, ends.1))
+        or ((old state).stands_for(a, ends.1) and (old state).stands_for(b, ends.0)))
+  }
+
+  // Nothing but a separation stops the merge of two fragments that are in different cells.
+  claim if (old state).is_valid() and a is :fragment(x) and b is :fragment(y) {
+    if (old state).home(x) is some(one) and (old state).home(y) is some(other) and one != other {
+      fails == (old state).are_separated(one, other)
+    }
+  }
+
   (from, to) = (state.fragments_of(a), state.fragments_of(b))
   (first, second) = (only_cell(state, a, from), only_cell(state, b, to))
   if first == second { fail Refusal.same_cell(first) }
@@ -29,11 +50,23 @@ fn merge(edit state: State, researcher: Str, a: Target, b: Target) -> Edit {
   link = link_between(state, from, to)
   state.join(link)
   merged = state.merge_cells(first, second)
+  prove reasons.is_merge(old state, state, first, second, link, merged)
+  prove if (old state).is_valid() { state.has_whole_cells() and state.honors_separations() } by {
+    reasons.merging_keeps_cells_whole(old state, state, first, second, link, merged)
+    reasons.merging_honors_separations(old state, state, first, second, merged)
+  }
+
   Edit { researcher, action: :merge(link), retired: [first, second].sorted(), created: [merged] }
 }
 
 // If a cell has been split, there's no telling which piece the researcher meant.
 fn only_cell(state: State, target: Target, fragments: [FragmentId]) -> CellId {
+  claim if succeeds {
+    every fragment in fragments { state.home(fragment) == result }
+  }
+
+  claim if fragments is [only] and state.home(only) is not none { succeeds }
+
   cells = state.cells_of(fragments)
   [cell] = cells else fail Refusal.ambiguous(target, cells)
   cell
@@ -42,6 +75,9 @@ fn only_cell(state: State, target: Target, fragments: [FragmentId]) -> CellId {
 // Two fragments are linked whether or not they touch. Otherwise the strongest link is chosen, and
 // in a tie the lowest.
 fn link_between(state: State, from: [FragmentId], to: [FragmentId]) -> Pair {
+  claim if succeeds { is_between(result, from, to) }
+  claim if from.size == 1 and to.size == 1 { succeeds }
+
   if from is [a] and to is [b] { return volume.pair(a, b) }
 
   (fewer, more) = if from.size < to.size { (from, Set.of(to)) } else { (to, Set.of(from)) }
@@ -56,11 +92,22 @@ fn link_between(state: State, from: [FragmentId], to: [FragmentId]) -> Pair {
   strongest
 }
 
+spec fn is_between(ends: Pair, from: [FragmentId], to: [FragmentId]) -> Bool {
+  (from.has(ends.0) and to.has(ends.1)) or (from.has(ends.1) and to.has(ends.0))
+}
+
 fn check_separations(state: State, a: CellId, b: CellId) {
+  claim if state.honors_separations() { fails == state.are_separated(a, b) }
+
   // A separation that's in the way has marks in both cells, so it's enough to search one.
   (_, smaller) = state.larger_first(a, b)
   var undone = List<Standing>()
-  for id in state.separations_marking(state.members(smaller)) {
+  nearby = state.separations_marking(state.members(smaller))
+  prove every id: EditId { nearby.has(id) or not state.parts(id, a, b) }
+  for done, id in nearby {
+    invariant undone.is_empty()
+      == every earlier in nearby[..done] { not state.parts(earlier, a, b) }
+
     Separation { researcher, groups } = state.separation(id)
     if state.place(groups).is_undone_by_merging(a, b) { undone.push(Standing { id, researcher }) }
   }

@@ -125,6 +125,7 @@ pub fn State.cell_of(self, fragment: FragmentId) -> CellId fails Refusal {
 
 // Returns the cells that these fragments are in now, in ascending order.
 pub fn State.cells_of(self, fragments: [FragmentId]) -> List<CellId> fails Refusal {
+  claim succeeds == every fragment in fragments { @home(fragment) is not none }
   claim if succeeds {
     every id: CellId {
       result.has(id) == any fragment in fragments { @home(fragment) == id }
@@ -217,6 +218,9 @@ fn note_moves(edit is_member: Map<FragmentId, Bool>, moved: [FragmentId], is_in:
 
 // Replaces two cells with one, which keeps the color of the larger, or else of the older.
 pub fn State.merge_cells(edit self, a: CellId, b: CellId) -> CellId {
+  claim @is_draft_of(old self)
+  claim not (old self).knows(result) and @has_merged(old self, a, b, result)
+
   (larger, smaller) = @larger_first(a, b)
   gained = @members(smaller)
   fragments = @members(larger) + gained
@@ -316,6 +320,7 @@ fn State.separations_of(self, fragment: FragmentId) -> List<EditId> {
 }
 
 pub fn State.place(self, groups: Groups) -> Placement fails Refusal {
+  claim succeeds == (@has_all(groups.first) and @has_all(groups.second))
   claim if succeeds {
     every id: CellId {
       result.first.has(id) == @has_any(id, groups.first)

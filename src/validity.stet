@@ -71,6 +71,20 @@ pub spec fn State.cuts_link(self, side: Set<FragmentId>, id: CellId) -> Bool {
   }
 }
 
+pub spec fn State.has_merged(self, before: State, a: CellId, b: CellId, merged: CellId) -> Bool {
+  every id: CellId {
+    @is_current(id) == (id == merged or (before.is_current(id) and id != a and id != b))
+  }
+    and every fragment: FragmentId {
+      @home(fragment)
+        == if before.home(fragment) == a or before.home(fragment) == b {
+          some(merged)
+        } else {
+          before.home(fragment)
+        }
+    }
+}
+
 // ## Identities
 
 // Whether an identity stands for a fragment. It's defined for outdated cells as well as current
@@ -145,9 +159,24 @@ pub spec fn State.has_any(self, id: CellId, group: Set<FragmentId>) -> Bool {
 }
 
 pub spec fn State.holds_apart(self, groups: Groups) -> Bool {
-  every a in groups.first {
+  @has_all(groups.first) and @has_all(groups.second) and every a in groups.first {
     every b in groups.second { @home(a) != @home(b) }
   }
+}
+
+pub spec fn State.has_all(self, group: Set<FragmentId>) -> Bool {
+  every fragment in group { @home(fragment) is not none }
+}
+
+// Whether this separation stands, and has one side in each of the two cells.
+pub spec fn State.parts(self, id: EditId, a: CellId, b: CellId) -> Bool {
+  separation = @separations.row(id) else return false
+  Groups { first, second } = separation.groups
+  (@has_any(a, first) and @has_any(b, second)) or (@has_any(b, first) and @has_any(a, second))
+}
+
+pub spec fn State.are_separated(self, a: CellId, b: CellId) -> Bool {
+  any id: EditId { @parts(id, a, b) }
 }
 
 // No cell has fragments from both sides of a standing separation.

@@ -15,22 +15,6 @@ fn keeps_cells_whole(before: State, after: State, moved: [FragmentId]) -> Bool {
   touched_cells(before, after, moved).all(id => is_whole(after, id))
 }
 
-spec fn is_untouched(before: State, after: State, id: CellId) -> Bool {
-  after.is_current(id) == before.is_current(id)
-    and every fragment: FragmentId {
-      (after.home(fragment) == id) == (before.home(fragment) == id)
-    }
-    and every ends: Pair {
-      after.is_joined(ends) == before.is_joined(ends)
-        or (after.home(ends.0) != id and after.home(ends.1) != id)
-    }
-}
-
-proof fn stays_whole(before: State, after: State, id: CellId) {
-  require is_untouched(before, after, id), before.is_whole(id)
-  claim after.is_whole(id)
-}
-
 fn touched_cells(before: State, after: State, moved: [FragmentId]) -> Set<CellId> {
   claim if after.is_draft_of(before) and has_every_move(before, after, moved) {
     every id: CellId { result.has(id) or is_untouched(before, after, id) }
