@@ -13,21 +13,24 @@ pub spec fn cuts_nothing(labels: [Size], edges: [Edge]) -> Bool {
   }
 }
 
+// Whether the nodes that share each label are connected: however they're divided, some edge is cut.
+pub spec fn are_connected(labels: [Size], edges: [Edge]) -> Bool {
+  every division: List<Size> {
+    if division.size == labels.size and cuts_nothing(division, edges) {
+      every node, lowest in labels { lowest < labels.size and division[node] == division[lowest] }
+    }
+  }
+}
+
 // Labels each node with the lowest node of its piece.
 pub fn label(node_count: Size, edges: [Edge]) -> List<Size> {
   require edges.all(edge => edge.a < node_count and edge.b < node_count)
   claim result.size == node_count
   claim every node, lowest in result { lowest <= node and result[lowest] == lowest }
 
-  // No edge joins two pieces.
+  // No edge joins two pieces, and each is connected.
   claim cuts_nothing(result, edges)
-
-  // Each piece is connected: however it's divided, some edge is cut.
-  claim every division: List<Size> {
-    if division.size == node_count and cuts_nothing(division, edges) {
-      every node, lowest in result { division[node] == division[lowest] }
-    }
-  }
+  claim are_connected(result, edges)
 
   var parents: List<Size> = List.filled_by(node_count, node => node)
   for done, edge in edges {

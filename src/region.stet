@@ -23,14 +23,69 @@ pub spec fn Region.cost(self, side: Set<FragmentId>) -> Int {
   })
 }
 
+// Each fragment is in exactly one of the pieces, and they have no others.
+pub spec fn is_partition(parts: [List<FragmentId>], fragments: [FragmentId]) -> Bool {
+  are_disjoint(parts)
+    and every fragment: FragmentId { fragments.has(fragment) == is_in_any(parts, fragment) }
+}
+
+pub spec fn is_in_any(parts: [List<FragmentId>], fragment: FragmentId) -> Bool {
+  any piece in parts { piece.has(fragment) }
+}
+
+pub spec fn are_disjoint(parts: [List<FragmentId>]) -> Bool {
+  every i, piece in parts {
+    every j in 0..i {
+      every fragment in piece { not parts[j].has(fragment) }
+    }
+  }
+}
+
+pub spec fn divides(side: Set<FragmentId>, piece: [FragmentId]) -> Bool {
+  any inside in piece { side.has(inside) } and any outside in piece { not side.has(outside) }
+}
+
+// No bond leaves the piece, and however it's divided, one of its bonds is cut.
+pub spec fn Region.has_piece(self, piece: [FragmentId]) -> Bool {
+  piece.size > 0
+    and every bond in @bonds { piece.has(bond.ends.0) == piece.has(bond.ends.1) }
+    and every side: Set<FragmentId> { not divides(side, piece) or @cuts_bond(side, piece) }
+}
+
+pub spec fn Region.cuts_bond(self, side: Set<FragmentId>, piece: [FragmentId]) -> Bool {
+  any bond in @bonds {
+    piece.has(bond.ends.0) and side.has(bond.ends.0) != side.has(bond.ends.1)
+  }
+}
+
 // Returns the fragments of each connected piece, in order of their lowest fragments.
 pub fn Region.pieces(self) -> List<List<FragmentId>> {
-  var members = Map<Size, List<FragmentId>>()
-  for node, lowest in pieces.label(@fragments.size, @edges()) {
-    members.get_or_insert(lowest, []).push(@fragments[node])
+  claim is_partition(result, @fragments)
+  claim every piece in result { @has_piece(piece) }
+
+  edges = @edges()
+  labels = pieces.label(@fragments.size, edges)
+  members = group(@fragments, labels)
+  prove every lowest, piece in members { @has_piece(piece) } by {
+    label_is_piece(self, edges, labels, lowest, piece)
   }
 
+  proof groups_are_partition(@fragments, labels, members)
   members.values()
+}
+
+fn group(fragments: [FragmentId], labels: [Size]) -> Map<Size, List<FragmentId>> {
+  proved require labels.size == fragments.size and fragments.all_distinct(fragment => fragment)
+  claim are_grouped(fragments, labels, result)
+
+  var members = Map<Size, List<FragmentId>>()
+  for node, lowest in labels {
+    invariant are_grouped(fragments, labels[..node], members)
+
+    members.get_or_insert(lowest, []).push(fragments[node])
+  }
+
+  members
 }
 
 // Returns the fragments on the first group's side of the weakest cut between the groups.
@@ -101,4 +156,76 @@ proof fn costs_agree(region: Region, edges: [Edge], side: Set<FragmentId>, sides
   require region.is_drawn_by(edges), sides.size == region.fragments.size
   require every node, fragment in region.fragments { sides[node] == side.has(fragment) }
   claim region.cost(side) == cut.cost(sides, edges)
+}
+
+spec fn are_grouped(
+  fragments: [FragmentId],
+  labels: [Size],
+  members: Map<Size, List<FragmentId>>,
+) -> Bool {
+  every lowest in labels { members.has(lowest) }
+    and every lowest, piece in members { has_label(fragments, labels, lowest, piece) }
+}
+
+// The piece has just the fragments whose nodes have this label, and there is one.
+spec fn has_label(
+  fragments: [FragmentId],
+  labels: [Size],
+  lowest: Size,
+  piece: [FragmentId],
+) -> Bool {
+  piece.size > 0
+    and every fragment in piece { fragments.has(fragment) }
+    and every node, fragment in fragments {
+      piece.has(fragment) == (node < labels.size and labels[node] == lowest)
+    }
+}
+
+proof fn groups_are_partition(
+  fragments: [FragmentId],
+  labels: [Size],
+  members: Map<Size, List<FragmentId>>,
+) {
+  require labels.size == fragments.size, are_grouped(fragments, labels, members)
+  claim is_partition(members.entry_list().map(entry => entry.value), fragments)
+
+  spec parts = members.entry_list().map(entry => entry.value)
+  prove every i, piece in parts {
+    has_label(fragments, labels, members.entry_list()[i].key, piece)
+  }
+
+  prove are_disjoint(parts)
+  prove every node, fragment in fragments {
+    members.has(labels[node]) and is_in_any(parts, fragment)
+  }
+}
+
+proof fn label_is_piece(
+  region: Region,
+  edges: [Edge],
+  labels: [Size],
+  lowest: Size,
+  piece: [FragmentId],
+) {
+  require region.is_drawn_by(edges), labels.size == region.fragments.size
+  require pieces.cuts_nothing(labels, edges), pieces.are_connected(labels, edges)
+  require has_label(region.fragments, labels, lowest, piece)
+  claim region.has_piece(piece)
+
+  prove every i, bond in region.bonds {
+    labels[edges[i].a] == labels[edges[i].b] and piece.has(bond.ends.0) == piece.has(bond.ends.1)
+  }
+
+  prove every side: Set<FragmentId> {
+    if not region.cuts_bond(side, piece) { not divides(side, piece) }
+  } by {
+    spec division: List<Size> =
+      region.fragments.map(it => if piece.has(it) and side.has(it) { 1 } else { 0 })
+    prove every i, edge in edges {
+      region.fragments[edge.a] == region.bonds[i].ends.0 and division[edge.a] == division[edge.b]
+    }
+
+    prove pieces.cuts_nothing(division, edges)
+    prove every node, root in labels { division[node] == division[root] }
+  }
 }
