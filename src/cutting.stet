@@ -6,7 +6,7 @@ pub data Cut { severed: List<Pair> = [], total: Total = 0, created: List<CellId>
 // Severs the weakest links between the groups in each of these cells, and replaces it with its
 // pieces.
 pub fn State.cut_cells(edit self, cells: [CellId], groups: Groups) -> Cut {
-  proved require cells.all_distinct(id => id)
+  proved require cells.all_distinct(id => id) and groups.are_disjoint()
   claim @is_draft_of(old self)
   claim @has_severed(old self, result.severed)
   claim result.total.units == (old self).total(result.severed)
@@ -16,12 +16,29 @@ pub fn State.cut_cells(edit self, cells: [CellId], groups: Groups) -> Cut {
     }
   }
 
+  claim if (old self).has_whole_cells() {
+    @has_whole_cells()
+      and @refines(old self)
+      and every cell in cells { @has_parted(old self, cell, groups) }
+  }
+
   var all = Cut {}
   for done, cell in cells {
     invariant @has_severed(old self, all.severed)
     invariant all.total.units == (old self).total(all.severed)
 
     invariant @only_new_cells_gain(old self)
+    invariant if (old self).has_whole_cells() {
+      @has_whole_cells()
+        and @refines(old self)
+        and every id in cells[..done] { @has_parted(old self, id, groups) }
+        and every fragment: FragmentId {
+          if (old self).home(fragment) is some(id) and not cells[..done].has(id) {
+            @home(fragment) == id
+          }
+        }
+    }
+
     invariant every other: List<Pair> {
       if (old self).knows_all(cells) and (old self).is_cut(other, groups) {
         all.total.units <= (old self).total_in(cells[..done], other)
@@ -49,6 +66,7 @@ pub fn State.cut_cells(edit self, cells: [CellId], groups: Groups) -> Cut {
 }
 
 fn State.cut_cell(edit self, cell: CellId, groups: Groups) -> Cut {
+  proved require groups.are_disjoint()
   claim @is_draft_of(old self) and @only_new_cells_gain(old self)
   claim @has_severed(old self, result.severed)
   claim result.total.units == (old self).total(result.severed)
@@ -56,32 +74,81 @@ fn State.cut_cell(edit self, cell: CellId, groups: Groups) -> Cut {
     if (old self).is_cut(other, groups) { result.total.units <= (old self).total_in([cell], other) }
   }
 
-  (severed, pieces) = @plan_cut(cell, groups)
+  claim if (old self).has_whole_cells() {
+    @has_whole_cells()
+      and @refines(old self)
+      and @has_parted(old self, cell, groups)
+      and every fragment: FragmentId {
+        (old self).home(fragment) == cell or @home(fragment) == (old self).home(fragment)
+      }
+  }
+
+  (severed, rest) = @plan_cut(cell, groups)
   total = @sever_all(severed)
-  Cut { severed, total, created: @split_cell(cell, pieces) }
+  pieces = rest.pieces()
+  prove every piece in pieces { not groups.are_both_in(piece) }
+  prove if (old self).has_whole_cells() { @knows_every_home() }
+  created = @split_cell(cell, pieces)
+  prove if (old self).has_whole_cells() { @has_made(old self, pieces, created, cell) }
+  prove if (old self).has_whole_cells() { @has_whole_cells() and @refines(old self) } by {
+    reasons.splitting_keeps_cells_whole(old self, self, cell, rest, pieces, created)
+  }
+
+  Cut { severed, total, created }
 }
 
-// Returns the links to sever, and the pieces that will be left.
-fn State.plan_cut(self, cell: CellId, groups: Groups) -> (List<Pair>, List<List<FragmentId>>) {
+// No piece of what was this cell has fragments of both groups.
+spec fn State.has_parted(self, before: State, cell: CellId, groups: Groups) -> Bool {
+  every a in groups.first {
+    every b in groups.second { before.home(a) != cell or @home(a) != @home(b) }
+  }
+}
+
+// Returns the links to sever, and what's left of the cell without them.
+fn State.plan_cut(self, cell: CellId, groups: Groups) -> (List<Pair>, Region) {
+  proved require groups.are_disjoint()
+  claim every fragment: FragmentId {
+    result.1.fragments.has(fragment) == (@home(fragment) == cell)
+  }
+
   claim every ends in result.0 { @is_joined(ends) and @home(ends.0) == cell }
+  claim every ends: Pair {
+    region.has_bond(result.1.bonds, ends)
+      == (@is_joined(ends) and @home(ends.0) == cell and not result.0.has(ends))
+  }
+
+  claim every piece: List<FragmentId> {
+    not (result.1.has_piece(piece)
+      and groups.are_both_in(piece)
+      and every fragment in piece { @home(fragment) == cell })
+  }
+
   claim every other: List<Pair> {
     if @is_cut(other, groups) { @total(result.0) <= @total_in([cell], other) }
   }
 
-  var region = @region_of(cell)
-  side = region.first_side(groups)
-  severed = region.bonds.filter(bond => crosses(side, bond.ends)).map(bond => bond.ends)
-  prove @total(severed) == region.cost(side)
-  prove every other: List<Pair> {
-    every other_side: Set<FragmentId> {
-      if @surrounds(other, other_side) { region.cost(other_side) <= @total_in([cell], other) }
-    }
-  } by {
-    cost_is_within_total(self, cell, region, other, other_side)
+  whole = @region_of(cell)
+  side = whole.first_side(groups)
+  severed = whole.bonds.filter(bond => crosses(side, bond.ends)).map(bond => bond.ends)
+  prove @total(severed) == whole.cost(side)
+  prove every ends: Pair {
+    severed.has(ends) == (region.has_bond(whole.bonds, ends) and crosses(side, ends))
   }
 
-  region.bonds.retain(bond => not crosses(side, bond.ends))
-  (severed, region.pieces())
+  prove every other: List<Pair> {
+    every other_side: Set<FragmentId> {
+      if @surrounds(other, other_side) { whole.cost(other_side) <= @total_in([cell], other) }
+    }
+  } by {
+    cost_is_within_total(self, cell, whole, other, other_side)
+  }
+
+  rest = Region { ..whole, bonds: whole.bonds.filter(bond => not crosses(side, bond.ends)) }
+  prove every piece: List<FragmentId> {
+    not (rest.has_piece(piece) and region.divides(side, piece))
+  }
+
+  (severed, rest)
 }
 
 fn State.sever_all(edit self, links: [Pair]) -> Total {

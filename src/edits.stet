@@ -10,6 +10,9 @@ import ./volume { Pair }
 
 pub fn run(edit state: State, researcher: Str, command: Command) -> EditId fails Refusal {
   claim state.is_draft_of(old state)
+  claim if succeeds and (old state).is_valid() {
+    state.has_whole_cells() and state.honors_separations()
+  }
 
   id = state.next_edit()
   state.record(match command {
@@ -120,6 +123,10 @@ fn check_separations(state: State, a: CellId, b: CellId) {
 fn split(edit state: State, researcher: Str, first: [Target], second: [Target]) -> Edit {
   claim state.is_draft_of(old state)
 
+  claim if succeeds and (old state).is_valid() {
+    state.has_whole_cells() and state.honors_separations()
+  }
+
   // It leaves a separation of just the fragments that were named, and reports a weakest cut.
   claim if succeeds and (old state).is_valid() {
     state.separations.row((old state).next_edit()) is some(separation)
@@ -153,7 +160,13 @@ fn split(edit state: State, researcher: Str, first: [Target], second: [Target]) 
     every id in retired { state.is_current(id) }
   }
 
+  prove if (old state).is_valid() { state.has_whole_cells() } by {
+    prove every id: CellId { state.is_whole(id) } by { reasons.stays_whole(old state, state, id) }
+  }
+
   Cut { severed, total, created } = state.cut_cells(retired, groups)
+  prove if (old state).is_valid() { state.refines(old state) }
+  prove if (old state).is_valid() { state.holds_apart(groups) }
   Edit { researcher, action: :split(first, second, severed.sorted(), total), retired, created }
 }
 
@@ -182,6 +195,14 @@ fn check_is_new(state: State, researcher: Str, groups: Groups) {
 
 // This only allows a merge. The links that the split cut stay apart.
 fn withdraw(edit state: State, researcher: Str, id: EditId) -> Edit {
+  claim state.is_draft_of(old state)
+  claim if succeeds and (old state).is_valid() {
+    state.has_whole_cells() and state.honors_separations()
+  }
+
+  claim succeeds == ((old state).separations.row(id)?.researcher == researcher)
+  claim if succeeds { state.separations.row(id) is none }
+
   owner = state.separation(id).researcher
   if owner != researcher { fail Refusal.forbidden(owner) }
 

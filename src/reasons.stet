@@ -1,5 +1,6 @@
 // Lemmas that say why a change leaves the cells whole. Nothing here runs.
 import ./ids { CellId, EditId, FragmentId }
+import ./region { Region }
 import ./state { State }
 import ./volume { Pair }
 
@@ -89,5 +90,117 @@ pub proof fn merging_honors_separations(
     if before.separations.row(id) is some(separation) { after.holds_apart(separation.groups) }
   } by {
     prove not before.parts(id, a, b)
+  }
+}
+
+// ## Making cells from pieces
+
+pub proof fn one_more_cell(
+  before: State,
+  was: State,
+  after: State,
+  pieces: [List<FragmentId>],
+  created: [CellId],
+  made: CellId,
+  ended: CellId?,
+) {
+  require before.knows_every_home(), region.are_disjoint(pieces), created.size < pieces.size
+  require was.has_made(before, pieces[..created.size], created, ended)
+  require after.has_added(was, made, pieces[created.size]), after.is_current(made)
+  claim after.has_made(before, pieces[..created.size + 1], created + [made], ended)
+
+  prove not created.has(made) and not before.knows(made)
+  prove was.knows_every_home()
+  prove after.holds_just(made, pieces[created.size])
+  prove every i, id in created { after.holds_just(id, pieces[i]) }
+}
+
+proof fn piece_is_whole(state: State, id: CellId, piece: [FragmentId]) {
+  require state.is_current(id), state.holds_just(id, piece), state.is_piece(piece)
+  claim state.is_whole(id)
+
+  prove state.home(piece[0]) == id
+}
+
+// A region's piece is one of the State's too, if the region has all the joined links that touch it.
+pub proof fn piece_is_real(state: State, area: Region, piece: [FragmentId]) {
+  require area.has_piece(piece), every bond in area.bonds { state.is_joined(bond.ends) }
+  require every ends: Pair {
+    if state.is_joined(ends) and (piece.has(ends.0) or piece.has(ends.1)) {
+      region.has_bond(area.bonds, ends)
+    }
+  }
+
+  claim state.is_piece(piece)
+}
+
+pub proof fn loading_makes_cells_whole(
+  before: State,
+  after: State,
+  whole: Region,
+  pieces: [List<FragmentId>],
+  created: [CellId],
+) {
+  require every id: CellId { not before.knows(id) },
+    every fragment: FragmentId { before.home(fragment) is none }
+  require every ends: Pair { after.is_joined(ends) == region.has_bond(whole.bonds, ends) }
+  require every piece in pieces { whole.has_piece(piece) },
+    after.has_made(before, pieces, created, none)
+  claim after.has_whole_cells()
+
+  prove every i, id in created { after.is_whole(id) } by {
+    piece_is_real(after, whole, pieces[i])
+    piece_is_whole(after, id, pieces[i])
+  }
+
+  prove every id: CellId { created.has(id) or not after.is_inhabited(id) }
+}
+
+pub proof fn splitting_keeps_cells_whole(
+  before: State,
+  after: State,
+  cell: CellId,
+  rest: Region,
+  pieces: [List<FragmentId>],
+  created: [CellId],
+) {
+  require before.has_whole_cells(), after.has_made(before, pieces, created, cell)
+  require every fragment: FragmentId {
+    region.is_in_any(pieces, fragment) == (before.home(fragment) == cell)
+  }
+
+  require every piece in pieces { rest.has_piece(piece) }
+  require every bond in rest.bonds {
+    before.is_joined(bond.ends) and before.home(bond.ends.0) == cell
+  }
+
+  require every ends: Pair {
+    after.is_joined(ends)
+      == if before.home(ends.0) == cell {
+        region.has_bond(rest.bonds, ends)
+      } else {
+        before.is_joined(ends)
+      }
+  }
+
+  claim after.has_whole_cells() and after.refines(before)
+
+  prove before.is_whole(cell) and before.knows_every_home()
+  prove every i, id in created { after.is_whole(id) } by {
+    prove every fragment in pieces[i] { before.home(fragment) == cell }
+    piece_is_real(after, rest, pieces[i])
+    piece_is_whole(after, id, pieces[i])
+  }
+
+  prove every fragment: FragmentId {
+    (after.home(fragment) is some(id) and created.has(id)) == (before.home(fragment) == cell)
+  }
+
+  prove created.has(cell) or not after.is_inhabited(cell)
+  prove after.is_whole(cell)
+  prove every id: CellId {
+    if id != cell and not created.has(id) { after.is_whole(id) }
+  } by {
+    stays_whole(before, after, id)
   }
 }

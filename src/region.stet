@@ -12,6 +12,10 @@ pub data Bond { ends: Pair, score: Score }
 // A fragment's node is its index here, in ascending order.
 pub data Region { fragments: List<FragmentId>, bonds: List<Bond> = [] }
 
+pub spec fn has_bond(bonds: [Bond], ends: Pair) -> Bool {
+  any bond in bonds { bond.ends == ends }
+}
+
 pub fn crosses(side: Set<FragmentId>, ends: Pair) -> Bool { side.has(ends.0) != side.has(ends.1) }
 
 // The total score, in millionths, of the bonds that leave a side.

@@ -17,6 +17,14 @@ pub spec fn Groups.is_divided_by(self, side: Set<FragmentId>) -> Bool {
     and every fragment in @second { not side.has(fragment) }
 }
 
+pub spec fn Groups.are_disjoint(self) -> Bool {
+  every fragment in @first { not @second.has(fragment) }
+}
+
+pub spec fn Groups.are_both_in(self, piece: [FragmentId]) -> Bool {
+  any one in piece { @first.has(one) } and any other in piece { @second.has(other) }
+}
+
 pub fn Groups.size(self) -> Size { @first.size + @second.size }
 
 pub fn Groups.is_same_as(self, other: Groups) -> Bool {

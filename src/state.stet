@@ -4,6 +4,7 @@ import server/store
 import ./colors { Hue }
 import ./consistency
 import ./ids { CellId, EditId, FragmentId, Target }
+import ./reasons
 import ./refusal { Refusal }
 import ./region { Bond, crosses, Region }
 import ./scores { Score, Total }
@@ -99,19 +100,53 @@ pub State is saved_state.Stored {
 
 pub fn State.load(edit self, volume: Volume, digest: Str) {
   require @volume_digest is none
+  claim @is_draft_of(old self)
+  claim if (old self).is_blank() { @has_whole_cells() and @has_all(volume.fragments) }
 
   @volume_digest = digest
-  var region = Region { fragments: volume.fragments.keys().sorted() }
-  for ends, score in volume.links {
-    is_joined = score >= volume.threshold
-    @links.insert(ends, Link { score, is_joined })
-    if is_joined { region.bonds.push(Bond { ends, score }) }
+  whole = Region { fragments: volume.fragments.keys().sorted(), bonds: @add_links(volume) }
+  pieces = whole.pieces()
+  spec linked = self
+  spec var created = List<CellId>()
+  for done, piece in pieces {
+    invariant if (old self).is_blank() { @has_made(linked, pieces[..done], created, none) }
+
+    cell = Cell { hue: colors.for_cell(@next_cell()), size: piece.size, made_by: none }
+    spec was = self
+    id = @add_cell(cell, piece, Makeup { gained: piece })
+    prove if (old self).is_blank() {
+      @has_made(linked, pieces[..done + 1], created + [id], none)
+    } by {
+      reasons.one_more_cell(linked, was, self, pieces, created, id, none)
+    }
+
+    spec created = created + [id]
   }
 
-  for piece in region.pieces() {
-    cell = Cell { hue: colors.for_cell(@next_cell()), size: piece.size, made_by: none }
-    _ = @add_cell(cell, piece, Makeup { gained: piece })
+  prove if (old self).is_blank() { @has_whole_cells() } by {
+    reasons.loading_makes_cells_whole(linked, self, whole, pieces, created)
   }
+}
+
+// Saves the volume's links, and returns those that start out joined.
+fn State.add_links(edit self, volume: Volume) -> List<Bond> {
+  claim @is_draft_of(old self) and identical(self, State { ..old self, links: @links })
+  claim every ends: Pair {
+    @is_joined(ends) == ((old self).is_joined(ends) or region.has_bond(result, ends))
+  }
+
+  var bonds = List<Bond>()
+  for ends, score in volume.links {
+    invariant every link: Pair {
+      @is_joined(link) == ((old self).is_joined(link) or region.has_bond(bonds, link))
+    }
+
+    is_joined = score >= volume.threshold
+    @links.insert(ends, Link { score, is_joined })
+    if is_joined { bonds.push(Bond { ends, score }) }
+  }
+
+  bonds
 }
 
 // ## Cells
@@ -236,6 +271,9 @@ pub fn State.larger_first(self, a: CellId, b: CellId) -> (CellId, CellId) {
 // Replaces a cell with its pieces. The largest keeps its color, or else the first of the largest.
 pub fn State.split_cell(edit self, id: CellId, pieces: [List<FragmentId>]) -> List<CellId> {
   claim @is_draft_of(old self) and @only_new_cells_gain(old self)
+  claim if (old self).knows_every_home() and region.are_disjoint(pieces) {
+    @has_made(old self, pieces, result, id)
+  }
 
   largest = pieces.find_min_by(piece => -piece.size) else panic("a cell has a fragment")
   kept = @cell(id).hue
@@ -244,6 +282,9 @@ pub fn State.split_cell(edit self, id: CellId, pieces: [List<FragmentId>]) -> Li
   var created = List<CellId>()
   for index, piece in pieces {
     invariant @only_new_cells_gain(old self)
+    invariant if (old self).knows_every_home() and region.are_disjoint(pieces) {
+      @has_made(old self, pieces[..index], created, id)
+    }
 
     (hue, makeup) = if index == largest {
       (kept, Makeup { base: id, lost: (pieces[..index] + pieces[index + 1..]).flat_map(it => it) })
@@ -251,7 +292,15 @@ pub fn State.split_cell(edit self, id: CellId, pieces: [List<FragmentId>]) -> Li
       (colors.for_piece(@next_cell(), kept), Makeup { gained: piece })
     }
 
-    created.push(@add_cell(Cell { hue, size: piece.size, made_by: @next_edit() }, piece, makeup))
+    spec was = self
+    made = @add_cell(Cell { hue, size: piece.size, made_by: @next_edit() }, piece, makeup)
+    prove if (old self).knows_every_home() and region.are_disjoint(pieces) {
+      @has_made(old self, pieces[..index + 1], created + [made], id)
+    } by {
+      reasons.one_more_cell(old self, was, self, pieces, created, made, id)
+    }
+
+    created.push(made)
   }
 
   created
@@ -261,15 +310,7 @@ fn State.next_cell(self) -> CellId { CellId(@cells.size() + 1) }
 
 fn State.add_cell(edit self, cell: Cell, fragments: [FragmentId], take makeup: Makeup) -> CellId {
   claim @is_draft_of(old self)
-  claim not (old self).knows(result) and @cells.row(result) == cell
-  claim every other: CellId {
-    other == result or @cells.row(other) == (old @cells).row(other)
-  }
-
-  claim every fragment: FragmentId {
-    @home(fragment)
-      == if fragments.has(fragment) { some(result) } else { (old self).home(fragment) }
-  }
+  claim @cells.row(result) == cell and @has_added(old self, result, fragments)
 
   id = @next_cell()
   @cells.insert(id, cell)

@@ -6,7 +6,7 @@ pub spec fn State.is_valid(self) -> Bool {
   @has_whole_cells() and @has_true_history() and @honors_separations()
 }
 
-pub proof fn new_state_is_valid() { claim State {}.is_valid() }
+pub proof fn new_state_is_valid() { claim State {}.is_valid() and State {}.is_blank() }
 
 // Whether one change to the store has led from `before` to this State.
 pub spec fn State.is_draft_of(self, before: State) -> Bool {
@@ -83,6 +83,71 @@ pub spec fn State.has_merged(self, before: State, a: CellId, b: CellId, merged: 
           before.home(fragment)
         }
     }
+}
+
+// No joined link leaves these fragments, and however they're divided, one is cut.
+pub spec fn State.is_piece(self, piece: [FragmentId]) -> Bool {
+  piece.size > 0
+    and every ends: Pair {
+      not @is_joined(ends) or piece.has(ends.0) == piece.has(ends.1)
+    }
+    and every side: Set<FragmentId> {
+      not region.divides(side, piece) or any ends: Pair {
+        @is_joined(ends) and piece.has(ends.0) and side.has(ends.0) != side.has(ends.1)
+      }
+    }
+}
+
+pub spec fn State.holds_just(self, id: CellId, piece: [FragmentId]) -> Bool {
+  every fragment: FragmentId { (@home(fragment) == id) == piece.has(fragment) }
+}
+
+pub spec fn State.has_added(self, before: State, id: CellId, piece: [FragmentId]) -> Bool {
+  not before.knows(id)
+    and every other: CellId { other == id or @cells.row(other) == before.cells.row(other) }
+    and every fragment: FragmentId {
+      @home(fragment) == if piece.has(fragment) { some(id) } else { before.home(fragment) }
+    }
+}
+
+pub spec fn State.is_blank(self) -> Bool {
+  every id: CellId { not @knows(id) }
+    and every fragment: FragmentId { @home(fragment) is none }
+    and every ends: Pair { not @is_joined(ends) }
+}
+
+// Each piece has become a new cell, and no other fragment has moved.
+pub spec fn State.has_made(
+  self,
+  before: State,
+  pieces: [List<FragmentId>],
+  created: [CellId],
+  ended: CellId?,
+) -> Bool {
+  created.size == pieces.size
+    and every id in created { not before.knows(id) and @is_current(id) }
+    and every id: CellId {
+      created.has(id)
+        or (@knows(id) == before.knows(id)
+          and @is_current(id) == (before.is_current(id) and ended != id))
+    }
+    and every i, id in created { @holds_just(id, pieces[i]) }
+    and every fragment: FragmentId {
+      region.is_in_any(pieces, fragment) or @home(fragment) == before.home(fragment)
+    }
+}
+
+pub spec fn State.knows_every_home(self) -> Bool {
+  every fragment: FragmentId {
+    if @home(fragment) is some(id) { @knows(id) }
+  }
+}
+
+// No two fragments that were in different cells have come together.
+pub spec fn State.refines(self, before: State) -> Bool {
+  @keeps_fragments(before) and every a: FragmentId {
+    every b: FragmentId { @home(a) != @home(b) or before.home(a) == before.home(b) }
+  }
 }
 
 // ## Identities
