@@ -111,6 +111,14 @@ test "a separation can't be undone by a merge, or be made without a cut" {
   expect not_cutting.contains("both sides")
 }
 
+test "a separation can't mark a fragment that doesn't exist" {
+  (a, b) = each((8, 11), (11, 8))
+  groups = Groups { first: Set.of(fragments([a])), second: Set.of(fragments([b])) }
+  separation = Separation { researcher: "bo", groups }
+  expect rule_broken_by(state => state.separations.put(EditId(2), separation))
+    .contains("both sides")
+}
+
 test "a separation can't be removed in somebody else's name" {
   (researcher, expected) = each(("ann", "none"), ("bo", "only its researcher"))
   rule = rule_broken_by(state => {
