@@ -1,10 +1,10 @@
 // The rules that every change to the State has to keep. Nothing is saved if one is broken. They
-// read only the cells that a change touched, and share no search with the code that edits them.
+// read only the rows near a change, and the claim on `check` says that this is enough.
 import server/saved_state
 import ./audit
 import ./changes
 import ./ids { CellId, EditId, FragmentId }
-import ./reasons { is_untouched, stays_whole }
+import ./reasons { is_untouched }
 import ./state { Cell, State }
 import ./volume { Pair }
 

@@ -24,10 +24,6 @@ pub fn State.cut_cells(edit self, cells: [CellId], groups: Groups) -> Cut {
 
   var all = Cut {}
   for done, cell in cells {
-    invariant @has_severed(old self, all.severed)
-    invariant all.total.units == (old self).total(all.severed)
-
-    invariant @only_new_cells_gain(old self)
     invariant if (old self).has_whole_cells() {
       @has_whole_cells()
         and @refines(old self)
@@ -97,13 +93,6 @@ fn State.cut_cell(edit self, cell: CellId, groups: Groups) -> Cut {
   Cut { severed, total, created }
 }
 
-// No piece of what was this cell has fragments of both groups.
-spec fn State.has_parted(self, before: State, cell: CellId, groups: Groups) -> Bool {
-  every a in groups.first {
-    every b in groups.second { before.home(a) != cell or @home(a) != @home(b) }
-  }
-}
-
 // Returns the links to sever, and what's left of the cell without them.
 fn State.plan_cut(self, cell: CellId, groups: Groups) -> (List<Pair>, Region) {
   proved require groups.are_disjoint()
@@ -117,6 +106,7 @@ fn State.plan_cut(self, cell: CellId, groups: Groups) -> (List<Pair>, Region) {
       == (@is_joined(ends) and @home(ends.0) == cell and not result.0.has(ends))
   }
 
+  // No piece of the rest has both groups, and no other cut takes less from this cell.
   claim every piece: List<FragmentId> {
     not (result.1.has_piece(piece)
       and groups.are_both_in(piece)
@@ -175,20 +165,15 @@ fn State.region_of(self, cell: CellId) -> Region {
   claim @are_stored(result.bonds)
   claim every bond in result.bonds { @home(bond.ends.0) == cell }
   claim every ends: Pair {
-    if @is_joined(ends) and @home(ends.0) == cell {
-      any bond in result.bonds { bond.ends == ends }
-    }
+    if @is_joined(ends) and @home(ends.0) == cell { region.has_bond(result.bonds, ends) }
   }
 
   fragments = @members(cell)
   var bonds = List<Bond>()
   for done, fragment in fragments {
-    invariant @are_stored(bonds)
     invariant every bond in bonds { fragments[..done].has(bond.ends.0) }
     invariant every ends: Pair {
-      if @is_joined(ends) and fragments[..done].has(ends.0) {
-        any bond in bonds { bond.ends == ends }
-      }
+      if @is_joined(ends) and fragments[..done].has(ends.0) { region.has_bond(bonds, ends) }
     }
 
     bonds += @bonds_from(fragment)
@@ -202,9 +187,7 @@ fn State.bonds_from(self, fragment: FragmentId) -> List<Bond> {
   claim @are_stored(result)
   claim every bond in result { bond.ends.0 == fragment }
   claim every ends: Pair {
-    if @is_joined(ends) and ends.0 == fragment {
-      any bond in result { bond.ends == ends }
-    }
+    if @is_joined(ends) and ends.0 == fragment { region.has_bond(result, ends) }
   }
 
   rows = @links.all().under(fragment).to_list()
@@ -215,6 +198,15 @@ fn State.bonds_from(self, fragment: FragmentId) -> List<Bond> {
   }
 
   rows.filter(((_, link)) => link.is_joined).map(((ends, link)) => Bond { ends, score: link.score })
+}
+
+// ## Terms and lemmas for the claims above
+
+// No piece of what was this cell has fragments of both groups.
+spec fn State.has_parted(self, before: State, cell: CellId, groups: Groups) -> Bool {
+  every a in groups.first {
+    every b in groups.second { before.home(a) != cell or @home(a) != @home(b) }
+  }
 }
 
 // Each is a joined link with its stored score, and none comes twice.
@@ -236,16 +228,16 @@ spec fn State.score_in(self, cells: [CellId], ends: Pair) -> Int {
 proof fn cost_is_within_total(
   state: State,
   cell: CellId,
-  region: Region,
+  whole: Region,
   links: [Pair],
   side: Set<FragmentId>,
 ) {
-  require state.are_stored(region.bonds), state.surrounds(links, side)
-  require every bond in region.bonds { state.home(bond.ends.0) == cell }
-  claim region.cost(side) <= state.total_in([cell], links)
+  require state.are_stored(whole.bonds), state.surrounds(links, side)
+  require every bond in whole.bonds { state.home(bond.ends.0) == cell }
+  claim whole.cost(side) <= state.total_in([cell], links)
 
-  spec leaving = region.bonds.filter(bond => side.has(bond.ends.0) != side.has(bond.ends.1))
-  prove region.cost(side) == leaving.sum(bond => bond.score.units)
+  spec leaving = whole.bonds.filter(bond => side.has(bond.ends.0) != side.has(bond.ends.1))
+  prove whole.cost(side) == leaving.sum(bond => bond.score.units)
   bonds_are_within_total(state, cell, leaving, links)
 }
 
@@ -277,9 +269,4 @@ proof fn shares_add_up(before: State, now: State, cells: [CellId], done: Int, li
     every ends: Pair { now.score(ends) == before.score(ends) }
   claim before.total_in(cells[..done], links) + now.total_in([cells[done]], links)
     <= before.total_in(cells[..done + 1], links)
-
-  prove every ends in links {
-    before.score_in(cells[..done], ends) + now.score_in([cells[done]], ends)
-      <= before.score_in(cells[..done + 1], ends)
-  }
 }

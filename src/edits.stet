@@ -53,10 +53,8 @@ fn merge(edit state: State, researcher: Str, a: Target, b: Target) -> Edit {
   link = link_between(state, from, to)
   state.join(link)
   merged = state.merge_cells(first, second)
-  prove reasons.is_merge(old state, state, first, second, link, merged)
   prove if (old state).is_valid() { state.has_whole_cells() and state.honors_separations() } by {
     reasons.merging_keeps_cells_whole(old state, state, first, second, link, merged)
-    reasons.merging_honors_separations(old state, state, first, second, merged)
   }
 
   Edit { researcher, action: :merge(link), retired: [first, second].sorted(), created: [merged] }
@@ -122,7 +120,6 @@ fn check_separations(state: State, a: CellId, b: CellId) {
 // fragments of both groups is cut.
 fn split(edit state: State, researcher: Str, first: [Target], second: [Target]) -> Edit {
   claim state.is_draft_of(old state)
-
   claim if succeeds and (old state).is_valid() {
     state.has_whole_cells() and state.honors_separations()
   }

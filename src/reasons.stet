@@ -52,44 +52,16 @@ pub proof fn merging_keeps_cells_whole(
   claim after.has_whole_cells()
 
   prove before.is_whole(a) and before.is_whole(b) and before.is_whole(merged)
-  prove every fragment: FragmentId {
-    (after.home(fragment) == merged) == (before.home(fragment) == a or before.home(fragment) == b)
-  }
 
   // A side that divides the new cell divides one of the old ones, or else cuts the new link.
   prove every side: Set<FragmentId> {
     if after.divides(side, merged) { after.cuts_link(side, merged) }
-  } by {
-    prove before.divides(side, a) or before.divides(side, b) or side.has(link.0) != side.has(link.1)
-    prove after.is_joined(link) and after.home(link.0) == merged
   }
 
-  prove after.is_whole(merged)
-  prove after.is_whole(a) and after.is_whole(b)
   prove every id: CellId {
     if id != a and id != b and id != merged { after.is_whole(id) }
   } by {
     stays_whole(before, after, id)
-  }
-}
-
-pub proof fn merging_honors_separations(
-  before: State,
-  after: State,
-  a: CellId,
-  b: CellId,
-  merged: CellId,
-) {
-  require before.honors_separations(),
-    not before.are_separated(a, b),
-    not before.is_inhabited(merged)
-  require after.has_merged(before, a, b, merged), identical(after.separations, before.separations)
-  claim after.honors_separations()
-
-  prove every id: EditId {
-    if before.separations.row(id) is some(separation) { after.holds_apart(separation.groups) }
-  } by {
-    prove not before.parts(id, a, b)
   }
 }
 
@@ -108,18 +80,11 @@ pub proof fn one_more_cell(
   require was.has_made(before, pieces[..created.size], created, ended)
   require after.has_added(was, made, pieces[created.size]), after.is_current(made)
   claim after.has_made(before, pieces[..created.size + 1], created + [made], ended)
-
-  prove not created.has(made) and not before.knows(made)
-  prove was.knows_every_home()
-  prove after.holds_just(made, pieces[created.size])
-  prove every i, id in created { after.holds_just(id, pieces[i]) }
 }
 
 proof fn piece_is_whole(state: State, id: CellId, piece: [FragmentId]) {
   require state.is_current(id), state.holds_just(id, piece), state.is_piece(piece)
   claim state.is_whole(id)
-
-  prove state.home(piece[0]) == id
 }
 
 // A region's piece is one of the State's too, if the region has all the joined links that touch it.
@@ -148,12 +113,7 @@ pub proof fn loading_makes_cells_whole(
     after.has_made(before, pieces, created, none)
   claim after.has_whole_cells()
 
-  prove every i, id in created { after.is_whole(id) } by {
-    piece_is_real(after, whole, pieces[i])
-    piece_is_whole(after, id, pieces[i])
-  }
-
-  prove every id: CellId { created.has(id) or not after.is_inhabited(id) }
+  prove every i, id in created { after.is_whole(id) } by { piece_is_real(after, whole, pieces[i]) }
 }
 
 pub proof fn splitting_keeps_cells_whole(
@@ -187,7 +147,6 @@ pub proof fn splitting_keeps_cells_whole(
 
   prove before.is_whole(cell) and before.knows_every_home()
   prove every i, id in created { after.is_whole(id) } by {
-    prove every fragment in pieces[i] { before.home(fragment) == cell }
     piece_is_real(after, rest, pieces[i])
     piece_is_whole(after, id, pieces[i])
   }
@@ -197,7 +156,6 @@ pub proof fn splitting_keeps_cells_whole(
   }
 
   prove created.has(cell) or not after.is_inhabited(cell)
-  prove after.is_whole(cell)
   prove every id: CellId {
     if id != cell and not created.has(id) { after.is_whole(id) }
   } by {

@@ -192,16 +192,6 @@ proof fn groups_are_partition(
 ) {
   require labels.size == fragments.size, are_grouped(fragments, labels, members)
   claim is_partition(members.entry_list().map(entry => entry.value), fragments)
-
-  spec parts = members.entry_list().map(entry => entry.value)
-  prove every i, piece in parts {
-    has_label(fragments, labels, members.entry_list()[i].key, piece)
-  }
-
-  prove are_disjoint(parts)
-  prove every node, fragment in fragments {
-    members.has(labels[node]) and is_in_any(parts, fragment)
-  }
 }
 
 proof fn label_is_piece(

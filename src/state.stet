@@ -92,6 +92,7 @@ pub const database = saved_state.Database<State>.new()
 
 pub State is saved_state.Stored {
   fn rules(before: State, after: State, edit tx: saved_state.Tx) {
+    // The claim on `check` starts from this.
     proved require tx.skips_proof or after.is_draft_of(before)
 
     consistency.check(before, after, edit tx)
@@ -137,10 +138,6 @@ fn State.add_links(edit self, volume: Volume) -> List<Bond> {
 
   var bonds = List<Bond>()
   for ends, score in volume.links {
-    invariant every link: Pair {
-      @is_joined(link) == ((old self).is_joined(link) or region.has_bond(bonds, link))
-    }
-
     is_joined = score >= volume.threshold
     @links.insert(ends, Link { score, is_joined })
     if is_joined { bonds.push(Bond { ends, score }) }
@@ -281,11 +278,6 @@ pub fn State.split_cell(edit self, id: CellId, pieces: [List<FragmentId>]) -> Li
 
   var created = List<CellId>()
   for index, piece in pieces {
-    invariant @only_new_cells_gain(old self)
-    invariant if (old self).knows_every_home() and region.are_disjoint(pieces) {
-      @has_made(old self, pieces[..index], created, id)
-    }
-
     (hue, makeup) = if index == largest {
       (kept, Makeup { base: id, lost: (pieces[..index] + pieces[index + 1..]).flat_map(it => it) })
     } else {

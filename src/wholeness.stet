@@ -8,8 +8,6 @@ fn keeps_cells_whole(before: State, after: State, moved: [FragmentId]) -> Bool {
 
   prove every id: CellId {
     if is_untouched(before, after, id) and before.is_whole(id) { after.is_whole(id) }
-  } by {
-    stays_whole(before, after, id)
   }
 
   touched_cells(before, after, moved).all(id => is_whole(after, id))
@@ -59,8 +57,6 @@ fn is_whole(state: State, id: CellId) -> Bool {
   reached = reach(state, start)
   if cell.size != members.size or reached != Set.of(members) { return false }
   prove every fragment: FragmentId { reached.has(fragment) == (state.home(fragment) == id) }
-  prove state.is_closed(id)
-  prove state.is_connected(id)
   true
 }
 
@@ -77,7 +73,6 @@ fn reach(state: State, start: FragmentId) -> Set<FragmentId> {
 
   var reached = Set.of([start]), waiting: List<FragmentId> = [start]
   while waiting.pop() is some(fragment) {
-    invariant reached.has(start) and hangs_on(state, reached, start)
     invariant every next in waiting { reached.has(next) }
     invariant every done: FragmentId {
       if reached.has(done) and not waiting.has(done) { has_neighbors(state, reached, done) }
@@ -128,10 +123,6 @@ fn neighbors(state: State, fragment: FragmentId) -> List<FragmentId> {
   claim every other: FragmentId { result.has(other) == are_neighbors(state, fragment, other) }
 
   joined = state.joined_at(fragment)
-  prove every other: FragmentId {
-    are_neighbors(state, fragment, other)
-      == (joined.has((fragment, other)) or joined.has((other, fragment)))
-  }
 
   joined.map(ends => if ends.0 == fragment { ends.1 } else { ends.0 })
 }
