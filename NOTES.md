@@ -30,11 +30,15 @@
 - Of several equally weak cuts, a split takes the one nearest to its first group.
 - A split's marks may be in several cells. Only a cell with marks of both groups is cut, and if
   there's none, the separation is still made. A cut can leave more than two cells.
+- A split numbers its new cells in order of the cells that they came from, and then of their lowest
+  fragments.
 - A separation holds apart just the fragments that it marks, and not the whole cells that it made.
   It binds its own researcher too.
 - A merged cell keeps the color of the larger of the two, or in a tie the older. After a split, the
   largest piece keeps it, or in a tie the one with the lowest fragment. There are 360 colors, so
   cells can share one.
+- Nobody is shown an edit while it's `uncertain`. If the disk recovers, the edit is dropped, and the
+  next one takes its number and its new identities.
 - A data folder keeps its first volume. The server exits with 2 if `--volume` differs from it in any
   byte, or if the file gives a link twice, links a fragment to itself or has a threshold of 0. If
   there are several thresholds, the last applies to every link.

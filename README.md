@@ -83,18 +83,42 @@ A volume can have 100,000 fragments and 500,000 links, in a file of 64 MB, and t
 
 ## What's proved
 
-- Given some fragments and links, the pieces that are found are exactly the connected ones (pieces.stet).
-- A cut has the two groups on opposite sides, and no other division of the cell's fragments that does so cuts a lower total score (cut.stet). That's checked on every split, and what's proved is that the check is enough. That a cut is always found is only tested.
-- Given the cells that a separation's marks are in, it stops a merge exactly when that would bring the two groups together (separation.stet). Finding the separations and those cells is only tested.
+validity.stet defines these rules, in terms of the stored rows.
+
+**What the edits do** (edits.stet, and `load` in state.stet)
+- After the volume is loaded into an empty folder, and after every merge, split and withdrawal, each fragment is in one current cell, which is connected and is joined to no other. No cell has both sides of a standing separation.
+- A split separates just the fragments that its targets stand for. It severs just the links that it lists, its total is the sum of their stored scores, and no other links that would disconnect the groups have a lower total. The search for that cut isn't proved: its answer is checked on every split, and the check is proved to be enough. That a valid split is accepted, and a cut is always found, is only tested.
+- Two fragments in different cells are refused a merge exactly when a separation has a side in each cell. A merge joins a fragment that one target stands for to one that the other does, even if they're outdated. Which link it picks for a cell, and that such a merge is accepted, are only tested.
+- A withdrawal is accepted exactly when the separation stands and is that researcher's.
+- An outdated cell is traced to exactly the cells that its fragments are in now (state.stet).
+
+**Whatever is saved** (consistency.stet). Every change is checked before it's saved, including one that a later command makes. The checks read only the rows near the change, and what's proved is that this is enough for the whole volume. If a change passes them:
+- The rules above about cells and separations still hold, and no fragment is lost.
+- A current cell's identity stands for just the fragments in it. Every identity keeps its fragments and its color, and an outdated one never becomes current again.
+- A separation stays as it is, unless the edit is its own researcher's withdrawal of it.
+- The edit's OLD and NEW are just the cells that it ended and made.
+
+So these last three are checked on every change, and it's only tested that today's edits pass those checks. The proofs start from an empty folder, and take the store's word for its tables and indexes. Rows aren't checked again when a folder is opened, so they say nothing of a wrong one that an older build saved.
+
+**Viewers and colors**
 - Given an edit, a viewer is due a notice exactly when it ends a cell in their view. They then view the new cells in place of the old, and lose no others (viewer.stet). Delivering the notices is only tested.
-- The hue that's chosen for a split-off piece is at least 60 degrees from the one that the largest piece keeps (colors.stet).
+- The hue that's chosen for a split-off piece is at least 60 degrees from the one that the largest piece keeps (colors.stet). That each piece is given the right one is only tested.
 
-These are **checked before each change is saved** (consistency.stet): every fragment is in one current cell, each cell is connected and joined to no other, no cell has both sides of a separation, only its researcher withdraws a separation, and no cell's color, fragments or history is ever changed.
+## What's only checked or tested
 
-The rest is **only tested.** That includes reading the volume and the requests, passing the stored links to the proved code and saving its answers, tracing outdated cells, sign-in, the order of notices, and that edits survive a crash. Random edits are compared with a model that tries every cut (model.tests), races and disk faults are simulated (main.tests), and test/largest.stet runs the built server on the largest volume.
+These are **checked before each save, with no proof:** a cell's size, and the edits that it names as making and ending it; that past edits never change; and that each change has one edit, which lists just the links and the separation that changed (audit.stet).
+
+The rest is **only tested.** That includes reading the volume and the requests, the threshold, passing a request and its researcher to the right edit, writing replies, how ties are broken, sign-in, that no token is logged or saved, the order of notices, and that edits survive a crash.
+
+- model.tests predicts every reply in full, apart from the colors that the server is free to choose, on random volumes of up to 10 fragments. It finds a cut by trying them all.
+- sessions.tests holds the real main to that model, with three viewers, reconnections and restarts.
+- state.tests breaks each rule on purpose, to see that the change is refused.
+- main.tests simulates races, disk faults and a full server, and test/largest.stet runs the built server on the largest volume.
 
 ## The code
 
 - main.stet loads the volume (volume.stet) and listens. talk.stet handles a connection, with protocol.stet, replies.stet and refusal.stet for its lines.
 - edits.stet and queries.stet carry out requests on the tables in state.stet. Nothing in them waits.
-- region.stet turns a cell into a graph for pieces.stet and cut.stet, whose cuts come from flow.stet.
+- cutting.stet reads a cell's links, and region.stet turns them into a graph for pieces.stet and cut.stet, whose cuts come from flow.stet.
+- consistency.stet checks each change, with wholeness.stet, identity.stet and audit.stet. changes.stet finds the rows to check.
+- validity.stet and reasons.stet have the definitions and lemmas for the proofs, and never run.
