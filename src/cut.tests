@@ -33,6 +33,16 @@ test "a long chain is cut at its weakest edge" {
   expect weakest(marks, edges).count(is_first => is_first) == 777
 }
 
+test "a tapering branch with a spine at each node is cut at its thin end, in good time" {
+  set_time_limit(30s)
+  var marks = List.filled(100_000, Mark.unmarked)
+  marks[0] = :first
+  marks[49_999] = :second
+  branch = List.filled_by(49_999, a => Edge { a, b: a + 1, weight: u32(500_000 + a) })
+  spines = List.filled_by(50_000, a => Edge { a, b: 50_000 + a, weight: 700_000 })
+  expect weakest(marks, branch + spines).count(is_first => is_first) == 2
+}
+
 test "a larger graph is cut where the library's maximum flow cuts it" (seed: u32) {
   var rng = random.new(seed), edges = List<Edge>()
   (size, reach) = (2 + rng.below(80), 1 + rng.below(20))
