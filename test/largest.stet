@@ -6,6 +6,7 @@ import io
 import net
 import random
 import settings
+import ./client { check, connect, is_listening, receive, send, start_server }
 
 const fragment_count = 100_000
 const link_count = 500_000
@@ -24,44 +25,6 @@ fn volume() -> Text {
 
   for b in 10..10 + link_count - links { text.add("link 0 {b} 0\n") }
   text
-}
-
-fn start_server(port: net.Port, file: Str) -> exec.Child {
-  program = Env.get("PROGRAM") else panic("PROGRAM isn't set")
-  arguments: List<Text> = ["--listen", "127.0.0.1:{port}", "--data", "data", "--volume", file]
-  options = exec.Start {
-    output: :pipe,
-    error: :inherit,
-    settings: [exec.EnvVar { name: "RESEARCHERS", value: "ann:ann-0123456789abcdef" }],
-  }
-
-  :started(server) =
-    exec.start(exec.any_program(program, arguments), options) else panic("the server didn't start")
-  server
-}
-
-fn is_listening(server: exec.Child) -> Bool { Exec.stream(server, :output)?.next() is not none }
-
-fn connect(port: net.Port) -> net.Conn {
-  client = net.connect("127.0.0.1", port)
-  check(send(client, "HELLO ann-0123456789abcdef"), "OK ann")
-  client
-}
-
-// The server never has a second line on its way here.
-fn receive(client: net.Conn) -> Text {
-  var line = List<u8>()
-  while not line.ends_with("\n") { line.extend(client.next() else panic("the server hung up")) }
-  line.utf8_lossy().trim_end()
-}
-
-fn send(client: net.Conn, line: Str) -> Text {
-  client.add("{line}\n".bytes)
-  receive(client)
-}
-
-fn check(reply: Str, part: Str) {
-  if not reply.contains(part) { panic("expected {part} in {reply.first_bytes(300)}") }
 }
 
 fn main() {
