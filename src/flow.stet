@@ -21,8 +21,17 @@ type Network {
   // At most the number of arcs with room from a node to the goal. It's marks.size if there's no
   // way.
   heights: List<Int> = [],
-  waiting: Heap<(Int, Size)> = Heap(),  // The height of each node with excess that has a way.
-  relabel_work: Int = 0,                // The arcs that were read since the heights were exact.
+
+  // These start afresh whenever the heights are measured.
+  measured: List<Int> = [],      // The heights as they were then.
+  exits_tried: List<Size> = [],  // How many each node is done with, at its present height.
+  relabel_work: Int = 0,         // The arcs that have been read to raise nodes.
+
+  // A node that has excess and a way is waiting, by its height, unless it has been raised by more
+  // than max_rise. It's then set aside.
+  waiting: Heap<(Int, Size)> = Heap(),
+  set_aside: List<Size> = [],
+  max_rise: Int = 1,
 }
 
 pub fn maximum(marks: [Mark], edges: [Edge]) -> Flow {
@@ -72,42 +81,67 @@ fn Network.send(edit self, arc: Size, amount: Int) {
 
 // Moves all the excess that can get there to a group. The highest goes first, so that it gathers
 // into one wave as it runs along a cell.
+//
+// Excess that's cut off goes back and forth, a step higher each time, until the heights are
+// measured again. It's set aside as it rises, so that the rest can move on, and one measurement
+// finds all that has been cut off.
 fn Network.drain_to(edit self, goal: Mark) {
   @measure_heights(goal)
-  while @waiting.pop(is_higher) is some((_, node)) {
-    @discharge(node)
+  loop {
+    while @waiting.pop(is_higher) is some((_, node)) {
+      @discharge(node)
+      if @relabel_work > @marks.size + @arcs.size { @measure_heights(goal) }
+    }
 
-    // Excess that's cut off would otherwise go back and forth, a step higher each time.
-    if @relabel_work > @marks.size + @arcs.size { @measure_heights(goal) }
+    if @set_aside.is_empty() { return }
+    @max_rise *= 2
+    for node in replace(edit @set_aside, []) { @wake(node) }
   }
 }
 
 fn is_higher(a: (Int, Size), b: (Int, Size)) -> Bool { a > b }
 
 // Sends a node's excess downhill. If some is left, it raises the node to try again.
+//
+// It goes through the exits twice, and the first time avoids nodes that have been raised. Otherwise
+// a wave that could go on would keep running back along the whole way that it came.
 fn Network.discharge(edit self, node: Size) {
-  var lowest_exit: Int = @marks.size
-  for i in 0..@exits[node].size {
-    arc = @exits[node][i]
+  exit_count = @exits[node].size
+  for tried in @exits_tried[node]..2 * exit_count {
+    arc = @exits[node][tried % exit_count]
     Arc { to, room } = @arcs[arc]
-    if room == 0 { continue }
-    if @heights[to] >= @heights[node] {
-      lowest_exit = min(lowest_exit, @heights[to])
-      continue
-    }
+    if room == 0 or @heights[to] >= @heights[node] { continue }
+
+    was_raised = @heights[to] > @measured[to]
+    if was_raised and tried < exit_count { continue }
 
     if @excess[to] == 0 { @wake(to) }
     @send(arc, min(room, @excess[node]))
+    @exits_tried[node] = tried
     if @excess[node] == 0 { return }
   }
 
-  @relabel_work += @exits[node].size
-  @heights[node] = min(lowest_exit + 1, @marks.size)
+  @raise(node)
   @wake(node)
 }
 
+// Puts a node just above its lowest exit that has room.
+fn Network.raise(edit self, node: Size) {
+  var height: Int = @marks.size
+  for arc in @exits[node] {
+    if @arcs[arc].room > 0 { height = min(height, @heights[@arcs[arc].to] + 1) }
+  }
+
+  @heights[node] = height
+  @exits_tried[node] = 0
+  @relabel_work += @exits[node].size
+}
+
 fn Network.wake(edit self, node: Size) {
-  if @marks[node] is :unmarked and @heights[node] < @marks.size {
+  if @marks[node] is not :unmarked or @heights[node] == @marks.size { return }
+  if @heights[node] - @measured[node] > @max_rise {
+    @set_aside.push(node)
+  } else {
     @waiting.push((@heights[node], node), is_higher)
   }
 }
@@ -115,9 +149,6 @@ fn Network.wake(edit self, node: Size) {
 // Makes the heights exact, by searching outward from the goal.
 fn Network.measure_heights(edit self, goal: Mark) {
   @heights = List.filled(@marks.size, @marks.size)
-  @waiting = Heap()
-  @relabel_work = 0
-
   var queue = Deque<Size>()
   for node in 0..@marks.size {
     if @marks[node] != goal { continue }
@@ -126,7 +157,6 @@ fn Network.measure_heights(edit self, goal: Mark) {
   }
 
   while queue.pop_front() is some(node) {
-    if @excess[node] > 0 { @wake(node) }
     for arc in @exits[node] {
       from = @arcs[arc].to
       is_new = @marks[from] is :unmarked and @heights[from] == @marks.size
@@ -135,5 +165,15 @@ fn Network.measure_heights(edit self, goal: Mark) {
         queue.push_back(from)
       }
     }
+  }
+
+  @measured = @heights
+  @exits_tried = List.filled(@marks.size, 0)
+  @relabel_work = 0
+  @waiting = Heap()
+  @set_aside = []
+  @max_rise = 1
+  for node in 0..@marks.size {
+    if @excess[node] > 0 { @wake(node) }
   }
 }
