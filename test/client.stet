@@ -2,9 +2,18 @@
 import exec
 import net
 
+pub fn data_folder(port: net.Port) -> Path { "data-{port}" }
+
 pub fn start_server(port: net.Port, file: Str) -> exec.Child {
   program = Env.get("PROGRAM") else panic("PROGRAM isn't set")
-  arguments: List<Text> = ["--listen", "127.0.0.1:{port}", "--data", "data", "--volume", file]
+  arguments: List<Text> = [
+    "--listen",
+    "127.0.0.1:{port}",
+    "--data",
+    "{data_folder(port)}",
+    "--volume",
+    file,
+  ]
   options = exec.Start {
     output: :pipe,
     error: :inherit,

@@ -59,7 +59,7 @@ fn is_split_in_time(port: net.Port, groups: Str) -> Bool {
   }
 
   _ = exec.stop(server, :kill, 10s)
-  io.remove_tree("data")
+  io.remove_tree(client.data_folder(port))
   check(reply else return false, "OK 1 ann split c1 ")
   true
 }
@@ -69,12 +69,12 @@ fn main() -> u8 {
   var rng = random.new(1), late = List<Text>()
   for shape in Shape.all {
     io.save("volume.txt", volume(shape, edit rng))
-    for groups in [
-      "0 {fragment_count - 1}",
-      "0 1",
-      scattered_groups(500 + rng.below(4_500), edit rng),
-    ] {
-      if not is_split_in_time(port, groups) { late.push("{shape.name} {groups.first_bytes(12)}") }
+    scattered = scattered_groups(500 + rng.below(4_500), edit rng)
+    splits: List<Text> = ["0 {fragment_count - 1}", "0 1", scattered]
+    in_time =
+      tasks.map_index(splits.size, i => is_split_in_time(net.Port(Int(port) + i), splits[i]))
+    for i, groups in splits {
+      if not in_time[i] { late.push("{shape.name} {groups.first_bytes(12)}") }
     }
   }
 
