@@ -1,6 +1,6 @@
-// These tests break each rule in consistency.stet and audit.stet on purpose, which the commands
+// Most of these tests break a rule in consistency.stet or audit.stet on purpose, which the commands
 // never do.
-import ./helpers { broken_rule, sample_after }
+import ./helpers { broken_rule, sample_after, send }
 
 // Starts from c2 (8, 9), c3 (10), c4 (1 to 4) and c5 (5 to 7), with 1 separated from 7 by ann.
 fn rule_broken_by(make_edit: fn(edit State)) -> Text {
@@ -217,4 +217,27 @@ test "a change is recorded once, under the next number" {
   ] {
     expect rule.contains("says what it did")
   }
+}
+
+// ## The cost of tracing
+
+// The number of rows and fragments that are read to recall a cell's members.
+fn items_read_for(state: State, id: CellId) -> Int {
+  makeup = state.makeups.get(id) else panic("no such cell")
+  earlier = if makeup.base is some(base) { items_read_for(state, base) } else { 0 }
+  earlier + 1 + makeup.gained.size + makeup.lost.size
+}
+
+test "a cell that has been merged and split many times is still quick to trace" {
+  var state = sample_after([])
+  for round in 0..100 {
+    for line in ["MERGE 1 8", "SPLIT 1 8", "WITHDRAW {3 * round + 2}"] {
+      expect send(edit state, line).starts_with("OK ")
+    }
+  }
+
+  id = state.cell_of(FragmentId(1))
+  expect send(edit state, "MERGE 1 10").starts_with("OK ")
+  expect send(edit state, "FRAGMENTS c{id}") == "OK 1,2,3,4,5,6,7"
+  expect items_read_for(state, id) <= 28
 }
