@@ -1,6 +1,7 @@
 // Most of these tests break a rule in consistency.stet or audit.stet on purpose, which the commands
 // never do.
-import ./helpers { broken_rule, sample_after, send }
+import random
+import ./helpers { broken_rule, sample_after, send, state_from }
 
 // Starts from c2 (8, 9), c3 (10), c4 (1 to 4) and c5 (5 to 7), with 1 separated from 7 by ann.
 fn rule_broken_by(make_edit: fn(edit State)) -> Text {
@@ -240,4 +241,28 @@ test "a cell that has been merged and split many times is still quick to trace" 
   expect send(edit state, "MERGE 1 10").starts_with("OK ")
   expect send(edit state, "FRAGMENTS c{id}") == "OK 1,2,3,4,5,6,7"
   expect items_read_for(state, id) <= 28
+}
+
+test "whatever its history, a cell is traced in a time that depends only on its size" (seed: u32) {
+  set_time_limit(120s)
+  var rng = random.new(seed)
+  count = 2 + rng.below(40)
+  var state =
+    state_from(List.filled_by(count - 1, i => "link {rng.below(i + 1)} {i + 1} 0.5\n").join(""))
+  for _ in 0..60 {
+    command = if rng.below(2) == 0 { "MERGE" } else { "SPLIT" }
+    number = state.next_edit()
+    _ = send(edit state, "{command} {rng.below(count)} {rng.below(count)}")
+    _ = send(edit state, "WITHDRAW {number}")
+  }
+
+  expect state.cells.size() > 1
+  for (id, cell) in state.cells.all().to_list() {
+    expect items_read_for(state, id) <= 4 * cell.size
+  }
+}
+
+test "a small change to a large cell is saved as a difference" {
+  state = sample_after(["MERGE 1 10"])
+  expect state.makeups.get(CellId(4)) == Makeup { base: CellId(1), gained: fragments([10]) }
 }
