@@ -16,6 +16,10 @@ part cutting, validity
 // A merge reads every separation near it, so one researcher's mustn't grow without limit.
 const max_marks_per_researcher = 1_000_000
 
+// Other edits wait while an outdated cell is recalled, so that reads at most this many rows and
+// moves for each of its fragments.
+const max_reads_per_fragment = 4
+
 // Only a joined link holds a cell together. The others record that two fragments touch.
 pub data Link { score: Score, is_joined: Bool }
 pub data LinkIndexes { ends: store.Index<FragmentId> }
@@ -45,7 +49,8 @@ pub CellIndexes is store.Indexes<CellId, Cell> {
 }
 
 // A cell's fragments, as a difference from an earlier cell's. Most edits move a few fragments into
-// or out of a large cell, so this keeps the history small.
+// or out of a large cell, so this keeps the history small. Once the differences have piled up, the
+// next cell is listed in full.
 pub data Makeup { base: CellId? = none, gained: List<FragmentId> = [], lost: List<FragmentId> = [] }
 
 pub data Edit { researcher: Text, action: Action, retired: List<CellId>, created: List<CellId> }
@@ -306,10 +311,25 @@ fn State.add_cell(edit self, cell: Cell, fragments: [FragmentId], take makeup: M
 
   id = @next_cell()
   @cells.insert(id, cell)
-  @makeups.insert(id, makeup)
+  is_brief = @is_read_within(makeup, max_reads_per_fragment * fragments.size)
+  @makeups.insert(id, if is_brief { makeup } else { Makeup { gained: fragments } })
   for fragment in fragments { @fragments.put(fragment, Fragment { cell: id }) }
   id
 }
+
+// Whether a makeup and those that it's based on have no more than this many rows and moves.
+fn State.is_read_within(self, makeup: Makeup, max_reads: Int) -> Bool {
+  var reads = makeup.reads(), next = makeup.base
+  while reads <= max_reads and next is some(base) {
+    earlier = @makeups.get(base) else panic("every cell has a makeup")
+    reads += earlier.reads()
+    next = earlier.base
+  }
+
+  reads <= max_reads
+}
+
+fn Makeup.reads(self) -> Int { 1 + @gained.size + @lost.size }
 
 fn State.retire(edit self, id: CellId) {
   @cells.put(id, Cell { ..@cell(id), ended_by: @next_edit() })
