@@ -12,12 +12,7 @@ part identity, wholeness
 
 pub fn check(before: State, after: State, edit tx: saved_state.Tx) {
   claim if tx.broken_rule is none and after.is_draft_of(before) and before.is_valid() {
-    after.is_valid()
-      and after.keeps_fragments(before)
-      and after.keeps_cells(before)
-      and after.keeps_meanings(before)
-      and after.keeps_separations(before)
-      and after.reports_cells(before)
+    after.may_follow(before)
   }
 
   tx.guard_rule("a fragment always belongs to a cell", keeps_fragments(before, after))

@@ -38,6 +38,15 @@ fn merge(edit state: State, researcher: Str, a: Target, b: Target) -> Edit {
         or ((old state).stands_for(a, ends.1) and (old state).stands_for(b, ends.0)))
   }
 
+  // It never leaves a part of either target behind, as it would by guessing at a split cell.
+  claim if succeeds and (old state).is_valid() {
+    result.created is [made] and every fragment: FragmentId {
+      if (old state).stands_for(a, fragment) or (old state).stands_for(b, fragment) {
+        state.home(fragment) == made
+      }
+    }
+  }
+
   // Nothing but a separation stops the merge of two fragments that are in different cells.
   claim if (old state).is_valid() and a is :fragment(x) and b is :fragment(y) {
     if (old state).home(x) is some(one) and (old state).home(y) is some(other) and one != other {

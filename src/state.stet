@@ -97,8 +97,12 @@ pub const database = saved_state.Database<State>.new()
 
 pub State is saved_state.Stored {
   fn rules(before: State, after: State, edit tx: saved_state.Tx) {
-    // The claim on `check` starts from this.
+    // The claim starts from this.
     proved require tx.skips_proof or after.is_draft_of(before)
+
+    claim if tx.broken_rule is none and after.is_draft_of(before) and before.is_valid() {
+      after.may_follow(before)
+    }
 
     consistency.check(before, after, edit tx)
   }
@@ -176,11 +180,7 @@ pub fn State.current_cells(self) -> List<CellId> { @cells.all_by(it => it.curren
 
 // Returns the fragments that a target stands for, in ascending order.
 pub fn State.fragments_of(self, target: Target) -> List<FragmentId> fails Refusal {
-  claim succeeds == match target {
-    :fragment(id) => @home(id) is not none
-    :cell(id) => @knows(id)
-  }
-
+  claim succeeds == @has_target(target)
   claim if succeeds and @has_true_history() {
     every fragment: FragmentId { result.has(fragment) == @stands_for(target, fragment) }
   }
@@ -197,6 +197,12 @@ pub fn State.fragments_of(self, target: Target) -> List<FragmentId> fails Refusa
 // Returns the cells that a target's fragments are in now. That's exact, where following the edits
 // from cell to cell would also lead to pieces that have none of them.
 pub fn State.trace(self, target: Target) -> List<CellId> fails Refusal {
+  claim if @has_target(target) and @has_true_history() {
+    succeeds == every fragment: FragmentId {
+      if @stands_for(target, fragment) { @home(fragment) is not none }
+    }
+  }
+
   claim if succeeds and @has_true_history() {
     every id: CellId {
       result.has(id)

@@ -6,6 +6,16 @@ pub spec fn State.is_valid(self) -> Bool {
   @has_whole_cells() and @has_true_history() and @honors_separations()
 }
 
+// What has to be true of every change that's saved.
+pub spec fn State.may_follow(self, before: State) -> Bool {
+  @is_valid()
+    and @keeps_fragments(before)
+    and @keeps_cells(before)
+    and @keeps_meanings(before)
+    and @keeps_separations(before)
+    and @reports_cells(before)
+}
+
 pub proof fn new_state_is_valid() { claim State {}.is_valid() and State {}.is_blank() }
 
 // Whether one change to the store has led from `before` to this State.
@@ -161,6 +171,13 @@ pub spec fn State.means(self, id: CellId, fragment: FragmentId) -> Bool {
   if makeup.gained.has(fragment) { return true }
   if makeup.lost.has(fragment) { return false }
   makeup.base is some(base) and base < id and @means(base, fragment)
+}
+
+pub spec fn State.has_target(self, target: Target) -> Bool {
+  match target {
+    :fragment(id) => @home(id) is not none
+    :cell(id) => @knows(id)
+  }
 }
 
 pub spec fn State.stands_for(self, target: Target, fragment: FragmentId) -> Bool {

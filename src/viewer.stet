@@ -12,7 +12,13 @@ pub fn Viewer.new(edits_seen: Size) -> Viewer { Viewer { edits_seen } }
 
 pub fn Viewer.next_edit(self) -> EditId { EditId(@edits_seen + 1) }
 
-pub fn Viewer.watch(edit self, cells: [CellId]) { @cells.extend(cells) }
+pub fn Viewer.watch(edit self, cells: [CellId]) {
+  claim every cell: CellId {
+    @cells.has(cell) == ((old @cells).has(cell) or cells.has(cell))
+  }
+
+  @cells.extend(cells)
+}
 
 pub fn Viewer.unwatch(edit self, cells: [CellId]) {
   claim every cell: CellId {
