@@ -15,6 +15,10 @@ pub fn check(before: State, after: State, edit tx: saved_state.Tx) {
     after.may_follow(before)
   }
 
+  // The first load needs no edit, so a later change mustn't be able to pass for it.
+  is_same_volume = before.volume_digest is none or after.volume_digest == before.volume_digest
+  tx.guard_rule("a folder keeps its first volume", is_same_volume)
+
   tx.guard_rule("a fragment always belongs to a cell", keeps_fragments(before, after))
 
   moved = changes.keys(before.fragments, after.fragments).keys()

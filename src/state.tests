@@ -17,6 +17,13 @@ test "a fragment can't be removed" {
   expect rule_broken_by(state => state.fragments.remove(FragmentId(10))).contains("always belongs")
 }
 
+test "a folder can't forget or change which volume it has" {
+  digests: List<Text?> = [none, "other"]
+  for digest in digests {
+    expect rule_broken_by(state => state.volume_digest = digest).contains("first volume")
+  }
+}
+
 test "a cell can't be in two pieces, or be joined to another" {
   for rule in [
     rule_broken_by(state => _ = state.sever(ends(8, 9))),

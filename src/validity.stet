@@ -9,6 +9,7 @@ pub spec fn State.is_valid(self) -> Bool {
 // What has to be true of every change that's saved.
 pub spec fn State.may_follow(self, before: State) -> Bool {
   @is_valid()
+    and (before.volume_digest is none or @volume_digest == before.volume_digest)
     and @keeps_fragments(before)
     and @keeps_cells(before)
     and @keeps_meanings(before)
