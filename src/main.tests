@@ -192,6 +192,15 @@ test "a viewer follows a cell through merges and splits, and isn't told of other
   })
 }
 
+test "a viewer isn't told of a split that has nothing left to cut" {
+  with_server(() => {
+    _ = send("bo", "SPLIT 2 4")
+    _ = send("bo", "WATCH c1")
+    expect send("ann", "SPLIT 1 7") == "OK 2 ann split - - - 0 1 7"
+    expect receive("bo") == ""
+  })
+}
+
 test "a viewer is told of its own edit once, before the reply" {
   with_server(() => {
     for cell in ["c2", "c3"] { _ = send("ann", "WATCH {cell}") }
@@ -292,9 +301,11 @@ test "viewers who start watching during edits all end up with the current cells"
       ])
     })[1]
 
+    // If both of bo's edits come first, ann's split has nothing left to cut, and ends no cell.
+    made = [1, 2, 3, 4].map(number => send("ann", "EDIT {number}"))
+    due = made.filter(reply => reply != "OK 3 ann split - - - 0 1 7")
     notices = receive("early")
-    expect notices.lines().map(line => line.first_bytes(9))
-      == ["CHANGED 1", "CHANGED 2", "CHANGED 3", "CHANGED 4"]
+    expect notices == due.map(reply => "CHANGED {reply.trim_prefix("OK ")}").join("\n")
 
     current = cells_shown(send("ann", "CELLS"))
     expect cells_shown("{early}\n{notices}") == current
