@@ -330,6 +330,17 @@ test "a viewer that stops reading holds up nobody, and then misses nothing" {
   })
 }
 
+test "an edit is finished, and its viewers are told, if its researcher hangs up as it's saved" {
+  with_server(() => {
+    _ = send("bo", "WATCH c2")
+    set_disk_fault(:slow(5s))
+    expect write_bytes("ann", "MERGE 9 10\n", 1s).bytes() == ""
+    close("ann")
+    wait(20s)
+    expect receive("bo") == "CHANGED 1 ann merge c2,c3 c4:#a23cf0:3 9-10"
+  })
+}
+
 test "nobody sees an edit that can't be saved" {
   with_server(() => {
     _ = send("bo", "WATCH c2")
@@ -380,12 +391,15 @@ test "whatever fails, a split happens whole or not at all, and is kept if anyone
   with_server(() => {
     _ = send("bo", "WATCH c1")
     (reply, notice) = simulate(() => tasks.all(() => send("ann", "SPLIT 1 7"), () => receive("bo")))
+    was_told = reply.starts_with("OK") or notice.starts_with("CHANGED")
+
+    // If its connection was reset, the split may still be on its way to the disk.
+    if not was_told { wait(10s) }
 
     sign_in("later", "cy")
     found = ["FIND c1", "LINKS 5", "SEPARATIONS 1"].map(line => send("later", line))
     was_saved = found == ["OK c4:#3cf06f:4,c5:#f03ca5:3", "OK 4:0.6:apart,6:0.9:joined", "OK 1:ann"]
     was_dropped = found == ["OK c1:#3cf06f:7", "OK 4:0.6:joined,6:0.9:joined", "OK -"]
-    was_told = reply.starts_with("OK") or notice.starts_with("CHANGED")
     expect (was_saved and reply != "ERR unsaved") or (was_dropped and not was_told)
   })
 }
