@@ -79,7 +79,9 @@ When an edit ends a cell that you're viewing, you get `CHANGED` and the edit, an
 
 A refused request changes nothing, apart from `uncertain`. Before the server hangs up, it may send `BYE` with `shutdown`, `full`, `idle` or `too-long`, which is for a line of over 64 KB.
 
-A volume can have 100,000 fragments and 500,000 links, in a file of 64 MB, and then needs about 350 MB of memory. Edits are made one at a time. One takes up to 0.1 s in a cell of 5,000 fragments, and 1 to 3 s in a cell of 100,000.
+A volume can have 100,000 fragments and 500,000 links, in a file of 64 MB, and then needs about 350 MB of memory. The history stays in memory too, and grows by a few hundred KB for an edit that moves or names tens of thousands of fragments. Once three quarters of the memory is used, merges and splits get `unsaved`.
+
+Edits are made one at a time, while queries go on. As measured, one takes up to 0.1 s in a cell of 5,000 fragments, and up to 3 s in a cell of 100,000. No limit enforces that.
 
 ## What's proved
 
@@ -87,13 +89,13 @@ validity.stet defines these rules, in terms of the stored rows.
 
 **What the edits do** (edits.stet, and `load` in state.stet)
 - After the volume is loaded into an empty folder, and after every merge, split and withdrawal, each fragment is in one current cell, which is connected and is joined to no other. No cell has both sides of a standing separation.
-- A split separates just the fragments that its targets stand for. It severs just the links that it lists, its total is the sum of their stored scores, and no other links that would disconnect the groups have a lower total. The search for that cut isn't proved: its answer is checked on every split, and the check is proved to be enough. That a valid split is accepted, and a cut is always found, is only tested.
-- Two fragments in different cells are refused a merge exactly when a separation has a side in each cell. A merge joins a fragment that one target stands for to one that the other does, even if they're outdated. Which link it picks for a cell, and that such a merge is accepted, are only tested.
+- A split separates just the fragments that its targets stand for. It severs just the links that it lists, its total is the sum of their stored scores, and no other links that would disconnect the groups have a lower total. The search for that cut isn't proved: its answer is checked on every split, and the check is proved to be enough. That a valid split is accepted, and a cut is always found in good time, is only tested.
+- Two fragments in different cells are refused a merge exactly when a separation has a side in each cell. A merge joins a fragment that one target stands for to one that the other does, even if they're outdated, and the new cell has all of both targets. Which link it picks for a cell, and that such a merge is accepted, are only tested.
 - A withdrawal is accepted exactly when the separation stands and is that researcher's.
 - An outdated cell is traced to exactly the cells that its fragments are in now (state.stet).
 
 **Whatever is saved** (consistency.stet). Every change is checked before it's saved, including one that a later command makes. The checks read only the rows near the change, and what's proved is that this is enough for the whole volume. If a change passes them:
-- The rules above about cells and separations still hold, and no fragment is lost.
+- The rules above about cells and separations still hold, no fragment is lost, and the folder still names the same volume.
 - A current cell's identity stands for just the fragments in it. Every identity keeps its fragments and its color, and an outdated one never becomes current again.
 - A separation stays as it is, unless the edit is its own researcher's withdrawal of it.
 - The edit's OLD and NEW are just the cells that it ended and made.
@@ -112,8 +114,8 @@ The rest is **only tested.** That includes reading the volume and the requests, 
 
 - model.tests predicts every reply in full, apart from the colors that the server is free to choose, on random volumes of up to 10 fragments. It finds a cut by trying them all.
 - sessions.tests holds the real main to that model, with three viewers, reconnections and restarts.
-- state.tests breaks each rule on purpose, to see that the change is refused.
-- main.tests simulates races, disk faults and a full server, and test/largest.stet runs the built server on the largest volume.
+- state.tests breaks each rule on purpose, to see that the change is refused. It also tests that a long history doesn't make a cell slow to trace.
+- main.tests simulates races, disk faults and a full server, and test/largest.stet runs the built server on the largest volume. test/shapes.stet times splits of the largest cells, in seven shapes.
 
 ## The code
 
