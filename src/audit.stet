@@ -57,10 +57,21 @@ fn lists_cells(before: State, after: State, id: EditId, entry: Edit) -> Bool {
 fn lists_links(before: State, after: State, entry: Edit) -> Bool {
   changed = changes.keys(before.links, after.links).keys().sorted()
   match entry.action {
-    :merge(ends) => changed == [ends] and after.links.get(ends)?.is_joined == true
+    :merge(ends) => changed == [ends]
+      and after.links.get(ends)?.is_joined == true
+      and has_earlier_link(before, ends, entry)
     :split(_, _, severed, total) =>
       severed == changed and total_severed(before, after, severed) == total
     :withdraw(_) => changed.is_empty()
+  }
+}
+
+// Whether a link is as this merge says that it found it.
+fn has_earlier_link(state: State, ends: Pair, merge: Edit) -> Bool {
+  earlier = merge.earlier_link else return false
+  match earlier {
+    :absent => not state.links.has(ends)
+    :apart(score) => state.links.get(ends) == Link { score, is_joined: false }
   }
 }
 

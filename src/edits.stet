@@ -60,13 +60,15 @@ fn merge(edit state: State, researcher: Str, a: Target, b: Target) -> Edit {
   check_separations(state, first, second)
 
   link = link_between(state, from, to)
+  earlier_link = state.earlier_link(link)
   state.join(link)
   merged = state.merge_cells(first, second)
   prove if (old state).is_valid() { state.has_whole_cells() and state.honors_separations() } by {
     reasons.merging_keeps_cells_whole(old state, state, first, second, link, merged)
   }
 
-  Edit { researcher, action: :merge(link), retired: [first, second].sorted(), created: [merged] }
+  retired = [first, second].sorted()
+  Edit { researcher, action: :merge(link), retired, created: [merged], earlier_link }
 }
 
 // If a cell has been split, there's no telling which piece the researcher meant.

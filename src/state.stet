@@ -53,7 +53,16 @@ pub CellIndexes is store.Indexes<CellId, Cell> {
 // next cell is listed in full.
 pub data Makeup { base: CellId? = none, gained: List<FragmentId> = [], lost: List<FragmentId> = [] }
 
-pub data Edit { researcher: Text, action: Action, retired: List<CellId>, created: List<CellId> }
+pub data Edit {
+  researcher: Text,
+  action: Action,
+  retired: List<CellId>,
+  created: List<CellId>,
+  earlier_link: EarlierLink? = none,  // Every merge has one, unless it's from before undos.
+}
+
+// A link as a merge found it.
+pub type EarlierLink = absent | apart(Score)
 
 pub type Action =
   | merge(link: Pair)
@@ -405,6 +414,11 @@ pub fn State.remove_separation(edit self, id: EditId) { @separations.remove(id) 
 
 // A researcher has seen that these belong together, which outweighs the software's score.
 pub fn State.join(edit self, ends: Pair) { @links.put(ends, Link { score: 1, is_joined: true }) }
+
+// Returns what a merge has to record of its link, before it joins it.
+pub fn State.earlier_link(self, ends: Pair) -> EarlierLink {
+  if @links.get(ends) is some(link) { :apart(link.score) } else { :absent }
+}
 
 // The link keeps its score, which is returned.
 pub fn State.sever(edit self, ends: Pair) -> Score {

@@ -65,6 +65,7 @@ fn merge_speck(edit state: State) -> Edit {
     action: :merge(ends(9, 10)),
     retired: [CellId(2), CellId(3)],
     created: [merged],
+    earlier_link: :absent,
   }
 }
 
@@ -207,6 +208,15 @@ test "an edit lists just the links that it changed, and a split their total" {
   expect is_misrecorded(split_branch, (state, _) => {
     state.links.put(ends(8, 9), Link { score: 0, is_joined: false })
   })
+}
+
+test "a merge records its link as it found it" {
+  expect sample_after(["MERGE 1 8"]).edits.get(EditId(1))?.earlier_link == :apart(0.4)
+
+  wrong: List<EarlierLink?> = [none, :apart(0), :apart(1)]
+  for earlier in wrong {
+    expect is_misrecorded(merge_speck, (_, entry) => entry.earlier_link = earlier)
+  }
 }
 
 test "a split leaves its researcher's separation, and a withdrawal removes one" {
