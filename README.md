@@ -48,6 +48,7 @@ A TARGET is a fragment, such as `7`, or a cell, such as `c4`. An identity always
 | `LINKS FRAGMENT` | Its links, each as `OTHER:SCORE:joined` or `OTHER:SCORE:apart`. |
 | `HISTORY CELL` | The cell, the edit that made it, and the edit that ended it, with `-` for none. |
 | `EDIT NUMBER` | That edit. |
+| `EDITS TARGET` | The merges and splits that joined or cut a link of its fragments, as `NUMBER:RESEARCHER`, oldest first. |
 | `SEPARATIONS TARGET` | The standing separations that mark its fragments, as `NUMBER:RESEARCHER`. |
 | `WATCH TARGET`, `UNWATCH TARGET` | Starts or stops viewing the cells that `FIND` would list. Those cells. |
 | `MERGE TARGET TARGET` | Joins two fragments, or else the strongest link between the targets. The edit. |

@@ -9,6 +9,7 @@ type Ends = (Int, Int)
 
 data Standing { number: Int, researcher: Text, first: List<Int>, second: List<Int> }
 data Cell { name: Text, fragments: List<Int>, color: Text, made_by: Text, ended_by: Text = "-" }
+data Edit { number: Int, researcher: Text, line: Text, links: List<Ends> }
 data Refused { reason: Text }
 
 pub type Model {
@@ -17,7 +18,7 @@ pub type Model {
   joined: Set<Ends> = Set(),
   cells: List<Cell> = [],  // Every cell that there has ever been, oldest first.
   separations: List<Standing> = [],
-  edits: List<Text> = [],
+  edits: List<Edit> = [],
 }
 
 // Makes the first cells, in the colors that the server's reply to CELLS gave them.
@@ -42,7 +43,11 @@ fn Model.respond(edit self, researcher: Str, request: Str, reply: Str) -> Text {
       cell = @cell(name)
       "{describe([cell])} {cell.made_by} {cell.ended_by}"
     }
-    ["EDIT", word] => @edits.get(number(word) - 1) else fail Refused { reason: "missing {word}" }
+    ["EDIT", word] => @past_edit(word).line
+    ["EDITS", target] => {
+      fragments = @meaning(target)
+      show_edits(@edits.filter(it => overlap(ends_of(it.links), fragments)))
+    }
     ["SEPARATIONS", target] => {
       fragments = @meaning(target)
       show_standing(@separations.filter(it => overlap(it.first + it.second, fragments)))
@@ -133,7 +138,7 @@ fn Model.merge(edit self, researcher: Str, a: Str, b: Str) -> Text {
   @joined.add(link)
   larger = if parts[1].fragments.size > parts[0].fragments.size { parts[1] } else { parts[0] }
   merged = @add_cell(whole, larger.color, @next_edit())
-  @record("{researcher} merge", parts, [merged], show_ends([link]))
+  @record(researcher, "merge", parts, [merged], [link], show_ends([link]))
 }
 
 fn Model.split(edit self, researcher: Str, a: Str, b: Str, reply: Str) -> Text {
@@ -164,7 +169,7 @@ fn Model.split(edit self, researcher: Str, a: Str, b: Str, reply: Str) -> Text {
   }
 
   cut = "{show_ends(severed)} {show_score(severed.sum(ends => @score(ends)))}"
-  @record("{researcher} split", broken, created, "{cut} {a} {b}")
+  @record(researcher, "split", broken, created, severed, "{cut} {a} {b}")
 }
 
 // Of several equally weak cuts, the nearest to the first group has the fewest fragments on its
@@ -191,23 +196,37 @@ fn Model.withdraw(edit self, researcher: Str, wanted: Int) -> Text {
   owner = @separations[index].researcher
   if owner != researcher { fail Refused { reason: "forbidden {owner}" } }
   _ = @separations.remove(index)
-  @record("{researcher} withdraw", [], [], "{wanted}")
+  @record(researcher, "withdraw", [], [], [], "{wanted}")
 }
 
 fn Model.next_edit(self) -> Text { "{@edits.size + 1}" }
 
-fn Model.record(edit self, title: Str, retired: [Cell], created: [Cell], details: Str) -> Text {
+fn Model.past_edit(self, word: Str) -> Edit {
+  @edits.get(number(word) - 1) else fail Refused { reason: "missing {word}" }
+}
+
+fn Model.record(
+  edit self,
+  researcher: Str,
+  kind: Str,
+  retired: [Cell],
+  created: [Cell],
+  links: [Ends],
+  details: Str,
+) -> Text {
   id = @next_edit()
   for edit cell in @cells {
     if retired.has(cell) { cell.ended_by = id }
   }
 
-  entry = "{id} {title} {names(retired)} {describe(created)} {details}"
-  @edits.push(entry)
-  entry
+  line = "{id} {researcher} {kind} {names(retired)} {describe(created)} {details}"
+  @edits.push(Edit { number: number(id), researcher, line, links })
+  line
 }
 
 fn ordered(a: Int, b: Int) -> Ends { (min(a, b), max(a, b)) }
+
+fn ends_of(links: [Ends]) -> List<Int> { links.map(it => it.0) + links.map(it => it.1) }
 
 fn overlap(a: [Int], b: [Int]) -> Bool { a.any(fragment => b.has(fragment)) }
 
@@ -230,6 +249,8 @@ fn show_ends(links: [Ends]) -> Text { show_list(links.map(((a, b)) => "{a}-{b}")
 fn show_standing(separations: [Standing]) -> Text {
   show_list(separations.map(it => "{it.number}:{it.researcher}"))
 }
+
+fn show_edits(edits: [Edit]) -> Text { show_list(edits.map(it => "{it.number}:{it.researcher}")) }
 
 fn show_score(millionths: Int) -> Text {
   var text = "{millionths / top_score}.{(millionths % top_score).zero_pad(6)}"
@@ -324,11 +345,11 @@ pub fn Model.any_edit(self, edit rng: random.Rng) -> Text {
 pub fn Model.every_query(self) -> List<Text> {
   var queries: List<Text> = ["CELLS"]
   for fragment in @fragments {
-    for word in ["FIND", "LINKS", "SEPARATIONS"] { queries.push("{word} {fragment}") }
+    for word in ["FIND", "LINKS", "EDITS", "SEPARATIONS"] { queries.push("{word} {fragment}") }
   }
 
   for cell in @cells {
-    for word in ["FIND", "FRAGMENTS", "HISTORY", "SEPARATIONS"] {
+    for word in ["FIND", "FRAGMENTS", "HISTORY", "EDITS", "SEPARATIONS"] {
       queries.push("{word} {cell.name}")
     }
   }

@@ -14,6 +14,7 @@ pub type Query =
   | links(FragmentId)
   | history(CellId)
   | past_edit(EditId)
+  | edits(Target)
   | separations(Target)
 
 pub type Command =
@@ -30,6 +31,7 @@ pub fn parse(line: [u8]) -> Request fails Refusal {
     ["LINKS", fragment] => :query(:links(parse_fragment(fragment)))
     ["HISTORY", cell] => :query(:history(parse_cell(cell)))
     ["EDIT", number] => :query(:past_edit(parse_edit(number)))
+    ["EDITS", target] => :query(:edits(parse_target(target)))
     ["SEPARATIONS", target] => :query(:separations(parse_target(target)))
     ["MERGE", a, b] => :command(:merge(parse_target(a), parse_target(b)))
     ["SPLIT", first, second] => :command(:split(parse_group(first), parse_group(second)))
@@ -42,8 +44,8 @@ pub fn parse(line: [u8]) -> Request fails Refusal {
 }
 
 fn is_command(word: Str) -> Bool {
-  word is "CELLS" | "FIND" | "FRAGMENTS" | "LINKS" | "HISTORY" | "EDIT" | "SEPARATIONS" | "MERGE"
-    | "SPLIT" | "WITHDRAW" | "WATCH" | "UNWATCH"
+  word is "CELLS" | "FIND" | "FRAGMENTS" | "LINKS" | "HISTORY" | "EDIT" | "EDITS" | "SEPARATIONS"
+    | "MERGE" | "SPLIT" | "WITHDRAW" | "WATCH" | "UNWATCH"
 }
 
 fn parse_fragment(word: Str) -> FragmentId { ids.parse_fragment(word) else fail Refusal.syntax }

@@ -26,6 +26,13 @@ pub fn run(state: State, query: Query) -> Text fails Refusal {
       if not state.edits.has(id) { fail Refusal.missing_edit(id) }
       replies.describe_edit(state, id)
     }
+    :edits(target) => {
+      found = state.edits_touching(state.fragments_of(target))
+      refusal.show_standing(found.map(id => Standing {
+        id,
+        researcher: state.past_edit(id).researcher,
+      }))
+    }
     :separations(target) => {
       found = state.separations_marking(state.fragments_of(target))
       refusal.show_standing(found.map(id => Standing {

@@ -17,3 +17,13 @@ test "the separations that mark a fragment or a cell are listed while they stand
   expect send(edit state, "SEPARATIONS 10") == "OK 2:ann"
   expect send(edit state, "SEPARATIONS c2") == "OK -"
 }
+
+test "the edits that joined or cut a target's links are listed once each, oldest first" {
+  var state = sample_after(["SPLIT 1,2 4", "MERGE 9 10", "SPLIT 1 10", "WITHDRAW 1"])
+  expect send(edit state, "MERGE 1 4", "bo").starts_with("OK 5 ")
+  expect send(edit state, each("EDITS 4", "EDITS c1")) == "OK 1:ann,5:bo"
+  expect send(edit state, "EDITS 1") == "OK 5:bo"
+  expect send(edit state, each("EDITS 10", "EDITS c2")) == "OK 2:ann"
+  expect send(edit state, "EDITS 8") == "OK -"
+  expect send(edit state, "EDITS c99") == "ERR missing c99"
+}

@@ -16,11 +16,11 @@ pub type Refusal =
   | quota                            // The researcher's separations would mark too many fragments.
   | forbidden(owner: Text)           // The separation is somebody else's.
 
-// A separation that stands, and whose it is.
+// A separation that stands, or an edit that hasn't been undone, and whose it is.
 pub data Standing { id: EditId, researcher: Text }
 
-pub fn show_standing(separations: [Standing]) -> Text {
-  ids.show_list(separations.map(it => "{it.id}:{it.researcher}"))
+pub fn show_standing(standing: [Standing]) -> Text {
+  ids.show_list(standing.map(it => "{it.id}:{it.researcher}"))
 }
 
 pub fn Refusal.reply(self) -> Text {

@@ -69,6 +69,23 @@ pub type Action =
   | split(first: List<Target>, second: List<Target>, severed: List<Pair>, total: Total)
   | withdraw(separation: EditId)
 
+// Returns the links that a merge joined or a split cut, in ascending order.
+pub fn Action.links(self) -> List<Pair> {
+  match self {
+    :merge(link) => [link]
+    :split(_, _, severed, _) => severed
+    :withdraw(_) => []
+  }
+}
+
+pub data EditIndexes { ends: store.Index<FragmentId> }
+
+pub EditIndexes is store.Indexes<EditId, Edit> {
+  fn add_keys(edit self, _id: EditId, entry: Edit) {
+    for fragment in volume.ends_of(entry.action.links()) { @ends.add(fragment) }
+  }
+}
+
 pub data SeparationIndexes { marked: store.Index<FragmentId>, marks_by: store.Index<Text> }
 
 pub SeparationIndexes is store.Indexes<EditId, Separation> {
@@ -93,7 +110,7 @@ pub type State {
     store.Table(),
   pub readonly cells: store.Table<CellId, Cell, store.InMemory, CellIndexes> = store.Table(),
   pub readonly makeups: store.Table<CellId, Makeup> = store.Table(),
-  pub readonly edits: store.Table<EditId, Edit> = store.Table(),
+  pub readonly edits: store.Table<EditId, Edit, store.InMemory, EditIndexes> = store.Table(),
   pub readonly separations: store.Table<EditId, Separation, store.InMemory, SeparationIndexes> =
     store.Table(),
 }
@@ -356,6 +373,20 @@ fn State.retire(edit self, id: CellId) {
 pub fn State.next_edit(self) -> EditId { EditId(@edits.size() + 1) }
 
 pub fn State.record(edit self, take entry: Edit) { @edits.insert(@next_edit(), entry) }
+
+pub fn State.past_edit(self, id: EditId) -> Edit fails Refusal {
+  @edits.get(id) else fail Refusal.missing_edit(id)
+}
+
+// Returns the merges and splits that joined or cut a link of any of these fragments, oldest first.
+pub fn State.edits_touching(self, fragments: [FragmentId]) -> List<EditId> {
+  var found = Set<EditId>()
+  for fragment in fragments {
+    found.extend(@edits.all_with_key(it => it.ends, fragment).keys())
+  }
+
+  found.keys().sorted()
+}
 
 // ## Separations
 

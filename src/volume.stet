@@ -14,6 +14,17 @@ pub fn pair(a: FragmentId, b: FragmentId) -> Pair {
   if a < b { (a, b) } else { (b, a) }
 }
 
+// Returns each fragment that's an end of any of these links, once.
+pub fn ends_of(links: [Pair]) -> List<FragmentId> {
+  var fragments = Set<FragmentId>()
+  for ends in links {
+    fragments.add(ends.0)
+    fragments.add(ends.1)
+  }
+
+  fragments.keys()
+}
+
 pub data Volume {
   threshold: Score = 0.5,  // A link that scores this much starts out joined.
   fragments: Set<FragmentId> = Set(),
