@@ -63,6 +63,17 @@ fn lists_links(before: State, after: State, entry: Edit) -> Bool {
     :split(_, _, severed, total) =>
       severed == changed and total_severed(before, after, severed) == total
     :withdraw(_) => changed.is_empty()
+    :undo(number) => before.edits.get(number) is some(undone)
+      and changed == undone.action.links()
+      and puts_back(before, after, undone)
+  }
+}
+
+fn puts_back(before: State, after: State, undone: Edit) -> Bool {
+  match undone.action {
+    :merge(ends) => has_earlier_link(after, ends, undone)
+    :split(_, _, severed, total) => total_severed(after, before, severed) == total
+    :withdraw(_) | :undo(_) => false
   }
 }
 
@@ -97,5 +108,6 @@ fn lists_separation(before: State, after: State, id: EditId, entry: Edit) -> Boo
     :split(_, _, _, _) =>
       changed == [id] and after.separations.get(id)?.researcher == entry.researcher
     :withdraw(number) => changed == [number] and not after.separations.has(number)
+    :undo(number) => changed.all(it => it == number) and not after.separations.has(number)
   }
 }

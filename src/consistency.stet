@@ -38,7 +38,7 @@ pub fn check(before: State, after: State, edit tx: saved_state.Tx) {
   are_apart = keeps_groups_apart(before, after, moved)
   tx.guard_rule("no cell has fragments from both sides of a separation", are_apart)
 
-  tx.guard_rule("only its researcher withdraws a separation", keeps_separations(before, after))
+  tx.guard_rule("only its researcher ends a separation", keeps_separations(before, after))
   tx.guard_rule("an edit's record says what it did", audit.is_recorded(before, after))
 }
 
@@ -80,6 +80,8 @@ fn keeps_separations(before: State, after: State) -> Bool {
   after.separations.all_changes(before.separations, (id, was, now) => {
     separation = was else return true
     entry = after.edits.get(before.next_edit()) else return false
-    now is none and entry.action == :withdraw(id) and entry.researcher == separation.researcher
+    now is none
+      and (entry.action == :withdraw(id) or entry.action == :undo(id))
+      and entry.researcher == separation.researcher
   })
 }

@@ -117,7 +117,7 @@ fn State.plan_cut(self, cell: CellId, groups: Groups) -> (List<Pair>, Region) {
     if @is_cut(other, groups) { @total(result.0) <= @total_in([cell], other) }
   }
 
-  whole = @region_of(cell)
+  whole = @region_of(@members(cell))
   side = whole.first_side(groups)
   severed = whole.bonds.filter(bond => crosses(side, bond.ends)).map(bond => bond.ends)
   prove @total(severed) == whole.cost(side)
@@ -160,15 +160,15 @@ fn State.sever_all(edit self, links: [Pair]) -> Total {
   total
 }
 
-fn State.region_of(self, cell: CellId) -> Region {
-  claim every fragment: FragmentId { result.fragments.has(fragment) == (@home(fragment) == cell) }
-  claim @are_stored(result.bonds)
-  claim every bond in result.bonds { @home(bond.ends.0) == cell }
+// No joined link may leave these fragments, which have to be in ascending order.
+fn State.region_of(self, take fragments: List<FragmentId>) -> Region {
+  claim result.fragments == fragments
+  claim if fragments.all_distinct(fragment => fragment) { @are_stored(result.bonds) }
+  claim every bond in result.bonds { @is_joined(bond.ends) and fragments.has(bond.ends.0) }
   claim every ends: Pair {
-    if @is_joined(ends) and @home(ends.0) == cell { region.has_bond(result.bonds, ends) }
+    if @is_joined(ends) and fragments.has(ends.0) { region.has_bond(result.bonds, ends) }
   }
 
-  fragments = @members(cell)
   var bonds = List<Bond>()
   for done, fragment in fragments {
     invariant every bond in bonds { fragments[..done].has(bond.ends.0) }

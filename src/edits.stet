@@ -19,6 +19,7 @@ pub fn run(edit state: State, researcher: Str, command: Command) -> EditId fails
     :merge(a, b) => merge(edit state, researcher, a, b)
     :split(first, second) => split(edit state, researcher, first, second)
     :withdraw(separation) => withdraw(edit state, researcher, separation)
+    :undo(undone) => undo(edit state, researcher, undone)
   })
 
   id
@@ -216,4 +217,54 @@ fn withdraw(edit state: State, researcher: Str, id: EditId) -> Edit {
 
   state.remove_separation(id)
   Edit { researcher, action: :withdraw(id), retired: [], created: [] }
+}
+
+fn undo(edit state: State, researcher: Str, id: EditId) -> Edit {
+  entry = state.past_edit(id)
+  if entry.researcher != researcher { fail Refusal.forbidden(entry.researcher) }
+  if entry.action is not :split(_, _, _, _) and entry.earlier_link is none { fail Refusal.final }
+  if state.undo_of(id) is some(earlier_undo) { fail Refusal.undone(earlier_undo) }
+  links = entry.action.links()
+  check_is_latest(state, id, links)
+
+  retired = state.cells_of(volume.ends_of(links))
+  created = if entry.action is :merge(ends) and entry.earlier_link is some(earlier) {
+    [cell] = retired else panic("a merge's link stays joined until a later edit cuts it")
+    state.unmerge(cell, ends, earlier)
+  } else {
+    state.remove_separation(id)
+    state.unsplit(retired, links)
+  }
+
+  check_are_apart(state, created)
+  state.restore_colors(created, entry.retired)
+  Edit { researcher, action: :undo(id), retired, created }
+}
+
+// A link's edits are undone from the latest back, so each undo finds it as its edit left it.
+fn check_is_latest(state: State, id: EditId, links: [Pair]) {
+  own = Set.of(links)
+  var blocking = List<Standing>()
+  for other in state.edits_touching(volume.ends_of(links)) {
+    if other <= id { continue }
+    later = state.past_edit(other)
+    if later.action.links().any(ends => own.has(ends)) {
+      blocking.push(Standing { id: other, researcher: later.researcher })
+    }
+  }
+
+  if not blocking.is_empty() { fail Refusal.blocked(blocking) }
+}
+
+// Refuses the draft if one of these new cells has both sides of a separation.
+fn check_are_apart(state: State, created: [CellId]) {
+  var broken = List<Standing>()
+  for id in state.separations_marking(state.members_of_all(created)) {
+    Separation { researcher, groups } = state.separation(id)
+    if not state.place(groups).shared_cells().is_empty() {
+      broken.push(Standing { id, researcher })
+    }
+  }
+
+  if not broken.is_empty() { fail Refusal.separated(broken) }
 }

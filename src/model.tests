@@ -9,8 +9,19 @@ type Ends = (Int, Int)
 
 data Standing { number: Int, researcher: Text, first: List<Int>, second: List<Int> }
 data Cell { name: Text, fragments: List<Int>, color: Text, made_by: Text, ended_by: Text = "-" }
-data Edit { number: Int, researcher: Text, line: Text, links: List<Ends> }
 data Refused { reason: Text }
+
+data Edit {
+  number: Int,
+  researcher: Text,
+  kind: Text,
+  line: Text,
+  ended: List<Cell>,
+  links: List<Ends>,
+  undone_by: Int? = none,
+}
+
+data Links { scores: Map<Ends, Int>, joined: Set<Ends> }
 
 pub type Model {
   fragments: List<Int> = [],  // In ascending order.
@@ -19,6 +30,7 @@ pub type Model {
   cells: List<Cell> = [],  // Every cell that there has ever been, oldest first.
   separations: List<Standing> = [],
   edits: List<Edit> = [],
+  links_before: Map<Int, Links> = Map(),  // All the links, as each edit found them.
 }
 
 // Makes the first cells, in the colors that the server's reply to CELLS gave them.
@@ -30,6 +42,7 @@ pub fn Model.start(edit self, reply: Str) {
 // Returns the right reply to a request. It reads the server's only for a split-off piece's color,
 // which the server is free to choose.
 pub fn Model.predict(edit self, researcher: Str, request: Str, reply: Str) -> Text {
+  @links_before[@edits.size + 1] = Links { scores: @scores, joined: @joined }
   "OK {@respond(researcher, request, reply)}" catch refused { "ERR {refused.reason}" }
 }
 
@@ -46,7 +59,7 @@ fn Model.respond(edit self, researcher: Str, request: Str, reply: Str) -> Text {
     ["EDIT", word] => @past_edit(word).line
     ["EDITS", target] => {
       fragments = @meaning(target)
-      show_edits(@edits.filter(it => overlap(ends_of(it.links), fragments)))
+      show_edits(@edits_in_force().filter(it => overlap(ends_of(it.links), fragments)))
     }
     ["SEPARATIONS", target] => {
       fragments = @meaning(target)
@@ -55,6 +68,7 @@ fn Model.respond(edit self, researcher: Str, request: Str, reply: Str) -> Text {
     ["MERGE", a, b] => @merge(researcher, a, b)
     ["SPLIT", a, b] => @split(researcher, a, b, reply)
     ["WITHDRAW", word] => @withdraw(researcher, number(word))
+    ["UNDO", word] => @undo(researcher, @past_edit(word), reply)
     else => panic("the model doesn't know {request}")
   }
 }
@@ -199,6 +213,62 @@ fn Model.withdraw(edit self, researcher: Str, wanted: Int) -> Text {
   @record(researcher, "withdraw", [], [], [], "{wanted}")
 }
 
+fn Model.edits_in_force(self) -> List<Edit> {
+  @edits.filter(it => it.kind is "merge" | "split" and it.undone_by is none)
+}
+
+fn Model.undo(edit self, researcher: Str, mistake: Edit, reply: Str) -> Text {
+  if mistake.researcher != researcher { fail Refused { reason: "forbidden {mistake.researcher}" } }
+  if mistake.kind is "withdraw" | "undo" { fail Refused { reason: "final" } }
+  if mistake.undone_by is some(id) { fail Refused { reason: "undone {id}" } }
+  blocking = @edits_in_force()
+    .filter(it => it.number > mistake.number and it.links.any(ends => mistake.links.has(ends)))
+  if not blocking.is_empty() { fail Refused { reason: "blocked {show_edits(blocking)}" } }
+
+  var next = copy self
+  next.put_back(mistake)
+  ended = @cells_with(ends_of(mistake.links))
+  pieces = next.pieces(ended.flat_map(cell => cell.fragments))
+  broken = next.separations.filter(
+    it => pieces.any(piece => overlap(it.first, piece) and overlap(it.second, piece))
+  )
+  if not broken.is_empty() { fail Refused { reason: "separated {show_standing(broken)}" } }
+
+  @put_back(mistake)
+  is_as_before = pieces == mistake.ended.map(cell => copy cell.fragments).sorted()
+  var created = List<Cell>()
+  for piece in pieces {
+    color = @color_from(if is_as_before { mistake.ended } else { ended }, piece, pieces, reply)
+    created.push(@add_cell(piece, color, @next_edit()))
+  }
+
+  @edits[mistake.number - 1].undone_by = @edits.size + 1
+  details = "{show_ends(mistake.links)} {mistake.number}"
+  @record(researcher, "undo", ended, created, mistake.links, details)
+}
+
+fn Model.put_back(edit self, mistake: Edit) {
+  found = @links_before.get(mistake.number) else panic("every edit found some links")
+  for ends in mistake.links {
+    _ = @scores.swap_remove(ends)
+    @joined.swap_remove(ends)
+    if found.scores.get(ends) is some(score) { @scores[ends] = score }
+    if found.joined.has(ends) { @joined.add(ends) }
+  }
+
+  @separations.retain(it => it.number != mistake.number)
+}
+
+// A piece has the color of the largest cell that it comes from, unless a larger piece has that.
+fn Model.color_from(self, cells: [Cell], piece: [Int], pieces: [List<Int>], reply: Str) -> Text {
+  source = cells.filter(it => overlap(it.fragments, piece)).min_by(it => -it.fragments.size)
+    else panic("a piece comes from a cell")
+  heir = pieces.filter(it => overlap(it, source.fragments)).min_by(it => -it.size)
+  if heir == piece { return source.color }
+  expect @chosen_color(reply) != source.color
+  @chosen_color(reply)
+}
+
 fn Model.next_edit(self) -> Text { "{@edits.size + 1}" }
 
 fn Model.past_edit(self, word: Str) -> Edit {
@@ -220,7 +290,7 @@ fn Model.record(
   }
 
   line = "{id} {researcher} {kind} {names(retired)} {describe(created)} {details}"
-  @edits.push(Edit { number: number(id), researcher, line, links })
+  @edits.push(Edit { number: number(id), researcher, kind, line, ended: retired, links })
   line
 }
 
@@ -334,9 +404,11 @@ fn Model.any_group(self, edit rng: random.Rng) -> Text {
 }
 
 pub fn Model.any_edit(self, edit rng: random.Rng) -> Text {
-  match rng.below(3) {
-    0 => "MERGE {@any_target(edit rng)} {@any_target(edit rng)}"
-    1 => "SPLIT {@any_group(edit rng)} {@any_group(edit rng)}"
+  match rng.below(10) {
+    0..=2 => "MERGE {@any_target(edit rng)} {@any_target(edit rng)}"
+    3..=4 => "SPLIT {@any_group(edit rng)} {@any_group(edit rng)}"
+    5..=6 => "UNDO {rng.choice(@edits_in_force())?.number else 1}"
+    7 => "UNDO {rng.below(@edits.size + 2)}"
     else => "WITHDRAW {rng.choice(@separations)?.number else rng.below(@edits.size + 1)}"
   }
 }
@@ -364,7 +436,7 @@ test "random edits agree with the model" (seed: u32) {
   var (model, volume) = any_volume(edit rng)
   var state = state_from(volume)
   model.start(send(edit state, "CELLS"))
-  for _ in 0..30 {
+  for _ in 0..50 {
     (researcher, request) = (["ann", "bo"][rng.below(2)], model.any_edit(edit rng))
     reply = send(edit state, request, researcher)
     expect reply == model.predict(researcher, request, reply)

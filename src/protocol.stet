@@ -21,6 +21,7 @@ pub type Command =
   | merge(Target, Target)
   | split(List<Target>, List<Target>)
   | withdraw(separation: EditId)
+  | undo(EditId)
 
 pub fn parse(line: [u8]) -> Request fails Refusal {
   text = line.utf8() else fail Refusal.unknown
@@ -36,6 +37,7 @@ pub fn parse(line: [u8]) -> Request fails Refusal {
     ["MERGE", a, b] => :command(:merge(parse_target(a), parse_target(b)))
     ["SPLIT", first, second] => :command(:split(parse_group(first), parse_group(second)))
     ["WITHDRAW", separation] => :command(:withdraw(parse_edit(separation)))
+    ["UNDO", number] => :command(:undo(parse_edit(number)))
     ["WATCH", target] => :watch(parse_target(target))
     ["UNWATCH", target] => :unwatch(parse_target(target))
     [word, ..] if is_command(word) => fail Refusal.syntax
@@ -45,7 +47,7 @@ pub fn parse(line: [u8]) -> Request fails Refusal {
 
 fn is_command(word: Str) -> Bool {
   word is "CELLS" | "FIND" | "FRAGMENTS" | "LINKS" | "HISTORY" | "EDIT" | "EDITS" | "SEPARATIONS"
-    | "MERGE" | "SPLIT" | "WITHDRAW" | "WATCH" | "UNWATCH"
+    | "MERGE" | "SPLIT" | "WITHDRAW" | "UNDO" | "WATCH" | "UNWATCH"
 }
 
 fn parse_fragment(word: Str) -> FragmentId { ids.parse_fragment(word) else fail Refusal.syntax }

@@ -6,6 +6,8 @@ expect parse([0xff]) fails :unknown
 expect parse("CELLS 1") fails :syntax
 expect parse("FRAGMENTS 1") fails :syntax
 expect parse("EDITS") fails :syntax
+expect parse("UNDO c1") fails :syntax
+expect parse("UNDO") fails :syntax
 expect parse("FIND c") fails :syntax
 expect parse("FIND -1") fails :syntax
 expect parse("FIND 9223372036854775808") fails :syntax
@@ -24,7 +26,7 @@ test "any arguments get a reply of one line" (words: List<Word>) {
   })
 
   var state = sample_after(["SPLIT 1 7"])
-  for command in "FIND FRAGMENTS LINKS HISTORY EDIT EDITS SEPARATIONS MERGE SPLIT WITHDRAW".words() {
+  for command in "FIND FRAGMENTS LINKS HISTORY EDIT EDITS SEPARATIONS MERGE SPLIT WITHDRAW UNDO".words() {
     reply = send(edit state, "{command} {arguments.join(" ")}")
     expect reply.words().first() is some("OK" | "ERR") and not reply.has('\n')
   }

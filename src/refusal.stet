@@ -9,12 +9,15 @@ pub type Refusal =
   | missing_edit(EditId)             // There's no such edit, or no such separation stands.
   | ambiguous(Target, List<CellId>)  // One side of a merge has since been divided among these.
   | same_cell(CellId)                // Both sides of a merge are in this cell already.
-  | separated(List<Standing>)        // The merge would undo these separations.
+  | separated(List<Standing>)        // The merge or the undo would break these separations.
   | apart                            // The sides of a merge don't touch, so it needs two fragments.
   | overlap(FragmentId)              // It's in both groups of a split.
   | exists(EditId)                   // The researcher has separated these groups already.
   | quota                            // The researcher's separations would mark too many fragments.
-  | forbidden(owner: Text)           // The separation is somebody else's.
+  | forbidden(owner: Text)           // The separation or the edit is somebody else's.
+  | final                            // The edit is of a kind that can't be undone.
+  | undone(by: EditId)               // This undo has taken the edit back already.
+  | blocked(List<Standing>)          // These later edits joined or cut one of the edit's links.
 
 // A separation that stands, or an edit that hasn't been undone, and whose it is.
 pub data Standing { id: EditId, researcher: Text }
@@ -38,5 +41,8 @@ pub fn Refusal.reply(self) -> Text {
     :exists(id) => "ERR exists {id}"
     :quota => "ERR quota"
     :forbidden(owner) => "ERR forbidden {owner}"
+    :final => "ERR final"
+    :undone(id) => "ERR undone {id}"
+    :blocked(edits) => "ERR blocked {show_standing(edits)}"
   }
 }

@@ -44,7 +44,8 @@ fn Lab.note(edit self, who: Size, request: Str, reply: Str) {
     ["OK", cells] if request.starts_with("WATCH") => @clients[who].view.extend(identities(cells))
     ["OK", cells] if request.starts_with("UNWATCH") =>
       @clients[who].view.retain(cell => not identities(cells).has(cell))
-    ["OK", _, _, "merge" | "split", retired, created, ..] if not request.starts_with("EDIT") => {
+    ["OK", _, _, "merge" | "split" | "undo", retired, created, ..]
+        if not request.starts_with("EDIT") => {
       for edit client in @clients {
         if not identities(retired).any(cell => client.view.has(cell)) { continue }
         client.view.retain(cell => not identities(retired).has(cell))
@@ -113,7 +114,7 @@ test "every client gets the model's replies and notices, through restarts" (seed
     for who in 0..clients.size { lab.connect(who) }
     lab.model.start(lab.clients[0].exchange(["CELLS"])[0])
 
-    for _ in 0..40 { lab.take_step(edit rng) }
+    for _ in 0..70 { lab.take_step(edit rng) }
     for who in 0..clients.size { lab.send(who, []) }
     lab.send(0, lab.model.every_query())
   })

@@ -11,7 +11,7 @@ import ./scores { Score, Total }
 import ./separation { Groups, Placement, Separation }
 import ./volume { Pair, Volume }
 
-part cutting, validity
+part cutting, undoing, validity
 
 // A merge reads every separation near it, so one researcher's mustn't grow without limit.
 const max_marks_per_researcher = 1_000_000
@@ -68,21 +68,23 @@ pub type Action =
   | merge(link: Pair)
   | split(first: List<Target>, second: List<Target>, severed: List<Pair>, total: Total)
   | withdraw(separation: EditId)
+  | undo(undone: EditId)
 
 // Returns the links that a merge joined or a split cut, in ascending order.
 pub fn Action.links(self) -> List<Pair> {
   match self {
     :merge(link) => [link]
     :split(_, _, severed, _) => severed
-    :withdraw(_) => []
+    :withdraw(_) | :undo(_) => []
   }
 }
 
-pub data EditIndexes { ends: store.Index<FragmentId> }
+pub data EditIndexes { ends: store.Index<FragmentId>, undone: store.Index<EditId> }
 
 pub EditIndexes is store.Indexes<EditId, Edit> {
   fn add_keys(edit self, _id: EditId, entry: Edit) {
     for fragment in volume.ends_of(entry.action.links()) { @ends.add(fragment) }
+    if entry.action is :undo(undone) { @undone.add(undone) }
   }
 }
 
@@ -378,14 +380,20 @@ pub fn State.past_edit(self, id: EditId) -> Edit fails Refusal {
   @edits.get(id) else fail Refusal.missing_edit(id)
 }
 
-// Returns the merges and splits that joined or cut a link of any of these fragments, oldest first.
+// Returns the undo that has taken this edit back.
+pub fn State.undo_of(self, id: EditId) -> EditId? {
+  @edits.all_with_key(it => it.undone, id).keys().first()
+}
+
+// Returns the merges and splits, not yet undone, that joined or cut a link of any of these
+// fragments, oldest first.
 pub fn State.edits_touching(self, fragments: [FragmentId]) -> List<EditId> {
   var found = Set<EditId>()
   for fragment in fragments {
     found.extend(@edits.all_with_key(it => it.ends, fragment).keys())
   }
 
-  found.keys().sorted()
+  found.keys().filter(id => @undo_of(id) is none).sorted()
 }
 
 // ## Separations
@@ -453,7 +461,7 @@ pub fn State.earlier_link(self, ends: Pair) -> EarlierLink {
 
 // The link keeps its score, which is returned.
 pub fn State.sever(edit self, ends: Pair) -> Score {
-  link = @links.get(ends) else panic("a link is never removed")
+  link = @links.get(ends) else panic("only a joined link is severed")
   @links.put(ends, Link { ..link, is_joined: false })
   link.score
 }

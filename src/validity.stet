@@ -274,12 +274,13 @@ pub spec fn State.marks(self, id: EditId, fragment: FragmentId) -> Bool {
     and (separation.groups.first.has(fragment) or separation.groups.second.has(fragment))
 }
 
-// A separation stays as it is, unless this edit is its own researcher's withdrawal of it.
+// A separation stays as it is, unless this edit is its own researcher's withdrawal of it, or undo
+// of its split.
 pub spec fn State.keeps_separations(self, before: State) -> Bool {
   every id: EditId {
     if before.separations.row(id) is some(separation) and @separations.row(id) != separation {
       @edits.row(before.next_edit()) is some(entry)
-        and entry.action == :withdraw(id)
+        and (entry.action == :withdraw(id) or entry.action == :undo(id))
         and entry.researcher == separation.researcher
     }
   }
