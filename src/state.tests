@@ -1,6 +1,7 @@
 // Most of these tests break a rule in consistency.stet or audit.stet on purpose, which the commands
 // never do.
 import random
+import ./edits
 import ./helpers { broken_rule, sample_after, send, state_from }
 
 // Starts from c2 (8, 9), c3 (10), c4 (1 to 4) and c5 (5 to 7), with 1 separated from 7 by ann.
@@ -237,6 +238,60 @@ test "a change is recorded once, under the next number" {
   }
 }
 
+// ## Undoing
+
+test "a merge from before undos is final, but is listed, and blocks an earlier split" {
+  var state = sample_after(["SPLIT 1 7", "WITHDRAW 1", "MERGE 4 5"])
+  state.edits.put(EditId(3), Edit { ..state.past_edit(EditId(3)), earlier_link: none })
+  expect send(edit state, "UNDO 3") == "ERR final"
+  expect send(edit state, "UNDO 3", "bo") == "ERR forbidden ann"
+  expect send(edit state, "UNDO 1") == "ERR blocked 3:ann"
+  expect send(edit state, "EDITS 4") == "OK 1:ann,3:ann"
+}
+
+// Undoes edit 1, which is this request, and lets `spoil` change what the undo left.
+fn rule_broken_by_undo(request: Str, spoil: fn(edit State, edit Edit)) -> Text {
+  before = sample_after([request, "SPLIT 3 10"])
+  var after = copy before
+  id = edits.run(edit after, "ann", :undo(EditId(1))) catch _ { panic("it was refused") }
+  expect broken_rule(before, after) is none
+
+  var entry = after.edits.get(id) else panic("it wasn't recorded")
+  spoil(edit after, edit entry)
+  after.edits.put(id, entry)
+  broken_rule(before, after) else "none"
+}
+
+test "an undo has to put back its edit's links as they were, and change no other" {
+  (request, link, score, is_joined) = each(
+    ("MERGE 1 8", ends(1, 8), "1", false),
+    ("MERGE 9 10", ends(9, 10), "0", false),
+    ("SPLIT 1 7", ends(4, 5), "1", true),
+    ("SPLIT 2 4", ends(2, 4), "0.7", false),
+    ("MERGE 1 8", ends(2, 8), "0.3", false),
+    ("SPLIT 1 7", ends(2, 4), "0.7", false),
+  )
+  wrong = Link { score: scores.parse(score) else panic("a bad score"), is_joined }
+  expect rule_broken_by_undo(request, (state, _) => state.links.put(link, wrong))
+    .contains("says what it did")
+}
+
+test "an undo ends no separation but its own split's, and only for its researcher" {
+  for rule in [
+    rule_broken_by_undo("MERGE 1 8", (state, _) => state.remove_separation(EditId(2))),
+    rule_broken_by_undo("SPLIT 1 7", (state, _) => state.remove_separation(EditId(2))),
+    rule_broken_by_undo("SPLIT 1 7", (_, entry) => entry.researcher = "bo"),
+  ] {
+    expect rule.contains("only its researcher")
+  }
+}
+
+test "an undo of a split that cut nothing has to end its separation" {
+  standing = sample_after(["SPLIT 1 10"]).separation(EditId(1))
+  expect rule_broken_by_undo("SPLIT 1 10", (state, _) => state.separations.put(EditId(1), standing))
+    .contains("says what it did")
+}
+
 // ## The cost of tracing
 
 // The number of rows and fragments that are read to recall a cell's members.
@@ -271,6 +326,7 @@ test "whatever its history, a cell is traced in a time that depends only on its 
     number = state.next_edit()
     _ = send(edit state, "{command} {rng.below(count)} {rng.below(count)}")
     _ = send(edit state, "WITHDRAW {number}")
+    if rng.below(3) == 0 { _ = send(edit state, "UNDO {1 + rng.below(Int(number))}") }
   }
 
   expect state.cells.size() > 1
