@@ -37,6 +37,11 @@ fn respond(edit state: State, researcher: Str, line: Str) -> Text {
       id = edits.run(edit state, researcher, command)
       replies.describe_edit(state, id)
     }
+    :preview(command) => {
+      var draft = copy state
+      id = edits.run(edit draft, researcher, command)
+      replies.describe_preview(draft, id)
+    }
     :watch(_) | :unwatch(_) => panic("that needs a connection")
   }
 }

@@ -244,6 +244,52 @@ test "a shutdown tells a viewer, and doesn't wait for it" {
   })
 }
 
+// ## Previews and undos
+
+test "a preview shows an edit, takes no number or identity, and tells no viewer" {
+  with_server(() => {
+    for name in ["ann", "bo"] { _ = send(name, "WATCH c1") }
+    expect send("ann", "PREVIEW SPLIT 1 7") == "OK c1 1+2+3+4,5+6+7 4-5 0.6"
+    expect send("ann", "PREVIEW MERGE c1 c2") == "OK c1,c2 1+2+3+4+5+6+7+8+9 1-8"
+    expect send("ann", "PREVIEW SPLIT 1 10") == "OK - - - 0"
+    expect send("ann", "PREVIEW MERGE 1 2") == "ERR same c1"
+    expect send("ann", each("PREVIEW WITHDRAW 1", "PREVIEW EHLO")) == "ERR syntax"
+    expect receive("bo") == ""
+
+    split = "1 ann split c1 c4:#3cf06f:4,c5:#f03ca5:3 4-5 0.6 1 7"
+    expect send("ann", "SPLIT 1 7") == "CHANGED {split}\nOK {split}"
+    expect send("bo", "PREVIEW UNDO 1") == "CHANGED {split}\nERR forbidden ann"
+  })
+}
+
+test "a preview writes nothing to the disk" {
+  with_server(() => {
+    sign_in("visitor", "visitor")
+    expect send("visitor", "PREVIEW MERGE 9 10") == "OK c2,c3 8+9+10 9-10"
+    send_sigterm()
+    expect count_writes_containing("visitor") == 0
+  })
+}
+
+test "a merge is previewed and undone after a restart, and its viewer is told" {
+  with_server(() => {
+    _ = send("bo", "WATCH c2")
+    _ = send("ann", "MERGE c1 c2")
+    power_loss()
+    start([])
+    sign_in("editor", "ann")
+    sign_in("viewer", "bo")
+    _ = send("viewer", "WATCH c2")
+    expect send("editor", "PREVIEW UNDO 1") == "OK c4 1+2+3+4+5+6+7,8+9 1-8"
+
+    undo = "2 ann undo c4 c5:#3cf06f:7,c6:#a23cf0:2 1-8 1"
+    expect send("editor", "UNDO 1") == "OK {undo}"
+    expect receive("viewer") == "CHANGED {undo}"
+    expect send("editor", "LINKS 8") == "OK 1:0.4:apart,2:0.2:apart,9:0.9:joined"
+    expect send("editor", "SEPARATIONS 8") == "OK -"
+  })
+}
+
 // ## Races and failures
 
 // Sends each line on its own connection at the same time, and returns the replies.

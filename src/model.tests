@@ -69,6 +69,9 @@ fn Model.respond(edit self, researcher: Str, request: Str, reply: Str) -> Text {
     ["SPLIT", a, b] => @split(researcher, a, b, reply)
     ["WITHDRAW", word] => @withdraw(researcher, number(word))
     ["UNDO", word] => @undo(researcher, @past_edit(word), reply)
+    ["PREVIEW", "MERGE" | "SPLIT" | "UNDO", ..] =>
+      @preview(researcher, request.trim_prefix("PREVIEW "))
+    ["PREVIEW", ..] => fail Refused { reason: "syntax" }
     else => panic("the model doesn't know {request}")
   }
 }
@@ -269,6 +272,15 @@ fn Model.color_from(self, cells: [Cell], piece: [Int], pieces: [List<Int>], repl
   @chosen_color(reply)
 }
 
+fn Model.preview(self, researcher: Str, request: Str) -> Text {
+  var next = copy self
+  line = next.respond(researcher, request, "")
+  words = line.words().list()
+  [_, _, kind, ended, _, links, ..] = words else panic("not an edit: {line}")
+  pieces = next.cells[@cells.size..].map(cell => cell.fragments.map(it => "{it}").join("+"))
+  "{ended} {show_list(pieces)} {links}{if kind == "split" { " {words[6]}" } else { "" }}"
+}
+
 fn Model.next_edit(self) -> Text { "{@edits.size + 1}" }
 
 fn Model.past_edit(self, word: Str) -> Edit {
@@ -438,8 +450,11 @@ test "random edits agree with the model" (seed: u32) {
   model.start(send(edit state, "CELLS"))
   for _ in 0..50 {
     (researcher, request) = (["ann", "bo"][rng.below(2)], model.any_edit(edit rng))
-    reply = send(edit state, request, researcher)
-    expect reply == model.predict(researcher, request, reply)
+    for line in ["PREVIEW {request}", request] {
+      reply = send(edit state, line, researcher)
+      expect reply == model.predict(researcher, line, reply)
+    }
+
     for query in model.every_query() {
       expect send(edit state, query) == model.predict("ann", query, "")
     }

@@ -5,7 +5,12 @@ import ./refusal { Refusal }
 // Each outdated cell takes a search of the history, while other edits wait.
 const max_cells_per_group = 100
 
-pub type Request = query(Query) | command(Command) | watch(Target) | unwatch(Target)
+pub type Request =
+  | query(Query)
+  | command(Command)
+  | preview(Command)
+  | watch(Target)
+  | unwatch(Target)
 
 pub type Query =
   | cells
@@ -24,6 +29,21 @@ pub type Command =
   | undo(EditId)
 
 pub fn parse(line: [u8]) -> Request fails Refusal {
+  if line.words().first() is some(word) and word == "PREVIEW" {
+    return :preview(parse_previewed(line.trim_start()[word.size..]))
+  }
+
+  parse_plain(line)
+}
+
+fn parse_previewed(line: [u8]) -> Command {
+  request = parse_plain(line) catch :unknown { fail Refusal.syntax }
+  :command(command) = request else fail Refusal.syntax
+  if command is :withdraw(_) { fail Refusal.syntax }
+  command
+}
+
+fn parse_plain(line: [u8]) -> Request {
   text = line.utf8() else fail Refusal.unknown
   match text.words().list() {
     ["CELLS"] => :query(:cells)

@@ -15,6 +15,16 @@ expect parse("FIND 9223372036854775808") fails :syntax
 expect parse("  FIND   9223372036854775807 ")
   == :query(:find(:fragment(FragmentId(Int.max_value()))))
 
+expect parse(" PREVIEW  UNDO 1") == :preview(:undo(EditId(1)))
+expect parse("PREVIEWUNDO 1") fails :unknown
+expect parse("PREVIEW SPLIT {"c1,".repeat(100)}c1 10") fails :too_many
+
+test "only a merge, a split or an undo can be previewed" {
+  rest = each("", "WITHDRAW 1", "CELLS", "WATCH 1", "EHLO", "MERGE 1", "PREVIEW UNDO 1", "undo 1")
+  expect parse("PREVIEW {rest}") fails :syntax
+  expect parse(concat(["PREVIEW ", [0xff]])) fails :syntax
+}
+
 type Word = number(Int) | cell(Int) | group(u8, u8) | other(Text)
 
 test "any arguments get a reply of one line" (words: List<Word>) {
@@ -27,7 +37,9 @@ test "any arguments get a reply of one line" (words: List<Word>) {
 
   var state = sample_after(["SPLIT 1 7"])
   for command in "FIND FRAGMENTS LINKS HISTORY EDIT EDITS SEPARATIONS MERGE SPLIT WITHDRAW UNDO".words() {
-    reply = send(edit state, "{command} {arguments.join(" ")}")
-    expect reply.words().first() is some("OK" | "ERR") and not reply.has('\n')
+    for prefix in ["PREVIEW ", ""] {
+      reply = send(edit state, "{prefix}{command} {arguments.join(" ")}")
+      expect reply.words().first() is some("OK" | "ERR") and not reply.has('\n')
+    }
   }
 }

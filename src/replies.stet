@@ -14,24 +14,38 @@ pub fn describe_cells(state: State, cells: [CellId]) -> Text {
 }
 
 pub fn describe_edit(state: State, id: EditId) -> Text {
-  entry = saved_edit(state, id)
+  entry = recorded(state, id)
   cells = "{ids.show_cells(entry.retired)} {describe_cells(state, entry.created)}"
+  links = show_links(changed_links(state, entry))
   match entry.action {
-    :merge(link) => "{id} {entry.researcher} merge {cells} {show_links([link])}"
-    :split(first, second, severed, total) => {
+    :merge(_) => "{id} {entry.researcher} merge {cells} {links}"
+    :split(first, second, _, total) => {
       groups = "{ids.show_targets(first)} {ids.show_targets(second)}"
-      cut = "{show_links(severed)} {scores.show(total)}"
-      "{id} {entry.researcher} split {cells} {cut} {groups}"
+      "{id} {entry.researcher} split {cells} {links} {scores.show(total)} {groups}"
     }
     :withdraw(separation) => "{id} {entry.researcher} withdraw {cells} {separation}"
-    :undo(undone) => {
-      links = show_links(saved_edit(state, undone).action.links())
-      "{id} {entry.researcher} undo {cells} {links} {undone}"
-    }
+    :undo(undone) => "{id} {entry.researcher} undo {cells} {links} {undone}"
   }
 }
 
-fn saved_edit(state: State, id: EditId) -> Edit {
+// Describes an edit that has just been made in a draft, with no new identity or color.
+pub fn describe_preview(draft: State, id: EditId) -> Text {
+  entry = recorded(draft, id)
+  pieces = entry.created.map(cell => draft.members(cell).map(fragment => "{fragment}").join("+"))
+  cells = "{ids.show_cells(entry.retired)} {ids.show_list(pieces)}"
+  line = "{cells} {show_links(changed_links(draft, entry))}"
+  if entry.action is :split(_, _, _, total) { "{line} {scores.show(total)}" } else { line }
+}
+
+fn changed_links(state: State, entry: Edit) -> List<Pair> {
+  if entry.action is :undo(undone) {
+    recorded(state, undone).action.links()
+  } else {
+    entry.action.links()
+  }
+}
+
+fn recorded(state: State, id: EditId) -> Edit {
   state.edits.get(id) else panic("an edit is never removed")
 }
 

@@ -73,7 +73,7 @@ fn Lab.connect(edit self, who: Size) {
 fn Lab.take_step(edit self, edit rng: random.Rng) {
   who = rng.below(@clients.size)
   (change, target) = (@model.any_edit(edit rng), @model.any_target(edit rng))
-  match rng.below(16) {
+  match rng.below(18) {
     0 => {
       match rng.below(3) {
         0 => kill()
@@ -93,6 +93,8 @@ fn Lab.take_step(edit self, edit rng: random.Rng) {
     3 | 4 => @send(who, ["WATCH {target}"])
     5 => @send(who, ["WATCH {target}", change, "UNWATCH {target}", @model.any_edit(edit rng)])
     6 => @send(who, [])
+    7 => @send(who, ["PREVIEW {change}"])
+    8 => @send(who, ["WATCH {target}", "PREVIEW {change}", change])
     else => @send(who, [change])
   }
 }

@@ -7,12 +7,13 @@ import server/auth_throttle
 import server/config
 import server/listener { Connection }
 import server/rules
+import server/saved_state
 import ./edits
 import ./ids { CellId, Target }
 import ./protocol { Command, Query, Request }
 import ./queries
 import ./replies
-import ./state { database }
+import ./state { database, State }
 import ./viewer { Viewer }
 
 const max_greeting_size = 1 << 10
@@ -47,7 +48,7 @@ pub fn handle_connection(edit connection: Connection, tokens: config.Tokens) {
     }
 
     // The replies so far shouldn't wait for the disk.
-    if request is :command(_) { connection.flush() }
+    if request is :command(_) | :preview(_) { connection.flush() }
 
     reply = respond(researcher, request)
     send_notices(edit connection, edit viewer, reply.edit_count)
@@ -105,6 +106,7 @@ fn respond(researcher: Str, request: Request) -> Reply {
   match request {
     :query(query) => answer(query)
     :command(command) => save(researcher, command)
+    :preview(command) => preview(researcher, command)
     :watch(target) => change_view(target, cells => :watch(cells))
     :unwatch(target) => change_view(target, cells => :unwatch(cells))
   }
@@ -137,6 +139,32 @@ fn save(researcher: Str, command: Command) -> Reply {
     line = if failure.had_no_effect() { "ERR unsaved" } else { "ERR uncertain" }
     Reply { line, edit_count: database.state().edits.size() }
   }
+}
+
+// Makes an edit in its turn, with all the checks of a real one, and then discards it.
+fn preview(researcher: Str, command: Command) -> Reply {
+  database.change(rules.no_caller(), (state, tx) => {
+    rehearse(edit state, edit tx, researcher, command)
+  }) catch failure {
+    Log.line("can't preview an edit: {failure}")
+    Reply { line: "ERR unsaved", edit_count: database.state().edits.size() }
+  }
+}
+
+fn rehearse(
+  edit draft: State,
+  edit tx: saved_state.Tx,
+  researcher: Str,
+  command: Command,
+) -> Reply {
+  edit_count = draft.edits.size()
+  id = edits.run(edit draft, researcher, command) catch refusal {
+    tx.rollback()
+    return Reply { line: refusal.reply(), edit_count }
+  }
+
+  tx.dry_run()
+  Reply { line: "OK {replies.describe_preview(draft, id)}", edit_count }
 }
 
 pub fn send_goodbye(socket: net.Conn, reason: listener.EndReason) {
