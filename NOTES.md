@@ -51,7 +51,8 @@ None.
 - A merge that was saved before there were undos is final. `EDITS` lists it, and it can block an
   undo.
 - A preview takes its turn among the edits, so it waits for those before it, and later ones wait for
-  it. If the store fails meanwhile, it gets `unsaved`, and never `uncertain`.
+  it. While the store is refusing edits it gets `unsaved` too, but never `uncertain`. It writes
+  nothing, so it can't foresee that a write will fail, as on a full disk.
 
 **Colors**
 - A merged cell keeps the color of the larger of the two, or in a tie the older. After a split, the

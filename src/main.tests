@@ -457,3 +457,95 @@ test "whatever fails, a refusal isn't caused by an edit that's then lost" {
     if replies.has("ERR same c4") { expect send("later", "FIND 10") == "OK c4:#a23cf0:3" }
   })
 }
+
+test "when an undo races with a split of its link, just one of them cuts it" {
+  with_server(() => {
+    _ = send("ann", "MERGE c1 c2")
+    replies = simulate(only: [], () => send_together([("ann", "UNDO 1"), ("bo", "SPLIT c1 c2")]))
+    if replies[0].starts_with("OK 2 ") {
+      expect replies[1] == "OK 3 bo split - - - 0 c1 c2"
+      expect send("ann", "LINKS 1") == "OK 2:0.95:joined,8:0.4:apart"
+    } else {
+      expect replies[0] == "ERR blocked 2:bo" and replies[1].ends_with(" 1-8 1 c1 c2")
+      expect send("ann", "LINKS 1") == "OK 2:0.95:joined,8:1:apart"
+    }
+  })
+}
+
+test "an undo that's sent twice at once is made once" {
+  with_server(() => {
+    sign_in("again", "ann")
+    _ = send("ann", "SPLIT 1 7")
+    replies = simulate(only: [], () => send_together([("ann", "UNDO 1"), ("again", "UNDO 1")]))
+    expect replies.sorted() == ["ERR undone 2", "OK 2 ann undo c4,c5 c6:#3cf06f:7 4-5 1"]
+  })
+}
+
+test "a preview that races with an edit comes before or after it, and leaves no trace in it" {
+  with_server(() => {
+    _ = send("bo", "WATCH c1")
+    replies =
+      simulate(only: [], () => send_together([("ann", "MERGE 1 8"), ("bo", "PREVIEW SPLIT 1 7")]))
+    merge = "1 ann merge c1,c2 c4:#3cf06f:9 1-8"
+    expect replies[0] == "OK {merge}"
+    expect replies[1] == "OK c1 1+2+3+4,5+6+7 4-5 0.6\nCHANGED {merge}"
+      or replies[1] == "CHANGED {merge}\nOK c4 1+2+3+4+8+9,5+6+7 4-5 0.6"
+    expect send("ann", "SEPARATIONS 1") == "OK -"
+  })
+}
+
+test "a preview doesn't name a cell before that cell is on disk" {
+  with_server(() => {
+    set_disk_fault(:slow(5s))
+    expect write_bytes("ann", "MERGE 9 10\n", 1s).bytes() == ""
+    expect write_bytes("bo", "PREVIEW SPLIT 8 10\n", 1s).bytes() == ""
+    wait(20s)
+    expect receive("bo") == "OK c4 8,9+10 8-9 0.9"
+  })
+}
+
+test "after a failed sync, a preview gets the refusal that its request does" {
+  with_server(() => {
+    set_disk_fault(:error)
+    expect send("ann", "MERGE 9 10") == "ERR uncertain"
+    for line in ["PREVIEW MERGE 8 10", "MERGE 8 10"] { expect send("bo", line) == "ERR unsaved" }
+  })
+}
+
+test "a preview works while the disk is full" {
+  with_server(() => {
+    set_disk_fault(:full)
+    expect send("ann", "MERGE 9 10") == "ERR unsaved"
+    expect send("bo", "PREVIEW MERGE 8 10") == "OK c2,c3 8+9+10 8-10"
+  })
+}
+
+test "whatever fails, a preview is never saved, and shows no edit that's then lost" {
+  with_server(() => {
+    replies = simulate(() => send_together([("ann", "MERGE 9 10"), ("bo", "PREVIEW SPLIT 8 9")]))
+    expect replies[1] != "ERR uncertain"
+    sign_in("later", "cy")
+    expect send("later", "LINKS 8") == "OK 1:0.4:apart,2:0.2:apart,9:0.9:joined"
+    expect send("later", "SEPARATIONS 8") == "OK -"
+    if replies[1].starts_with("OK c4 ") { expect send("later", "FIND 10") == "OK c4:#a23cf0:3" }
+  })
+}
+
+test "whatever fails, an undo happens whole or not at all, and is kept if anyone was told of it" {
+  with_server(() => {
+    _ = send("ann", "SPLIT 1 7")
+    _ = send("bo", "WATCH c1")
+    (reply, notice) = simulate(() => tasks.all(() => send("ann", "UNDO 1"), () => receive("bo")))
+    was_told = reply.starts_with("OK") or notice.starts_with("CHANGED")
+
+    // If its connection was reset, the undo may still be on its way to the disk.
+    if not was_told { wait(10s) }
+
+    sign_in("later", "cy")
+    found = ["FIND c1", "LINKS 5", "SEPARATIONS 1", "EDITS 5"].map(line => send("later", line))
+    was_saved = found == ["OK c6:#3cf06f:7", "OK 4:0.6:joined,6:0.9:joined", "OK -", "OK -"]
+    was_dropped = found
+      == ["OK c4:#3cf06f:4,c5:#f03ca5:3", "OK 4:0.6:apart,6:0.9:joined", "OK 1:ann", "OK 1:ann"]
+    expect (was_saved and reply != "ERR unsaved") or (was_dropped and not was_told)
+  })
+}
