@@ -27,6 +27,8 @@ fn volume() -> Text {
   text
 }
 
+fn joined(from: Int, to: Int) -> Text { List.filled_by(to - from, i => "{from + i}").join("+") }
+
 fn main() {
   port = settings.port("PORT") else panic("PORT isn't set")
   io.save("too-large.txt", volume() + "link 1 99 0\n")
@@ -41,6 +43,9 @@ fn main() {
   for _ in 0..50 { viewers.push(connect(port)) }
   for viewer in viewers { check(send(viewer, "WATCH 7"), "OK c1:#3cf06f:100000") }
 
+  pieces = "{joined(0, middle)},{joined(middle, fragment_count)}"
+  check(send(editor, "PREVIEW SPLIT 0 {fragment_count - 1}"), "OK c1 {pieces} 49995-50000,")
+
   split = send(editor, "SPLIT 0 {fragment_count - 1}")
   check(split, "OK 1 ann split c1 c2:#3cf06f:50000,c3:#f0d53c:50000 49995-50000,")
   check(split, ",49999-50004 1.5 ")
@@ -50,6 +55,7 @@ fn main() {
   for i in 0..19 { check(send(editor, "SPLIT c2 {middle + i}"), "OK {i + 2} ") }
   check(send(editor, "SPLIT c2 {middle + 19}"), "ERR quota")
   check(send(editor, "MERGE c2 c3"), "ERR separated 1:ann,2:ann,")
+  check(send(editor, "UNDO 1"), "ERR separated 2:ann,3:ann,")
   for number in 1..=20 { check(send(editor, "WITHDRAW {number}"), "OK ") }
 
   check(send(editor, "MERGE c2 c3"), "OK 41 ann merge c2,c3 c4:#3cf06f:100000 49995-50000")
@@ -62,5 +68,13 @@ fn main() {
   reader = connect(port)
   check(send(reader, "FIND c1"), "OK c5:#3cf06f:50000,c6:#ba3cf0:50000")
   check(send(reader, "FRAGMENTS c4"), List.filled_by(fragment_count, id => "{id}").join(","))
+
+  check(send(reader, "EDITS c1"), "OK 1:ann,41:ann,42:ann")
+  check(send(reader, "UNDO 1"), "ERR blocked 41:ann,42:ann")
+  check(send(reader, "UNDO 42"), "OK 43 ann undo c5,c6 c7:#3cf06f:100000 49995-50000 42")
+  check(send(reader, "PREVIEW UNDO 41"), "OK c7 {pieces} 49995-50000")
+  check(send(reader, "UNDO 41"), "OK 44 ann undo c7 c8:#3cf06f:50000,c9:#f0d53c:50000 ")
+  check(send(reader, "UNDO 1"), "OK 45 ann undo c8,c9 c10:#3cf06f:100000 49995-50000,")
+  check(send(reader, "LINKS {middle}"), "OK 49995:0.1:joined,")
   if exec.stop(restarted, :term, 30s) is not :exited(0) { panic("the server didn't stop cleanly") }
 }
