@@ -55,6 +55,14 @@ fn merge(edit state: State, researcher: Str, a: Target, b: Target) -> Edit {
     }
   }
 
+  // It changes one link, and records it as it was.
+  claim if succeeds and (old state).is_valid() {
+    result.action is :merge(ends)
+      and state.keeps_other_links(old state, ends)
+      and result.earlier_link is some(earlier)
+      and (old state).has_link_as(ends, earlier)
+  }
+
   (from, to) = (state.fragments_of(a), state.fragments_of(b))
   (first, second) = (only_cell(state, a, from), only_cell(state, b, to))
   if first == second { fail Refusal.same_cell(first) }
@@ -220,32 +228,93 @@ fn withdraw(edit state: State, researcher: Str, id: EditId) -> Edit {
 }
 
 fn undo(edit state: State, researcher: Str, id: EditId) -> Edit {
+  claim state.is_draft_of(old state)
+  claim if succeeds and (old state).is_valid() {
+    state.has_whole_cells() and state.honors_separations()
+  }
+
+  claim if succeeds { (old state).may_undo(researcher, id) }
+  claim if succeeds {
+    (old state).edits.row(id) is some(undone) and state.has_put_back(old state, undone)
+  }
+
+  // Nothing else stops it, unless putting the links back would break a separation.
+  claim if fails and (old state).is_valid() and (old state).may_undo(researcher, id) {
+    (old state).edits.row(id) is some(undone)
+      and state.has_put_back(old state, undone)
+      and state.has_whole_cells()
+      and state.separations.row(id) is none
+      and not state.honors_separations()
+  }
+
+  // It ends the edit's own separation, and makes or ends no other.
+  claim if succeeds { state.separations.row(id) is none }
+  claim every other: EditId {
+    other == id or identical(state.separations.row(other), (old state).separations.row(other))
+  }
+
+  // It ends just the cells that hold an end of the edit's links.
+  claim if succeeds {
+    every cell: CellId {
+      result.retired.has(cell) == any fragment: FragmentId {
+        (old state).touches(id, fragment) and (old state).home(fragment) == cell
+      }
+    }
+  }
+
   entry = state.past_edit(id)
   if entry.researcher != researcher { fail Refusal.forbidden(entry.researcher) }
-  if entry.action is not :split(_, _, _, _) and entry.earlier_link is none { fail Refusal.final }
+  if entry.is_final() { fail Refusal.final }
   if state.undo_of(id) is some(earlier_undo) { fail Refusal.undone(earlier_undo) }
   links = entry.action.links()
   check_is_latest(state, id, links)
 
-  retired = state.cells_of(volume.ends_of(links))
+  retired = state.cells_holding(links)
+  prove every fragment: FragmentId {
+    volume.is_end(fragment, links) == state.touches(id, fragment)
+  }
+
+  state.remove_separation(id)  // Only a split has one, and it may have been withdrawn.
+  prove if (old state).is_valid() { state.has_whole_cells() } by {
+    prove every cell: CellId { state.is_whole(cell) } by {
+      reasons.stays_whole(old state, state, cell)
+    }
+  }
+
   created = if entry.action is :merge(ends) and entry.earlier_link is some(earlier) {
     [cell] = retired else panic("a merge's link stays joined until a later edit cuts it")
     state.unmerge(cell, ends, earlier)
   } else {
-    state.remove_separation(id)
     state.unsplit(retired, links)
   }
 
   check_are_apart(state, created)
+  prove if (old state).is_valid() { state.has_whole_cells() and state.honors_separations() }
+  spec uncolored = state
   state.restore_colors(created, entry.retired)
+  prove if (old state).is_valid() { state.has_whole_cells() } by {
+    prove every cell: CellId { state.is_whole(cell) } by {
+      reasons.stays_whole(uncolored, state, cell)
+    }
+  }
+
   Edit { researcher, action: :undo(id), retired, created }
 }
 
 // A link's edits are undone from the latest back, so each undo finds it as its edit left it.
 fn check_is_latest(state: State, id: EditId, links: [Pair]) {
+  proved require every ends: Pair { links.has(ends) == state.has_changed(id, ends) }
+  claim fails == any later: EditId { state.blocks(later, id) }
+
   own = Set.of(links)
   var blocking = List<Standing>()
-  for other in state.edits_touching(volume.ends_of(links)) {
+  touched = volume.ends_of(links)
+  nearby = state.edits_touching(touched)
+  prove every ends in links { touched.has(ends.0) }
+  prove every later: EditId { nearby.has(later) or not state.blocks(later, id) }
+  for done, other in nearby {
+    invariant blocking.is_empty() == every seen in nearby[..done] { not state.blocks(seen, id) }
+
     if other <= id { continue }
     later = state.past_edit(other)
     if later.action.links().any(ends => own.has(ends)) {
@@ -258,8 +327,22 @@ fn check_is_latest(state: State, id: EditId, links: [Pair]) {
 
 // Refuses the draft if one of these new cells has both sides of a separation.
 fn check_are_apart(state: State, created: [CellId]) {
+  claim if state.honors_separations() { succeeds }
+  claim if succeeds {
+    every id: EditId {
+      every fragment: FragmentId {
+        if state.marks(id, fragment) and state.home(fragment) is some(cell) and created.has(cell) {
+          state.honors(id)
+        }
+      }
+    }
+  }
+
   var broken = List<Standing>()
-  for id in state.separations_marking(state.members_of_all(created)) {
+  nearby = state.separations_marking(state.members_of_all(created))
+  for done, id in nearby {
+    invariant broken.is_empty() == every earlier in nearby[..done] { state.honors(earlier) }
+
     Separation { researcher, groups } = state.separation(id)
     if not state.place(groups).shared_cells().is_empty() {
       broken.push(Standing { id, researcher })

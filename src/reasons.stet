@@ -162,3 +162,59 @@ pub proof fn splitting_keeps_cells_whole(
     stays_whole(before, after, id)
   }
 }
+
+// ## Undoing a split
+
+pub proof fn rejoining_keeps_cells_whole(
+  before: State,
+  ended: State,
+  after: State,
+  cells: [CellId],
+  links: [Pair],
+  area: Region,
+  pieces: [List<FragmentId>],
+  created: [CellId],
+) {
+  require before.has_whole_cells(), ended.has_ended(before, cells)
+  require after.has_made(ended, pieces, created, none), after.has_rejoined(before, links)
+  require every ends in links {
+    before.is_within(cells, ends.0) and before.is_within(cells, ends.1)
+  }
+
+  require every fragment: FragmentId {
+    region.is_in_any(pieces, fragment) == before.is_within(cells, fragment)
+  }
+
+  require every piece in pieces { area.has_piece(piece) }
+  require every bond in area.bonds { after.is_joined(bond.ends) }
+  require every ends: Pair {
+    if after.is_joined(ends) and before.is_within(cells, ends.0) {
+      region.has_bond(area.bonds, ends)
+    }
+  }
+
+  claim after.has_whole_cells()
+
+  prove before.knows_every_home()
+  prove every ends: Pair {
+    if after.is_joined(ends) {
+      before.is_within(cells, ends.0) == before.is_within(cells, ends.1)
+    }
+  }
+
+  prove every i, id in created { after.is_whole(id) } by {
+    piece_is_real(after, area, pieces[i])
+    piece_is_whole(after, id, pieces[i])
+  }
+
+  prove every fragment: FragmentId {
+    after.is_within(created, fragment) == before.is_within(cells, fragment)
+  }
+
+  prove every id in cells { created.has(id) or not after.is_inhabited(id) }
+  prove every id: CellId {
+    if not cells.has(id) and not created.has(id) { after.is_whole(id) }
+  } by {
+    stays_whole(before, after, id)
+  }
+}

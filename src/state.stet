@@ -61,6 +61,14 @@ pub data Edit {
   earlier_link: EarlierLink? = none,  // Every merge has one, unless it's from before undos.
 }
 
+pub fn Edit.is_final(self) -> Bool {
+  match @action {
+    :merge(_) => @earlier_link is none
+    :split(_, _, _, _) => false
+    :withdraw(_) | :undo(_) => true
+  }
+}
+
 // A link as a merge found it.
 pub type EarlierLink = absent | apart(Score)
 
@@ -83,7 +91,24 @@ pub data EditIndexes { ends: store.Index<FragmentId>, undone: store.Index<EditId
 
 pub EditIndexes is store.Indexes<EditId, Edit> {
   fn add_keys(edit self, _id: EditId, entry: Edit) {
-    for fragment in volume.ends_of(entry.action.links()) { @ends.add(fragment) }
+    claim every fragment: FragmentId {
+      @ends.has(fragment)
+        == ((old @ends).has(fragment) or volume.is_end(fragment, entry.action.links()))
+    }
+
+    claim every id: EditId {
+      @undone.has(id) == ((old @undone).has(id) or entry.action == :undo(id))
+    }
+
+    touched = volume.ends_of(entry.action.links())
+    for done, end in touched {
+      invariant every fragment: FragmentId {
+        @ends.has(fragment) == ((old @ends).has(fragment) or touched[..done].has(fragment))
+      }
+
+      @ends.add(end)
+    }
+
     if entry.action is :undo(undone) { @undone.add(undone) }
   }
 }
@@ -382,18 +407,34 @@ pub fn State.past_edit(self, id: EditId) -> Edit fails Refusal {
 
 // Returns the undo that has taken this edit back.
 pub fn State.undo_of(self, id: EditId) -> EditId? {
+  claim (result is not none) == @is_undone(id)
+
   @edits.all_with_key(it => it.undone, id).keys().first()
 }
 
 // Returns the merges and splits, not yet undone, that joined or cut a link of any of these
 // fragments, oldest first.
 pub fn State.edits_touching(self, fragments: [FragmentId]) -> List<EditId> {
+  claim every id: EditId {
+    result.has(id) == (not @is_undone(id) and any fragment in fragments { @touches(id, fragment) })
+  }
+
   var found = Set<EditId>()
-  for fragment in fragments {
-    found.extend(@edits.all_with_key(it => it.ends, fragment).keys())
+  for done, fragment in fragments {
+    invariant every id: EditId {
+      found.has(id) == any earlier in fragments[..done] { @touches(id, earlier) }
+    }
+
+    found.extend(@edits_at(fragment))
   }
 
   found.keys().filter(id => @undo_of(id) is none).sorted()
+}
+
+fn State.edits_at(self, fragment: FragmentId) -> List<EditId> {
+  claim every id: EditId { result.has(id) == @touches(id, fragment) }
+
+  @edits.all_with_key(it => it.ends, fragment).keys()
 }
 
 // ## Separations

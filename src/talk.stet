@@ -157,6 +157,8 @@ fn rehearse(
   researcher: Str,
   command: Command,
 ) -> Reply {
+  claim tx.saves_nothing()
+
   edit_count = draft.edits.size()
   id = edits.run(edit draft, researcher, command) catch refusal {
     tx.rollback()

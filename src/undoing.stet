@@ -1,26 +1,78 @@
 // Puts back the links that an edit changed, and makes new cells of those that hold their ends.
 part of state
 
+// Returns the cells that hold an end of any of these links, in ascending order.
+pub fn State.cells_holding(self, links: [Pair]) -> List<CellId> {
+  claim every ends in links { @is_within(result, ends.0) and @is_within(result, ends.1) }
+  claim every id: CellId {
+    result.has(id)
+      == any fragment: FragmentId { volume.is_end(fragment, links) and @home(fragment) == id }
+  }
+
+  touched = volume.ends_of(links)
+  prove every ends in links { touched.has(ends.0) and touched.has(ends.1) }
+  @cells_of(touched) catch _ { panic("a link's ends are fragments") }
+}
+
 // Takes a merge's link apart, and replaces the cell that it's in with that cell's pieces.
 pub fn State.unmerge(edit self, cell: CellId, ends: Pair, earlier: EarlierLink) -> List<CellId> {
+  proved require @home(ends.0) == cell
+  claim @is_draft_of(old self) and identical(@separations, old @separations)
+  claim @has_link_as(ends, earlier) and @keeps_other_links(old self, ends)
+  claim if (old self).has_whole_cells() { @has_whole_cells() and @moves_only_to(old self, result) }
+
   match earlier {
     :absent => @links.remove(ends)
     :apart(score) => @links.put(ends, Link { score, is_joined: false })
   }
 
-  @split_cell(cell, @region_of(@members(cell)).pieces())
+  rest = @region_of(@members(cell))
+  pieces = rest.pieces()
+  prove if (old self).has_whole_cells() { @knows_every_home() }
+  created = @split_cell(cell, pieces)
+  prove if (old self).has_whole_cells() { @has_made(old self, pieces, created, cell) }
+  prove if (old self).has_whole_cells() { @has_whole_cells() } by {
+    reasons.splitting_keeps_cells_whole(old self, self, cell, rest, pieces, created)
+  }
+
+  created
 }
 
 // Joins a split's links again, and replaces the cells that hold their ends with what they then
 // form.
 pub fn State.unsplit(edit self, cells: [CellId], links: [Pair]) -> List<CellId> {
+  proved require every ends in links { @is_within(cells, ends.0) and @is_within(cells, ends.1) }
+  claim @is_draft_of(old self) and identical(@separations, old @separations)
+  claim @has_rejoined(old self, links)
+  claim if (old self).has_whole_cells() { @has_whole_cells() and @moves_only_to(old self, result) }
+
   @rejoin_all(links)
-  @unite_cells(cells, @region_of(@members_of_all(cells)).pieces())
+  area = @region_of(@members_of_all(cells))
+  pieces = area.pieces()
+  for done, id in cells {
+    invariant @has_ended(old self, cells[..done])
+
+    @retire(id)
+  }
+
+  spec ended = self
+  prove if (old self).has_whole_cells() { @knows_every_home() }
+  created = @unite(pieces)
+  prove if (old self).has_whole_cells() { @has_whole_cells() } by {
+    reasons.rejoining_keeps_cells_whole(old self, ended, self, cells, links, area, pieces, created)
+  }
+
+  created
 }
 
 // The links keep their scores.
 fn State.rejoin_all(edit self, links: [Pair]) {
-  for ends in links {
+  claim @is_draft_of(old self) and identical(self, State { ..old self, links: @links })
+  claim @has_rejoined(old self, links)
+
+  for done, ends in links {
+    invariant @has_rejoined(old self, links[..done])
+
     link = @links.get(ends) else panic("a cut link stays until its split is undone")
     @links.put(ends, Link { ..link, is_joined: true })
   }
@@ -28,20 +80,38 @@ fn State.rejoin_all(edit self, links: [Pair]) {
 
 // Returns the fragments that are in these cells now, in ascending order.
 pub fn State.members_of_all(self, cells: [CellId]) -> List<FragmentId> {
+  claim every fragment: FragmentId { result.has(fragment) == @is_within(cells, fragment) }
+
   cells.flat_map(id => @members(id)).sorted()
 }
 
-// Replaces cells with pieces that each have all of some of them. A piece keeps the color of its
+// Makes a cell of each piece, which has all of one or more ended cells. It keeps the color of the
 // largest, or else of the oldest of the largest.
-fn State.unite_cells(edit self, cells: [CellId], pieces: [List<FragmentId>]) -> List<CellId> {
-  for id in cells { @retire(id) }
+fn State.unite(edit self, pieces: [List<FragmentId>]) -> List<CellId> {
+  claim @is_draft_of(old self)
+  claim if (old self).knows_every_home() and region.are_disjoint(pieces) {
+    @has_made(old self, pieces, result, none)
+  }
 
   var created = List<CellId>()
-  for piece in pieces {
-    largest = @cells_of(piece).min_by(id => (-@cell(id).size, id)) else panic("a piece isn't empty")
+  for done, piece in pieces {
+    invariant if (old self).knows_every_home() and region.are_disjoint(pieces) {
+      @has_made(old self, pieces[..done], created, none)
+    }
+
+    parts = @cells_of(piece) catch _ { panic("a piece is made of fragments") }
+    largest = parts.min_by(id => (-@cell(id).size, id)) else panic("a piece isn't empty")
     gained = piece.filter(fragment => @fragments.get(fragment)?.cell != largest)
     cell = Cell { hue: @cell(largest).hue, size: piece.size, made_by: @next_edit() }
-    created.push(@add_cell(cell, piece, Makeup { base: largest, gained }))
+    spec was = self
+    made = @add_cell(cell, piece, Makeup { base: largest, gained })
+    prove if (old self).knows_every_home() and region.are_disjoint(pieces) {
+      @has_made(old self, pieces[..done + 1], created + [made], none)
+    } by {
+      reasons.one_more_cell(old self, was, self, pieces, created, made, none)
+    }
+
+    created.push(made)
   }
 
   created
@@ -49,6 +119,9 @@ fn State.unite_cells(edit self, cells: [CellId], pieces: [List<FragmentId>]) -> 
 
 // If the new cells have just the fragments of the former ones, each gets that one's color back.
 pub fn State.restore_colors(edit self, created: [CellId], former: [CellId]) {
+  claim @is_draft_of(old self) and identical(self, State { ..old self, cells: @cells })
+  claim every id: CellId { @is_current(id) == (old self).is_current(id) }
+
   if created.size != former.size { return }
   former_hues = Map.of(former, id => (@recall_members(id), @cell(id).hue))
   hues = created.filter_map(id => former_hues.get(@members(id)))

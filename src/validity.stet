@@ -264,9 +264,12 @@ pub spec fn State.are_separated(self, a: CellId, b: CellId) -> Bool {
 
 // No cell has fragments from both sides of a standing separation.
 pub spec fn State.honors_separations(self) -> Bool {
-  every id: EditId {
-    if @separations.row(id) is some(separation) { @holds_apart(separation.groups) }
-  }
+  every id: EditId { @honors(id) }
+}
+
+pub spec fn State.honors(self, id: EditId) -> Bool {
+  separation = @separations.row(id) else return true
+  @holds_apart(separation.groups)
 }
 
 pub spec fn State.marks(self, id: EditId, fragment: FragmentId) -> Bool {
@@ -327,5 +330,96 @@ pub spec fn State.reports_cells(self, before: State) -> Bool {
     } else {
       before.volume_digest is none or @is_current(id) == before.is_current(id)
     }
+  }
+}
+
+// ## Undos
+
+pub spec fn State.is_within(self, cells: [CellId], fragment: FragmentId) -> Bool {
+  @home(fragment) is some(id) and cells.has(id)
+}
+
+// These cells are no longer current, and nothing else about cells or fragments has changed.
+pub spec fn State.has_ended(self, before: State, cells: [CellId]) -> Bool {
+  every fragment: FragmentId { @home(fragment) == before.home(fragment) } and every id: CellId {
+    @knows(id) == before.knows(id)
+      and @is_current(id) == (before.is_current(id) and not cells.has(id))
+  }
+}
+
+pub spec fn State.moves_only_to(self, before: State, cells: [CellId]) -> Bool {
+  every fragment: FragmentId {
+    @home(fragment) == before.home(fragment) or @is_within(cells, fragment)
+  }
+}
+
+// Whether this merge joined the link, or this split cut it.
+pub spec fn State.has_changed(self, id: EditId, ends: Pair) -> Bool {
+  entry = @edits.row(id) else return false
+  match entry.action {
+    :merge(link) => link == ends
+    :split(_, _, severed, _) => severed.has(ends)
+    :withdraw(_) | :undo(_) => false
+  }
+}
+
+pub spec fn State.touches(self, id: EditId, fragment: FragmentId) -> Bool {
+  any ends: Pair {
+    @has_changed(id, ends) and (ends.0 == fragment or ends.1 == fragment)
+  }
+}
+
+pub spec fn State.is_undone(self, id: EditId) -> Bool {
+  any later: EditId { @edits.row(later)?.action == :undo(id) }
+}
+
+pub spec fn State.blocks(self, later: EditId, id: EditId) -> Bool {
+  later > id
+    and not @is_undone(later)
+    and any ends: Pair { @has_changed(later, ends) and @has_changed(id, ends) }
+}
+
+// Whether an edit is this researcher's, and isn't final, undone or blocked.
+pub spec fn State.may_undo(self, researcher: Str, id: EditId) -> Bool {
+  entry = @edits.row(id) else return false
+  entry.researcher == researcher
+    and (entry.action is :split(_, _, _, _)
+      or (entry.action is :merge(_) and entry.earlier_link is not none))
+    and not @is_undone(id)
+    and every later: EditId { not @blocks(later, id) }
+}
+
+pub spec fn State.has_link_as(self, ends: Pair, earlier: EarlierLink) -> Bool {
+  match earlier {
+    :absent => @links.row(ends) is none
+    :apart(score) => @links.row(ends) is some(link) and link.score == score and not link.is_joined
+  }
+}
+
+// These links are joined at the scores that they had, and no other link has changed.
+pub spec fn State.has_rejoined(self, before: State, links: [Pair]) -> Bool {
+  every ends: Pair {
+    if links.has(ends) {
+      @is_joined(ends) and @links.row(ends)?.score == before.links.row(ends)?.score
+    } else {
+      @links.row(ends) == before.links.row(ends)
+    }
+  }
+}
+
+pub spec fn State.keeps_other_links(self, before: State, changed: Pair) -> Bool {
+  every ends: Pair {
+    ends == changed or @links.row(ends) == before.links.row(ends)
+  }
+}
+
+// The edit's links are back as it found them, and no other link has changed.
+pub spec fn State.has_put_back(self, before: State, entry: Edit) -> Bool {
+  match entry.action {
+    :merge(ends) => entry.earlier_link is some(earlier)
+      and @has_link_as(ends, earlier)
+      and @keeps_other_links(before, ends)
+    :split(_, _, severed, _) => @has_rejoined(before, severed)
+    :withdraw(_) | :undo(_) => false
   }
 }

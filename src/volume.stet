@@ -16,13 +16,23 @@ pub fn pair(a: FragmentId, b: FragmentId) -> Pair {
 
 // Returns each fragment that's an end of any of these links, once.
 pub fn ends_of(links: [Pair]) -> List<FragmentId> {
+  claim every fragment: FragmentId { result.has(fragment) == is_end(fragment, links) }
+
   var fragments = Set<FragmentId>()
-  for ends in links {
+  for done, ends in links {
+    invariant every fragment: FragmentId {
+      fragments.has(fragment) == is_end(fragment, links[..done])
+    }
+
     fragments.add(ends.0)
     fragments.add(ends.1)
   }
 
   fragments.keys()
+}
+
+pub spec fn is_end(fragment: FragmentId, links: [Pair]) -> Bool {
+  any ends in links { ends.0 == fragment or ends.1 == fragment }
 }
 
 pub data Volume {
