@@ -311,6 +311,8 @@ fn check_is_latest(state: State, id: EditId, links: [Pair]) {
   touched = volume.ends_of(links)
   nearby = state.edits_touching(touched)
   prove every ends in links { touched.has(ends.0) }
+
+  // An edit that's in the way shares a link, and so that link's ends.
   prove every later: EditId { nearby.has(later) or not state.blocks(later, id) }
   for done, other in nearby {
     invariant blocking.is_empty() == every seen in nearby[..done] { not state.blocks(seen, id) }

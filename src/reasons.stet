@@ -211,7 +211,6 @@ pub proof fn rejoining_keeps_cells_whole(
     after.is_within(created, fragment) == before.is_within(cells, fragment)
   }
 
-  prove every id in cells { created.has(id) or not after.is_inhabited(id) }
   prove every id: CellId {
     if not cells.has(id) and not created.has(id) { after.is_whole(id) }
   } by {

@@ -28,9 +28,7 @@ pub fn State.unmerge(edit self, cell: CellId, ends: Pair, earlier: EarlierLink) 
 
   rest = @region_of(@members(cell))
   pieces = rest.pieces()
-  prove if (old self).has_whole_cells() { @knows_every_home() }
   created = @split_cell(cell, pieces)
-  prove if (old self).has_whole_cells() { @has_made(old self, pieces, created, cell) }
   prove if (old self).has_whole_cells() { @has_whole_cells() } by {
     reasons.splitting_keeps_cells_whole(old self, self, cell, rest, pieces, created)
   }
@@ -56,7 +54,6 @@ pub fn State.unsplit(edit self, cells: [CellId], links: [Pair]) -> List<CellId> 
   }
 
   spec ended = self
-  prove if (old self).has_whole_cells() { @knows_every_home() }
   created = @unite(pieces)
   prove if (old self).has_whole_cells() { @has_whole_cells() } by {
     reasons.rejoining_keeps_cells_whole(old self, ended, self, cells, links, area, pieces, created)
@@ -95,10 +92,6 @@ fn State.unite(edit self, pieces: [List<FragmentId>]) -> List<CellId> {
 
   var created = List<CellId>()
   for done, piece in pieces {
-    invariant if (old self).knows_every_home() and region.are_disjoint(pieces) {
-      @has_made(old self, pieces[..done], created, none)
-    }
-
     parts = @cells_of(piece) catch _ { panic("a piece is made of fragments") }
     largest = parts.min_by(id => (-@cell(id).size, id)) else panic("a piece isn't empty")
     gained = piece.filter(fragment => @fragments.get(fragment)?.cell != largest)
