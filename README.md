@@ -1,6 +1,6 @@
 # Joint Cell Tracing
 
-A TCP server where researchers correct a volume of nerve cell fragments together. They merge cells, or mark two groups of fragments that must be separate, and the server cuts the weakest links between them. Changed cells get new identities, and whoever is viewing them is told.
+A TCP server where researchers correct a volume of nerve cell fragments together. They merge cells, or mark two groups of fragments that must be separate, and the server cuts the weakest links between them. Changed cells get new identities, and whoever is viewing them is told. They can preview an edit first, and undo a mistake later.
 
 ## Running it
 
@@ -10,7 +10,7 @@ A TCP server where researchers correct a volume of nerve cell fragments together
 
 RESEARCHERS has a name and a token for each person. Make real tokens from 16 random bytes. Nothing is encrypted, so use a tunnel on a network that you don't trust.
 
-The first start copies the volume into the data folder, and later starts need no `--volume`. The file has lines of `link A B SCORE` for fragments that touch, `fragment A` for one that touches nothing, and comments after `#`. A score is from 0 to 1, with up to six places. Links that score at least 0.5, or what a line `threshold SCORE` says, start out *joined*, and a cell is a set of fragments that joined links connect.
+The first start copies the volume into the data folder, and later starts need no `--volume`. A folder from before there were undos opens as it is, but that older build can't open it again after a new merge or an undo. The file has lines of `link A B SCORE` for fragments that touch, `fragment A` for one that touches nothing, and comments after `#`. A score is from 0 to 1, with up to six places. Links that score at least 0.5, or what a line `threshold SCORE` says, start out *joined*, and a cell is a set of fragments that joined links connect.
 
 Here is a session, in any client that sends lines to that port. What's sent is marked with `>`.
 
@@ -18,6 +18,8 @@ Here is a session, in any client that sends lines to that port. What's sent is m
     OK ann
     > WATCH 1
     OK c1:#3cf06f:7
+    > PREVIEW SPLIT 1 7
+    OK c1 1+2+3+4,5+6+7 4-5 0.6
     > SPLIT 1 7
     CHANGED 1 ann split c1 c4:#3cf06f:4,c5:#f03ca5:3 4-5 0.6 1 7
     OK 1 ann split c1 c4:#3cf06f:4,c5:#f03ca5:3 4-5 0.6 1 7
@@ -32,6 +34,11 @@ Here is a session, in any client that sends lines to that port. What's sent is m
     OK 3 ann withdraw - - 1
     > FIND c2
     OK c6:#3cf06f:6
+    > EDITS c6
+    OK 1:ann,2:ann
+    > UNDO 2
+    CHANGED 4 ann undo c6 c7:#3cf06f:4,c8:#a23cf0:2 1-8 2
+    OK 4 ann undo c6 c7:#3cf06f:4,c8:#a23cf0:2 1-8 2
 
 ## The protocol
 
@@ -48,57 +55,68 @@ A TARGET is a fragment, such as `7`, or a cell, such as `c4`. An identity always
 | `LINKS FRAGMENT` | Its links, each as `OTHER:SCORE:joined` or `OTHER:SCORE:apart`. |
 | `HISTORY CELL` | The cell, the edit that made it, and the edit that ended it, with `-` for none. |
 | `EDIT NUMBER` | That edit. |
-| `EDITS TARGET` | The merges and splits that joined or cut a link of its fragments, as `NUMBER:RESEARCHER`, oldest first. |
+| `EDITS TARGET` | The merges and splits, not yet undone, that joined or cut a link of its fragments, as `NUMBER:RESEARCHER`, oldest first. |
 | `SEPARATIONS TARGET` | The standing separations that mark its fragments, as `NUMBER:RESEARCHER`. |
 | `WATCH TARGET`, `UNWATCH TARGET` | Starts or stops viewing the cells that `FIND` would list. Those cells. |
 | `MERGE TARGET TARGET` | Joins two fragments, or else the strongest link between the targets. The edit. |
 | `SPLIT TARGETS TARGETS` | Cuts the weakest links between two lists of targets, and keeps them apart by a separation, which has this edit's number. The edit. |
 | `WITHDRAW NUMBER` | Ends a separation of yours, without joining anything. The edit. |
+| `UNDO NUMBER` | Takes back a merge or a split of yours, whatever was done since. Its links are put back as it found them, and a split's separation ends. The edit. |
+| `PREVIEW REQUEST` | Shows what a `MERGE`, `SPLIT` or `UNDO` would do now, or gives its refusal. `OLD PIECES LINKS`, and then for a split its total score. |
 
 An edit is written in one of these ways, where OLD lists the identities that it ended, NEW describes the cells that it made, and a link is `A-B`.
 
     NUMBER RESEARCHER merge OLD NEW LINK
     NUMBER RESEARCHER split OLD NEW CUT-LINKS TOTAL-SCORE TARGETS TARGETS
     NUMBER RESEARCHER withdraw - - SEPARATION
+    NUMBER RESEARCHER undo OLD NEW LINKS UNDONE-NUMBER
+
+A preview's PIECES lists the cells that would be made, in the order that they'd be numbered, each as its fragments with `+` between.
 
 When an edit ends a cell that you're viewing, you get `CHANGED` and the edit, and you're then viewing all of NEW in place of OLD. Notices and replies come in the order that things happened, and only for edits that are on disk. After you reconnect, `WATCH` the cells that you last knew.
 
 | `ERR` | Why |
 |-|-|
 | `denied`, `unknown` | The token is wrong, or there's no such command. The connection is closed. |
-| `syntax` | The arguments are wrong. |
+| `syntax` | The arguments are wrong, or `PREVIEW` is followed by something else. |
 | `missing X` | There's no such fragment, cell, edit or standing separation. |
 | `same CELL` | Both sides of the merge are in this cell already. |
 | `ambiguous CELL CELLS` | One side of the merge has been split into these, so choose among them. |
-| `separated SEPARATIONS` | The merge would undo these. |
+| `separated SEPARATIONS` | The merge or the undo would put both sides of these in one cell. |
 | `apart` | The sides of the merge don't touch, so name two fragments. |
 | `overlap FRAGMENT` | It's in both groups. |
 | `exists NUMBER` | You've separated these groups already. |
-| `forbidden RESEARCHER` | The separation is theirs. |
+| `forbidden RESEARCHER` | The separation or the edit is theirs. |
+| `final` | The edit is a withdrawal, an undo, or a merge that was saved before there were undos. |
+| `undone NUMBER` | That undo has taken the edit back already. |
+| `blocked EDITS` | These later edits joined or cut one of its links, and have to be undone first. |
 | `too-many`, `quota` | A group can name 100 cells, and your standing separations can mark 1,000,000 fragments in all. |
 | `unsaved`, `uncertain` | The edit wasn't saved, or may not have been, as when the disk fails. |
 
-A refused request changes nothing, apart from `uncertain`. Before the server hangs up, it may send `BYE` with `shutdown`, `full`, `idle` or `too-long`, which is for a line of over 64 KB.
+An undo gets the first that applies of `missing`, `forbidden`, `final`, `undone`, `blocked` and `separated`. A refused request changes nothing, apart from `uncertain`. Before the server hangs up, it may send `BYE` with `shutdown`, `full`, `idle` or `too-long`, which is for a line of over 64 KB.
 
-A volume can have 100,000 fragments and 500,000 links, in a file of 64 MB, and then needs about 350 MB of memory. The history stays in memory too, and grows by a few hundred KB for an edit that moves or names tens of thousands of fragments. Once three quarters of the memory is used, merges and splits get `unsaved`.
+A volume can have 100,000 fragments and 500,000 links, in a file of 64 MB, and then needs about 350 MB of memory. The history stays in memory too, and grows by a few hundred KB for an edit that moves or names tens of thousands of fragments, or by several MB for a split that cuts 100,000 links. Once three quarters of the memory is used, merges, splits and undos get `unsaved`, and so do their previews.
 
-Edits are made one at a time, while queries go on. As measured, one takes up to 0.1 s in a cell of 5,000 fragments, and up to 3 s in a cell of 100,000. No limit enforces that.
+Edits and previews are made one at a time, while queries go on. As measured, one takes up to 0.1 s in a cell of 5,000 fragments, and up to 3 s in a cell of 100,000, or 6 s if it changes 400,000 links. No limit enforces that.
 
 ## What's proved
 
 validity.stet defines these rules, in terms of the stored rows.
 
 **What the edits do** (edits.stet, and `load` in state.stet)
-- After the volume is loaded into an empty folder, and after every merge, split and withdrawal, each fragment is in one current cell, which is connected and is joined to no other. No cell has both sides of a standing separation.
+- After the volume is loaded into an empty folder, and after every merge, split, withdrawal and undo, each fragment is in one current cell, which is connected and is joined to no other. No cell has both sides of a standing separation.
 - A split separates just the fragments that its targets stand for. It severs just the links that it lists, its total is the sum of their stored scores, and no other links that would disconnect the groups have a lower total. The search for that cut isn't proved: its answer is checked on every split, and the check is proved to be enough. That a valid split is accepted, and a cut is always found in good time, is only tested.
 - Two fragments in different cells are refused a merge exactly when a separation has a side in each cell. A merge joins a fragment that one target stands for to one that the other does, even if they're outdated, and the new cell has all of both targets. Which link it picks for a cell, and that such a merge is accepted, are only tested.
 - A withdrawal is accepted exactly when the separation stands and is that researcher's.
+- An undo is accepted exactly when the edit is that researcher's, isn't final, undone or blocked, and putting its links back would break no other separation. It ends just the cells that hold an end of those links, and makes or ends no separation but the split's own. Which refusal it gives, and the order and colors of its new cells, are only tested.
+- A merge changes one link, and records it as it was, and its undo puts back what was recorded. A split's undo joins just the links that it cut, at the scores that they then have. Neither changes any other link. That those scores are still the ones that the split found, after later edits and their undos, is only tested, though their total is checked before each save.
+- A preview's draft is always discarded (`rehearse` in talk.stet). That its reply shows what the request then does, and that no viewer is told, are only tested.
 - An outdated cell is traced to exactly the cells that its fragments are in now (state.stet).
 
 **Whatever is saved** (consistency.stet). Every change is checked before it's saved, including one that a later command makes. The checks read only the rows near the change, and what's proved is that this is enough for the whole volume. If a change passes them:
 - The rules above about cells and separations still hold, no fragment is lost, and the folder still names the same volume.
 - A current cell's identity stands for just the fragments in it. Every identity keeps its fragments and its color, and an outdated one never becomes current again.
-- A separation stays as it is, unless the edit is its own researcher's withdrawal of it.
+- A separation stays as it is, unless the edit is its own researcher's withdrawal of it, or undo of its split.
 - The edit's OLD and NEW are just the cells that it ended and made.
 
 So these last three are checked on every change, and it's only tested that today's edits pass those checks. The proofs start from an empty folder, and take the store's word for its tables and indexes. Rows aren't checked again when a folder is opened, so they say nothing of a wrong one that an older build saved.
@@ -113,7 +131,7 @@ These are **checked before each save, with no proof:** a cell's size, and the ed
 
 The rest is **only tested.** That includes reading the volume and the requests, the threshold, passing a request and its researcher to the right edit, writing replies, how ties are broken, sign-in, that no token is logged or saved, the order of notices, and that edits survive a crash.
 
-- model.tests predicts every reply in full, apart from the colors that the server is free to choose, on random volumes of up to 10 fragments. It finds a cut by trying them all.
+- model.tests predicts every reply in full, apart from the colors that the server is free to choose, on random volumes of up to 10 fragments. It finds a cut by trying them all, and undoes an edit from its own copy of the links as that edit found them.
 - sessions.tests holds the real main to that model, with three viewers, reconnections and restarts.
 - state.tests breaks each rule on purpose, to see that the change is refused. It also tests that a long history doesn't make a cell slow to trace.
 - main.tests simulates races, disk faults and a full server, and test/largest.stet runs the built server on the largest volume. test/shapes.stet times splits of the largest cells, in seven shapes.
@@ -123,5 +141,6 @@ The rest is **only tested.** That includes reading the volume and the requests, 
 - main.stet loads the volume (volume.stet) and listens. talk.stet handles a connection, with protocol.stet, replies.stet and refusal.stet for its lines.
 - edits.stet and queries.stet carry out requests on the tables in state.stet. Nothing in them waits.
 - cutting.stet reads a cell's links, and region.stet turns them into a graph for pieces.stet and cut.stet, whose cuts come from flow.stet.
+- undoing.stet puts an edit's links back, and makes the new cells. A preview runs the real edit on a draft.
 - consistency.stet checks each change, with wholeness.stet, identity.stet and audit.stet. changes.stet finds the rows to check.
 - validity.stet and reasons.stet have the definitions and lemmas for the proofs, and never run.
