@@ -108,7 +108,7 @@ validity.stet defines these rules, in terms of the stored rows.
 - A split separates just the fragments that its targets stand for. It severs just the links that it lists, its total is the sum of their stored scores, and no other links that would disconnect the groups have a lower total. The search for that cut isn't proved: its answer is checked on every split, and the check is proved to be enough. That a valid split is accepted, and a cut is always found in good time, is only tested.
 - Two fragments in different cells are refused a merge exactly when a separation has a side in each cell. A merge joins a fragment that one target stands for to one that the other does, even if they're outdated, and the new cell has all of both targets. Which link it picks for a cell, and that such a merge is accepted, are only tested.
 - A withdrawal is accepted exactly when the separation stands and is that researcher's.
-- An undo is accepted exactly when the edit is that researcher's, isn't final, undone or blocked, and putting its links back would break no other separation. It ends just the cells that hold an end of those links, and makes or ends no separation but the split's own. Which refusal it gives, and the order and colors of its new cells, are only tested.
+- An undo is refused exactly when the edit is missing, somebody else's, final, undone or blocked, or putting its links back would break another separation. It ends just the cells that hold an end of those links, and makes or ends no separation but the split's own. Which refusal it gives, the order and colors of its new cells, and that it never panics at a link that isn't as the edit left it, are only tested.
 - A merge changes one link, and records it as it was, and its undo puts back what was recorded. A split's undo joins just the links that it cut, at the scores that they then have. Neither changes any other link. That those scores are still the ones that the split found, after later edits and their undos, is only tested, though their total is checked before each save.
 - A preview's draft is always discarded (`rehearse` in talk.stet). That its reply shows what the request then does, and that no viewer is told, are only tested.
 - An outdated cell is traced to exactly the cells that its fragments are in now (state.stet).

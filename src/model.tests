@@ -2,6 +2,7 @@
 // the server, tries every division of the fragments to find a cut, and predicts each reply in full.
 import random
 import ./helpers { send, state_from }
+import ./state { State }
 
 const top_score = 1_000_000  // Scores here are in millionths.
 
@@ -459,4 +460,35 @@ test "random edits agree with the model" (seed: u32) {
       expect send(edit state, query) == model.predict("ann", query, "")
     }
   }
+}
+
+// Few of the undos above are accepted after more work on their cells, so here nearly all are.
+test "undos in any order agree with the model, and all of them restore the volume" (seed: u32) {
+  set_time_limit(120s)
+  var rng = random.new(seed)
+  var (model, volume) = any_volume(edit rng)
+  var state = state_from(volume)
+  model.start(send(edit state, "CELLS"))
+  links = model.fragments.map(fragment => send(edit state, "LINKS {fragment}"))
+
+  for _ in 0..20 {
+    var marks = copy model.fragments
+    rng.shuffle(edit marks)
+    [a, b, c, d, ..] = marks else panic("a volume has four fragments")
+    split = if rng.below(2) == 0 { "SPLIT {a} {b}" } else { "SPLIT {a},{c} {b},{d}" }
+    change = if rng.below(2) == 0 { "MERGE {a} {b}" } else { split }
+    for line in [change, "WITHDRAW {model.next_edit()}"] { model.follow(edit state, line) }
+  }
+
+  while rng.choice(model.edits_in_force()) is some(mistake) {
+    for word in ["PREVIEW UNDO", "UNDO"] { model.follow(edit state, "{word} {mistake.number}") }
+  }
+
+  expect model.fragments.map(fragment => send(edit state, "LINKS {fragment}")) == links
+  for query in model.every_query() { model.follow(edit state, query) }
+}
+
+fn Model.follow(edit self, edit state: State, request: Str) {
+  reply = send(edit state, request)
+  expect reply == @predict("ann", request, reply)
 }
