@@ -449,13 +449,16 @@ test "random edits agree with the model" (seed: u32) {
   var (model, volume) = any_volume(edit rng)
   var state = state_from(volume)
   model.start(send(edit state, "CELLS"))
-  for _ in 0..50 {
+  for round in 0..50 {
     (researcher, request) = (["ann", "bo"][rng.below(2)], model.any_edit(edit rng))
+    edit_count = model.edits.size
     for line in ["PREVIEW {request}", request] {
       reply = send(edit state, line, researcher)
       expect reply == model.predict(researcher, line, reply)
     }
 
+    // After a refusal, `send` has discarded its draft, so the answers would be the same again.
+    if round > 0 and model.edits.size == edit_count { continue }
     for query in model.every_query() {
       expect send(edit state, query) == model.predict("ann", query, "")
     }
