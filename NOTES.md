@@ -1,7 +1,11 @@
 # Notes
 
 ## Open questions
-None.
+1. Should a corrected score outlive the undo of an earlier merge or split of its link? Rule 8 says
+   that an undo puts the link back just as the edit found it, and the ticket for `SCORE` doesn't
+   change that rule. So the correction is lost, even if it's somebody else's, and nobody is warned.
+   In the sample, `SPLIT 1 7`, `SCORE 4 5 0.95` and `UNDO 1` leave 4-5 at 0.6, and the same split
+   cuts it again. To mend a bad cut, undo it first and then score the link.
 
 ## Rules that must always hold
 1. Every fragment belongs to exactly one cell, and a cell is one connected piece.
@@ -20,13 +24,15 @@ None.
    link, and ends no other separation.
 9. A preview changes nothing and tells no viewer. With no edit between, the request then does just
    what the preview showed.
+10. Scoring a link joins and cuts nothing, and changes no other link, no cell and no separation.
+11. A scoring reports just the score that the link had, and the one that it was given.
 
 ## Other rules
 **Merges**
 - Fragments that don't touch may be joined, since a lost or folded section leaves gaps in a real
   cell. So may two cells of one fragment each.
-- A merge joins one link, and gives it a score of 1, whatever the software gave it. A split can
-  still cut it, if nothing weaker will do.
+- A merge joins one link, and gives it a score of 1, whatever the software or a researcher gave it.
+  A split can still cut it, if nothing weaker will do.
 - The other links between the two cells stay apart, and a later split doesn't count them. So a cut
   of many links that's merged again, and not undone, costs only 1 the next time.
 - If a merge that names a cell has several equally strong links to choose from, it takes the one
@@ -44,10 +50,17 @@ None.
   cut. So in the sample, after ann's `SPLIT 1 7` has cut 4-5, bo can `SPLIT 1 2` and then
   `MERGE 4 5`.
 
+**Scores**
+- `SCORE` reads a score as the volume's file does, by its value. So `.5`, `+0.5`, `5e-1` and
+  `0.5000000` all mean 0.5. Nothing is rounded.
+
 **Undos and previews**
 - An undo ends every cell that holds an end of the edit's links, even if its fragments stay
   together. It numbers all the new cells in order of their lowest fragments.
-- Undoing a merge makes no separation, and removes the link if the merge created it.
+- Undoing a merge makes no separation, and removes the link if the merge created it, even if it has
+  been scored since.
+- A scoring never blocks an undo. The undo keeps a score that was given before the undone edit, and
+  replaces one that was given to that edit's links after it.
 - A merge that was saved before there were undos is final. `EDITS` lists it, and it can block an
   undo.
 - A preview takes its turn among the edits, so it waits for those before it, and later ones wait for
