@@ -66,6 +66,10 @@ fn lists_links(before: State, after: State, entry: Edit) -> Bool {
     :undo(number) => before.edits.get(number) is some(undone)
       and changed == undone.action.links()
       and puts_back(before, after, undone)
+    :score(ends, earlier, given) => changed.all(it => it == ends)
+      and before.links.get(ends) is some(link)
+      and link.score == earlier
+      and after.links.get(ends) == Link { ..link, score: given }
   }
 }
 
@@ -73,7 +77,7 @@ fn puts_back(before: State, after: State, undone: Edit) -> Bool {
   match undone.action {
     :merge(ends) => has_earlier_link(after, ends, undone)
     :split(_, _, severed, total) => total_severed(after, before, severed) == total
-    :withdraw(_) | :undo(_) => false
+    :withdraw(_) | :undo(_) | :score(_, _, _) => false
   }
 }
 
@@ -104,7 +108,7 @@ fn total_severed(before: State, after: State, severed: [Pair]) -> Total? {
 fn lists_separation(before: State, after: State, id: EditId, entry: Edit) -> Bool {
   changed = changes.keys(before.separations, after.separations).keys()
   match entry.action {
-    :merge(_) => changed.is_empty()
+    :merge(_) | :score(_, _, _) => changed.is_empty()
     :split(_, _, _, _) =>
       changed == [id] and after.separations.get(id)?.researcher == entry.researcher
     :withdraw(number) => changed == [number] and not after.separations.has(number)

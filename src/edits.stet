@@ -3,7 +3,7 @@ import ./ids { CellId, EditId, FragmentId, Target }
 import ./protocol { Command }
 import ./reasons
 import ./refusal { Refusal, Standing }
-import ./scores { Score }
+import ./scores { Correction, Score }
 import ./separation { Groups, Separation }
 import ./state { Cut, Edit, State }
 import ./volume { Pair }
@@ -20,6 +20,7 @@ pub fn run(edit state: State, researcher: Str, command: Command) -> EditId fails
     :split(first, second) => split(edit state, researcher, first, second)
     :withdraw(separation) => withdraw(edit state, researcher, separation)
     :undo(undone) => undo(edit state, researcher, undone)
+    :score(a, b, given) => score_link(edit state, researcher, a, b, given)
   })
 
   id
@@ -225,6 +226,19 @@ fn withdraw(edit state: State, researcher: Str, id: EditId) -> Edit {
 
   state.remove_separation(id)
   Edit { researcher, action: :withdraw(id), retired: [], created: [] }
+}
+
+fn score_link(
+  edit state: State,
+  researcher: Str,
+  a: FragmentId,
+  b: FragmentId,
+  given: Correction,
+) -> Edit {
+  for fragment in [a, b] { _ = state.cell_of(fragment) }
+  link = volume.pair(a, b)
+  earlier = state.replace_score(link, given)
+  Edit { researcher, action: :score(link, earlier, given), retired: [], created: [] }
 }
 
 fn undo(edit state: State, researcher: Str, id: EditId) -> Edit {

@@ -172,3 +172,58 @@ test "a group can name 100 cells" {
   expect send(edit state, "SPLIT {"c1,".repeat(100)}c1 10") == "ERR too-many"
   expect send(edit state, "SPLIT {"c1,".repeat(99)}c1 10").starts_with("OK ")
 }
+
+// ## Scoring
+
+test "a split chooses its links by their corrected scores" {
+  var state = sample_after([])
+  expect send(edit state, each("SCORE 5 4 0.95", "SCORE 4 5 0.95"))
+    == "OK 1 ann score - - 4-5 0.6 0.95"
+  expect send(edit state, "LINKS 4") == "OK 2:0.7:joined,3:0.85:joined,5:0.95:joined"
+  expect send(edit state, "PREVIEW SPLIT 1 7") == "OK c1 1+2+3+4+5+6,7 6-7 0.8"
+}
+
+test "a link that's scored above the threshold stays apart, until a merge chooses it" {
+  var state = sample_after([])
+  expect send(edit state, "SCORE 2 8 0.9") == "OK 1 ann score - - 2-8 0.2 0.9"
+  expect send(edit state, "LINKS 8") == "OK 1:0.4:apart,2:0.9:apart,9:0.9:joined"
+  expect send(edit state, "FIND 8") == "OK c2:#a23cf0:2"
+  expect send(edit state, "MERGE c1 c2") == "OK 2 ann merge c1,c2 c4:#3cf06f:9 2-8"
+}
+
+test "a scoring is final, isn't listed, and has no preview" {
+  var state = sample_after(["SCORE 4 5 0.95"])
+  expect send(edit state, "UNDO 1") == "ERR final"
+  expect send(edit state, "EDITS c1") == "OK -"
+  expect send(edit state, "PREVIEW SCORE 4 5 0.6") == "ERR syntax"
+}
+
+test "a scoring is refused for its syntax, then for a missing fragment, and then for no link" {
+  var state = sample_after([])
+  for arguments in ["4 5 0", "4 5 1.1", "4 5 0.1234567", "c1 8 0.5", "4 5", "99 5 2"] {
+    expect send(edit state, "SCORE {arguments}") == "ERR syntax"
+  }
+
+  for fragments in ["99 98", "4 99", "99 99"] {
+    expect send(edit state, "SCORE {fragments} 0.5") == "ERR missing 99"
+  }
+
+  for fragments in ["1 7", "9 10", "4 4"] {
+    expect send(edit state, "SCORE {fragments} 0.5") == "ERR apart"
+  }
+
+  expect send(edit state, "EDIT 1") == "ERR missing 1"
+}
+
+test "anyone may score a link that a merge created, or that a split cut" {
+  var state = sample_after(["MERGE 9 10", "SPLIT 1 7"])
+  expect send(edit state, "SCORE 9 10 0.3", "bo") == "OK 3 bo score - - 9-10 1 0.3"
+  expect send(edit state, "SCORE 4 5 1", "bo") == "OK 4 bo score - - 4-5 0.6 1"
+  expect send(edit state, "MERGE 4 5", "bo") == "ERR separated 2:ann"
+  expect send(edit state, "EDIT 2").ends_with(" 4-5 0.6 1 7")
+}
+
+test "a link that the software scored 0 can be corrected" {
+  var state = state_from("link 1 2 0")
+  expect send(edit state, "SCORE 1 2 1") == "OK 1 ann score - - 1-2 0 1"
+}

@@ -290,6 +290,33 @@ test "a merge is previewed and undone after a restart, and its viewer is told" {
   })
 }
 
+// ## Scoring
+
+test "a link that's scored below the threshold stays joined, and no viewer is told" {
+  with_server(() => {
+    _ = send("bo", "WATCH c1")
+    expect send("ann", "SCORE 1 2 0.000001") == "OK 1 ann score - - 1-2 0.95 0.000001"
+    expect receive("bo") == ""
+    expect send("ann", "FIND 1") == "OK c1:#3cf06f:7"
+    split = send("ann", "SPLIT 1 7")
+    expect split.starts_with("OK 2 ann split ") and split.ends_with(" 1-2 0.000001 1 7")
+  })
+}
+
+test "a scoring survives a restart, and is an edit even if the score is the same" {
+  with_server(() => {
+    _ = send("ann", "SCORE 6 7 1")
+    power_loss()
+    start([])
+    sign_in("reader", "ann")
+    sign_in("editor", "bo")
+    expect send("reader", "EDIT 1") == "OK 1 ann score - - 6-7 0.8 1"
+    expect send("reader", "LINKS 7") == "OK 6:1:joined,9:0.1:apart"
+    expect send("editor", "SCORE 6 7 0.50") == "OK 2 bo score - - 6-7 1 0.5"
+    expect send("editor", "SCORE 6 7 0.50") == "OK 3 bo score - - 6-7 0.5 0.5"
+  })
+}
+
 // ## Races and failures
 
 // Sends each line on its own connection at the same time, and returns the replies.

@@ -1,6 +1,7 @@
 // Parses a line into a request. README.md lists the commands.
 import ./ids { CellId, EditId, FragmentId, Target }
 import ./refusal { Refusal }
+import ./scores { Correction }
 
 // Each outdated cell takes a search of the history, while other edits wait.
 const max_cells_per_group = 100
@@ -27,6 +28,7 @@ pub type Command =
   | split(List<Target>, List<Target>)
   | withdraw(separation: EditId)
   | undo(EditId)
+  | score(FragmentId, FragmentId, Correction)
 
 pub fn parse(line: [u8]) -> Request fails Refusal {
   if line.words().first() is some(word) and word == "PREVIEW" {
@@ -39,7 +41,7 @@ pub fn parse(line: [u8]) -> Request fails Refusal {
 fn parse_previewed(line: [u8]) -> Command {
   request = parse_plain(line) catch :unknown { fail Refusal.syntax }
   :command(command) = request else fail Refusal.syntax
-  if command is :withdraw(_) { fail Refusal.syntax }
+  if command is :withdraw(_) | :score(_, _, _) { fail Refusal.syntax }
   command
 }
 
@@ -58,6 +60,8 @@ fn parse_plain(line: [u8]) -> Request {
     ["SPLIT", first, second] => :command(:split(parse_group(first), parse_group(second)))
     ["WITHDRAW", separation] => :command(:withdraw(parse_edit(separation)))
     ["UNDO", number] => :command(:undo(parse_edit(number)))
+    ["SCORE", a, b, score] =>
+      :command(:score(parse_fragment(a), parse_fragment(b), parse_correction(score)))
     ["WATCH", target] => :watch(parse_target(target))
     ["UNWATCH", target] => :unwatch(parse_target(target))
     [word, ..] if is_command(word) => fail Refusal.syntax
@@ -67,7 +71,7 @@ fn parse_plain(line: [u8]) -> Request {
 
 fn is_command(word: Str) -> Bool {
   word is "CELLS" | "FIND" | "FRAGMENTS" | "LINKS" | "HISTORY" | "EDIT" | "EDITS" | "SEPARATIONS"
-    | "MERGE" | "SPLIT" | "WITHDRAW" | "UNDO" | "WATCH" | "UNWATCH"
+    | "MERGE" | "SPLIT" | "WITHDRAW" | "UNDO" | "SCORE" | "WATCH" | "UNWATCH"
 }
 
 fn parse_fragment(word: Str) -> FragmentId { ids.parse_fragment(word) else fail Refusal.syntax }
@@ -83,3 +87,8 @@ fn parse_group(word: Str) -> List<Target> {
 }
 
 fn parse_edit(word: Str) -> EditId { EditId(word.parse_digits(10) else fail Refusal.syntax) }
+
+fn parse_correction(word: Str) -> Correction {
+  score = scores.parse(word) else fail Refusal.syntax
+  Correction.of(score) else fail Refusal.syntax
+}

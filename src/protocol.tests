@@ -25,7 +25,21 @@ test "only a merge, a split or an undo can be previewed" {
   expect parse(concat(["PREVIEW ", [0xff]])) fails :syntax
 }
 
+test "a score is read by its value" {
+  score = each("0.5", "0.50", ".5", "+0.5", "5e-1", "0.5000000")
+  expect parse("SCORE 5 4 {score}") == :command(:score(FragmentId(5), FragmentId(4), 0.5))
+}
+
+test "a score is one number above 0 and at most 1, and is never rounded" {
+  score = each("0.000000", "-0", "-0.5", "1.000001", "0.0000009", "1e-7", "1e999", "nan", "1 1")
+  expect parse("SCORE 4 5 {score}") fails :syntax
+}
+
 type Word = number(Int) | cell(Int) | group(u8, u8) | other(Text)
+
+fn is_reply(line: Str) -> Bool {
+  line.words().first() is some("OK" | "ERR") and not line.has('\n')
+}
 
 test "any arguments get a reply of one line" (words: List<Word>) {
   arguments = words.first_items(2).map(word => match word {
@@ -38,8 +52,11 @@ test "any arguments get a reply of one line" (words: List<Word>) {
   var state = sample_after(["SPLIT 1 7"])
   for command in "FIND FRAGMENTS LINKS HISTORY EDIT EDITS SEPARATIONS MERGE SPLIT WITHDRAW UNDO".words() {
     for prefix in ["PREVIEW ", ""] {
-      reply = send(edit state, "{prefix}{command} {arguments.join(" ")}")
-      expect reply.words().first() is some("OK" | "ERR") and not reply.has('\n')
+      expect is_reply(send(edit state, "{prefix}{command} {arguments.join(" ")}"))
     }
+  }
+
+  for line in ["SCORE {arguments.join(" ")} 0.5", "SCORE 4 5 {arguments.join(" ")}"] {
+    expect is_reply(send(edit state, line))
   }
 }

@@ -10,7 +10,7 @@ pub type Refusal =
   | ambiguous(Target, List<CellId>)  // One side of a merge has since been divided among these.
   | same_cell(CellId)                // Both sides of a merge are in this cell already.
   | separated(List<Standing>)        // The merge or the undo would break these separations.
-  | apart                            // The sides of a merge don't touch, so it needs two fragments.
+  | apart                            // A merge's sides, or the fragments to score, have no link.
   | overlap(FragmentId)              // It's in both groups of a split.
   | exists(EditId)                   // The researcher has separated these groups already.
   | quota                            // The researcher's separations would mark too many fragments.

@@ -25,6 +25,10 @@ pub fn describe_edit(state: State, id: EditId) -> Text {
     }
     :withdraw(separation) => "{id} {entry.researcher} withdraw {cells} {separation}"
     :undo(undone) => "{id} {entry.researcher} undo {cells} {links} {undone}"
+    :score(link, earlier, given) => {
+      change = "{scores.show(earlier)} {scores.show(given)}"
+      "{id} {entry.researcher} score {cells} {show_links([link])} {change}"
+    }
   }
 }
 

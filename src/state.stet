@@ -65,7 +65,7 @@ pub fn Edit.is_final(self) -> Bool {
   match @action {
     :merge(_) => @earlier_link is none
     :split(_, _, _, _) => false
-    :withdraw(_) | :undo(_) => true
+    :withdraw(_) | :undo(_) | :score(_, _, _) => true
   }
 }
 
@@ -77,13 +77,14 @@ pub type Action =
   | split(first: List<Target>, second: List<Target>, severed: List<Pair>, total: Total)
   | withdraw(separation: EditId)
   | undo(undone: EditId)
+  | score(link: Pair, earlier: Score, given: Score)
 
 // Returns the links that a merge joined or a split cut, in ascending order.
 pub fn Action.links(self) -> List<Pair> {
   match self {
     :merge(link) => [link]
     :split(_, _, severed, _) => severed
-    :withdraw(_) | :undo(_) => []
+    :withdraw(_) | :undo(_) | :score(_, _, _) => []
   }
 }
 
@@ -504,6 +505,13 @@ pub fn State.earlier_link(self, ends: Pair) -> EarlierLink {
 pub fn State.sever(edit self, ends: Pair) -> Score {
   link = @links.get(ends) else panic("only a joined link is severed")
   @links.put(ends, Link { ..link, is_joined: false })
+  link.score
+}
+
+// The link stays joined or apart. Returns the score that it had.
+pub fn State.replace_score(edit self, ends: Pair, score: Score) -> Score fails Refusal {
+  link = @links.get(ends) else fail Refusal.apart
+  @links.put(ends, Link { ..link, score })
   link.score
 }
 

@@ -228,6 +228,34 @@ test "a split leaves its researcher's separation, and a withdrawal removes one" 
   expect rule_broken_by(state => state.record(entry)).contains("says what it did")
 }
 
+// Scores a link that c4 doesn't need to stay connected, and returns the edit that should be
+// recorded.
+fn score_shortcut(edit state: State) -> Edit {
+  state.links.put(ends(2, 4), Link { score: 0.3, is_joined: true })
+  Edit { researcher: "bo", action: :score(ends(2, 4), 0.7, 0.3), retired: [], created: [] }
+}
+
+test "a scoring records its link, the score that it had and the one that it was given" {
+  wrong: List<Action> = [
+    :score(ends(2, 3), 0.7, 0.3),
+    :score(ends(2, 4), 0.3, 0.3),
+    :score(ends(2, 4), 0.7, 0.7),
+  ]
+  for action in wrong {
+    expect is_misrecorded(score_shortcut, (_, entry) => entry.action = action)
+  }
+}
+
+test "a scoring can't cut its link, change another or make a separation" {
+  expect is_misrecorded(score_shortcut, (state, _) => _ = state.sever(ends(2, 4)))
+  expect is_misrecorded(score_shortcut, (state, _) => state.join(ends(1, 2)))
+
+  groups = Groups { first: Set.of(fragments([8])), second: Set.of(fragments([10])) }
+  expect is_misrecorded(score_shortcut, (state, _) => {
+    state.separations.put(EditId(2), Separation { researcher: "bo", groups })
+  })
+}
+
 test "a change is recorded once, under the next number" {
   expect is_misrecorded(merge_speck, (state, entry) => state.record(entry))
   for rule in [

@@ -359,7 +359,7 @@ pub spec fn State.has_changed(self, id: EditId, ends: Pair) -> Bool {
   match entry.action {
     :merge(link) => link == ends
     :split(_, _, severed, _) => severed.has(ends)
-    :withdraw(_) | :undo(_) => false
+    :withdraw(_) | :undo(_) | :score(_, _, _) => false
   }
 }
 
@@ -420,6 +420,6 @@ pub spec fn State.has_put_back(self, before: State, entry: Edit) -> Bool {
       and @has_link_as(ends, earlier)
       and @keeps_other_links(before, ends)
     :split(_, _, severed, _) => @has_rejoined(before, severed)
-    :withdraw(_) | :undo(_) => false
+    :withdraw(_) | :undo(_) | :score(_, _, _) => false
   }
 }
