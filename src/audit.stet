@@ -65,7 +65,7 @@ fn lists_links(before: State, after: State, entry: Edit) -> Bool {
     :withdraw(_) => changed.is_empty()
     :undo(number) => before.edits.get(number) is some(undone)
       and changed == undone.action.links()
-      and puts_back(before, after, undone)
+      and puts_back(before, after, number, undone)
     :score(ends, earlier, given) => changed.all(it => it == ends)
       and before.links.get(ends) is some(link)
       and link.score == earlier
@@ -73,10 +73,10 @@ fn lists_links(before: State, after: State, entry: Edit) -> Bool {
   }
 }
 
-fn puts_back(before: State, after: State, undone: Edit) -> Bool {
+fn puts_back(before: State, after: State, number: EditId, undone: Edit) -> Bool {
   match undone.action {
     :merge(ends) => has_earlier_link(after, ends, undone)
-    :split(_, _, severed, total) => total_severed(after, before, severed) == total
+    :split(_, _, severed, total) => total_rejoined(before, after, number, severed) == total
     :withdraw(_) | :undo(_) | :score(_, _, _) => false
   }
 }
@@ -100,6 +100,20 @@ fn total_severed(before: State, after: State, severed: [Pair]) -> Total? {
     }
 
     total += link.score
+  }
+
+  total
+}
+
+// Returns none unless each of these links went from apart to joined, at the score that it was cut
+// at.
+fn total_rejoined(before: State, after: State, split: EditId, severed: [Pair]) -> Total? {
+  var total: Total = 0
+  for ends in severed {
+    score = try before.score_when_cut(split, ends)
+    was_apart = before.links.get(ends)?.is_joined == false
+    if not was_apart or after.links.get(ends) != Link { score, is_joined: true } { return none }
+    total += score
   }
 
   total

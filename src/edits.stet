@@ -299,7 +299,7 @@ fn undo(edit state: State, researcher: Str, id: EditId) -> Edit {
     [cell] = retired else panic("a merge's link stays joined until a later edit cuts it")
     state.unmerge(cell, ends, earlier)
   } else {
-    state.unsplit(retired, links)
+    state.unsplit(id, retired, links)
   }
 
   check_are_apart(state, created)
@@ -315,7 +315,8 @@ fn undo(edit state: State, researcher: Str, id: EditId) -> Edit {
   Edit { researcher, action: :undo(id), retired, created }
 }
 
-// A link's edits are undone from the latest back, so each undo finds it as its edit left it.
+// A link's merges and splits are undone from the latest back, so each undo finds it joined or apart
+// as its edit left it.
 fn check_is_latest(state: State, id: EditId, links: [Pair]) {
   proved require every ends: Pair { links.has(ends) == state.has_changed(id, ends) }
   claim fails == any later: EditId { state.blocks(later, id) }

@@ -69,6 +69,12 @@ pub fn Edit.is_final(self) -> Bool {
   }
 }
 
+// Returns the score that a merge or a scoring replaced, if it recorded one.
+fn Edit.earlier_score(self) -> Score? {
+  if @action is :score(_, earlier, _) { return earlier }
+  if @earlier_link is some(:apart(earlier)) { earlier } else { none }
+}
+
 // A link as a merge found it.
 pub type EarlierLink = absent | apart(Score)
 
@@ -88,7 +94,11 @@ pub fn Action.links(self) -> List<Pair> {
   }
 }
 
-pub data EditIndexes { ends: store.Index<FragmentId>, undone: store.Index<EditId> }
+pub data EditIndexes {
+  ends: store.Index<FragmentId>,
+  undone: store.Index<EditId>,
+  scored: store.Index<Pair>,  // A merge gives its link a score too.
+}
 
 pub EditIndexes is store.Indexes<EditId, Edit> {
   fn add_keys(edit self, _id: EditId, entry: Edit) {
@@ -111,6 +121,7 @@ pub EditIndexes is store.Indexes<EditId, Edit> {
     }
 
     if entry.action is :undo(undone) { @undone.add(undone) }
+    if entry.action is :merge(link) | :score(link, _, _) { @scored.add(link) }
   }
 }
 

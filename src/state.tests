@@ -304,6 +304,17 @@ test "an undo has to put back its edit's links as they were, and change no other
     .contains("says what it did")
 }
 
+test "an undo can't leave a split's links at their corrected scores, even if the total is right" {
+  before = sample_after(["SPLIT 1,2 4", "SCORE 2 4 0.85", "SCORE 3 4 0.7"])
+  var after = copy before
+  _ = edits.run(edit after, "ann", :undo(EditId(1)))
+  expect broken_rule(before, after) is none
+
+  _ = after.replace_score(ends(2, 4), 0.85)
+  _ = after.replace_score(ends(3, 4), 0.7)
+  expect (broken_rule(before, after) else "none").contains("says what it did")
+}
+
 test "an undo ends no separation but its own split's, and only for its researcher" {
   for rule in [
     rule_broken_by_undo("MERGE 1 8", (state, _) => state.remove_separation(EditId(2))),

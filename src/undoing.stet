@@ -38,13 +38,13 @@ pub fn State.unmerge(edit self, cell: CellId, ends: Pair, earlier: EarlierLink) 
 
 // Joins a split's links again, and replaces the cells that hold their ends with what they then
 // form.
-pub fn State.unsplit(edit self, cells: [CellId], links: [Pair]) -> List<CellId> {
+pub fn State.unsplit(edit self, split: EditId, cells: [CellId], links: [Pair]) -> List<CellId> {
   proved require every ends in links { @is_within(cells, ends.0) and @is_within(cells, ends.1) }
   claim @is_draft_of(old self) and identical(@separations, old @separations)
   claim @has_rejoined(old self, links)
   claim if (old self).has_whole_cells() { @has_whole_cells() and @moves_only_to(old self, result) }
 
-  @rejoin_all(links)
+  @rejoin_all(split, links)
   area = @region_of(@members_of_all(cells))
   pieces = area.pieces()
   for done, id in cells {
@@ -62,17 +62,28 @@ pub fn State.unsplit(edit self, cells: [CellId], links: [Pair]) -> List<CellId> 
   created
 }
 
-// The links keep their scores.
-fn State.rejoin_all(edit self, links: [Pair]) {
+fn State.rejoin_all(edit self, split: EditId, links: [Pair]) {
   claim @is_draft_of(old self) and identical(self, State { ..old self, links: @links })
   claim @has_rejoined(old self, links)
 
   for done, ends in links {
     invariant @has_rejoined(old self, links[..done])
 
-    link = @links.get(ends) else panic("a cut link stays until its split is undone")
-    @links.put(ends, Link { ..link, is_joined: true })
+    score = @score_when_cut(split, ends) else panic("a cut link stays until its split is undone")
+    @links.put(ends, Link { score, is_joined: true })
   }
+}
+
+// Returns the score at which a split, not yet undone, cut this link. The split doesn't record that,
+// but the link keeps it until a merge or a scoring replaces it, and those do.
+pub fn State.score_when_cut(self, split: EditId, ends: Pair) -> Score? {
+  later = @edits_scoring(ends).filter(id => id > split)
+  first = later.min() else return @links.get(ends)?.score
+  @edits.get(first)?.earlier_score()
+}
+
+fn State.edits_scoring(self, ends: Pair) -> List<EditId> {
+  @edits.all_with_key(it => it.scored, ends).keys()
 }
 
 // Returns the fragments that are in these cells now, in ascending order.

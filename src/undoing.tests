@@ -91,3 +91,39 @@ test "an undo numbers its cells by their lowest fragments, whichever cells they 
   expect send(edit state, "UNDO 2")
     == "OK 3 ann undo c5,c6,c7,c8 c9:#3cf06f:8,c10:#a23cf0:2 4-5,8-9 2"
 }
+
+// ## Corrected scores
+
+test "an undone split's links have the scores that it found, whatever they were given since" {
+  var state = sample_after(["SCORE 4 5 0.5", "SPLIT 1 7", "SCORE 4 5 0.95", "SCORE 5 6 0.3"])
+  expect send(edit state, "SCORE 4 5 0.1", "bo").starts_with("OK 5 ")
+  expect send(edit state, "PREVIEW UNDO 2") == "OK c4,c5 1+2+3+4+5+6+7 4-5"
+  expect send(edit state, "UNDO 2") == "OK 6 ann undo c4,c5 c6:#3cf06f:7 4-5 2"
+  expect send(edit state, "LINKS 5") == "OK 4:0.5:joined,6:0.3:joined"
+}
+
+test "each of a split's links gets its own score back, even if their total hasn't changed" {
+  var state = sample_after(["SPLIT 1,2 4", "SCORE 2 4 0.85", "SCORE 3 4 0.7", "UNDO 1"])
+  expect send(edit state, "LINKS 4") == "OK 2:0.7:joined,3:0.85:joined,5:0.6:joined"
+}
+
+test "an undone merge's link is as the merge found it, or gone, whatever it was given since" {
+  var state = sample_after(["SCORE 1 8 0.9", "MERGE 1 8", "SCORE 1 8 0.7", "UNDO 2"])
+  expect send(edit state, "LINKS 1") == "OK 2:0.95:joined,8:0.9:apart"
+
+  state = sample_after(["MERGE 9 10", "SCORE 9 10 0.7", "UNDO 1"])
+  expect send(edit state, "LINKS 10") == "OK -"
+  expect send(edit state, "SCORE 9 10 0.7") == "ERR apart"
+  expect send(edit state, "EDIT 2") == "OK 2 ann score - - 9-10 1 0.7"
+}
+
+test "a link that's cut, merged, scored and cut again goes back through each of its states" {
+  var state = sample_after([
+    "SPLIT 1 7", "WITHDRAW 1", "MERGE 4 5", "SCORE 4 5 0.3", "SPLIT 4 5", "SCORE 4 5 0.2",
+  ])
+  expect send(edit state, "UNDO 1") == "ERR blocked 3:ann,5:ann"
+  for (number, link) in [(5, "4:0.3:joined"), (3, "4:0.6:apart"), (1, "4:0.6:joined")] {
+    expect send(edit state, "UNDO {number}").starts_with("OK ")
+    expect send(edit state, "LINKS 5") == "OK {link},6:0.9:joined"
+  }
+}
