@@ -70,6 +70,7 @@ fn Model.respond(edit self, researcher: Str, request: Str, reply: Str) -> Text {
     ["SPLIT", a, b] => @split(researcher, a, b, reply)
     ["WITHDRAW", word] => @withdraw(researcher, number(word))
     ["UNDO", word] => @undo(researcher, @past_edit(word), reply)
+    ["SCORE", a, b, word] => @correct_score(researcher, a, b, word)
     ["PREVIEW", "MERGE" | "SPLIT" | "UNDO", ..] =>
       @preview(researcher, request.trim_prefix("PREVIEW "))
     ["PREVIEW", ..] => fail Refused { reason: "syntax" }
@@ -217,13 +218,23 @@ fn Model.withdraw(edit self, researcher: Str, wanted: Int) -> Text {
   @record(researcher, "withdraw", [], [], [], "{wanted}")
 }
 
+fn Model.correct_score(edit self, researcher: Str, a: Str, b: Str, word: Str) -> Text {
+  given = read_score(word)
+  if given == 0 or given > top_score { fail Refused { reason: "syntax" } }
+  link = ordered(@meaning(a)[0], @meaning(b)[0])
+  earlier = @scores.get(link) else fail Refused { reason: "apart" }
+  details = "{show_ends([link])} {show_score(earlier)} {show_score(given)}"
+  @scores[link] = given
+  @record(researcher, "score", [], [], [], details)
+}
+
 fn Model.edits_in_force(self) -> List<Edit> {
   @edits.filter(it => it.kind is "merge" | "split" and it.undone_by is none)
 }
 
 fn Model.undo(edit self, researcher: Str, mistake: Edit, reply: Str) -> Text {
   if mistake.researcher != researcher { fail Refused { reason: "forbidden {mistake.researcher}" } }
-  if mistake.kind is "withdraw" | "undo" { fail Refused { reason: "final" } }
+  if mistake.kind is "withdraw" | "undo" | "score" { fail Refused { reason: "final" } }
   if mistake.undone_by is some(id) { fail Refused { reason: "undone {id}" } }
   blocking = @edits_in_force()
     .filter(it => it.number > mistake.number and it.links.any(ends => mistake.links.has(ends)))
@@ -335,6 +346,11 @@ fn show_standing(separations: [Standing]) -> Text {
 
 fn show_edits(edits: [Edit]) -> Text { show_list(edits.map(it => "{it.number}:{it.researcher}")) }
 
+fn read_score(word: Str) -> Int {
+  (whole, places) = word.cut('.')
+  number(whole + (places else "").pad_end(6, '0'))
+}
+
 fn show_score(millionths: Int) -> Text {
   var text = "{millionths / top_score}.{(millionths % top_score).zero_pad(6)}"
   while text.ends_with("0") { _ = text.pop() }
@@ -416,12 +432,27 @@ fn Model.any_group(self, edit rng: random.Rng) -> Text {
   group
 }
 
+// It's often of a link that an edit has joined or cut, which an undo then has to put back.
+fn Model.any_scoring(self, edit rng: random.Rng) -> Text {
+  named = @fragments + [3, 4]  // No volume has these two.
+  links = match rng.below(4) {
+    0 => named.flat_map(a => named.map(b => (a, b)))
+    1 => @scores.keys()
+    else => @edits_in_force().flat_map(it => it.links)
+  }
+
+  (a, b) = rng.choice(links) else (@fragments[0], @fragments[1])
+  score = show_score(any_score(edit rng, 100_000, 1))
+  if rng.below(2) == 0 { "SCORE {a} {b} {score}" } else { "SCORE {b} {a} {score}" }
+}
+
 pub fn Model.any_edit(self, edit rng: random.Rng) -> Text {
-  match rng.below(10) {
+  match rng.below(12) {
     0..=2 => "MERGE {@any_target(edit rng)} {@any_target(edit rng)}"
     3..=4 => "SPLIT {@any_group(edit rng)} {@any_group(edit rng)}"
     5..=6 => "UNDO {rng.choice(@edits_in_force())?.number else 1}"
     7 => "UNDO {rng.below(@edits.size + 2)}"
+    8..=9 => @any_scoring(edit rng)
     else => "WITHDRAW {rng.choice(@separations)?.number else rng.below(@edits.size + 1)}"
   }
 }
@@ -449,7 +480,7 @@ test "random edits agree with the model" (seed: u32) {
   var (model, volume) = any_volume(edit rng)
   var state = state_from(volume)
   model.start(send(edit state, "CELLS"))
-  for round in 0..50 {
+  for round in 0..60 {
     (researcher, request) = (["ann", "bo"][rng.below(2)], model.any_edit(edit rng))
     edit_count = model.edits.size
     for line in ["PREVIEW {request}", request] {
@@ -474,21 +505,42 @@ test "undos in any order agree with the model, and all of them restore the volum
   model.start(send(edit state, "CELLS"))
   links = model.fragments.map(fragment => send(edit state, "LINKS {fragment}"))
 
-  for _ in 0..20 {
-    var marks = copy model.fragments
-    rng.shuffle(edit marks)
-    [a, b, c, d, ..] = marks else panic("a volume has four fragments")
-    split = if rng.below(2) == 0 { "SPLIT {a} {b}" } else { "SPLIT {a},{c} {b},{d}" }
-    change = if rng.below(2) == 0 { "MERGE {a} {b}" } else { split }
-    for line in [change, "WITHDRAW {model.next_edit()}"] { model.follow(edit state, line) }
-  }
-
+  for _ in 0..20 { model.merge_or_split(edit state, edit rng) }
   while rng.choice(model.edits_in_force()) is some(mistake) {
     for word in ["PREVIEW UNDO", "UNDO"] { model.follow(edit state, "{word} {mistake.number}") }
   }
 
   expect model.fragments.map(fragment => send(edit state, "LINKS {fragment}")) == links
   for query in model.every_query() { model.follow(edit state, query) }
+}
+
+test "undos in any order agree with the model, while their links are being scored" (seed: u32) {
+  set_time_limit(120s)
+  var rng = random.new(seed)
+  var (model, volume) = any_volume(edit rng)
+  var state = state_from(volume)
+  model.start(send(edit state, "CELLS"))
+
+  for _ in 0..20 {
+    model.merge_or_split(edit state, edit rng)
+    model.follow(edit state, model.any_scoring(edit rng))
+  }
+
+  while rng.choice(model.edits_in_force()) is some(mistake) {
+    model.follow(edit state, model.any_scoring(edit rng))
+    model.follow(edit state, "UNDO {mistake.number}")
+    for fragment in copy model.fragments { model.follow(edit state, "LINKS {fragment}") }
+  }
+}
+
+// Makes a random merge or split, and leaves no separation to get in the way of later edits.
+fn Model.merge_or_split(edit self, edit state: State, edit rng: random.Rng) {
+  var marks = copy @fragments
+  rng.shuffle(edit marks)
+  [a, b, c, d, ..] = marks else panic("a volume has four fragments")
+  split = if rng.below(2) == 0 { "SPLIT {a} {b}" } else { "SPLIT {a},{c} {b},{d}" }
+  change = if rng.below(2) == 0 { "MERGE {a} {b}" } else { split }
+  for line in [change, "WITHDRAW {@next_edit()}"] { @follow(edit state, line) }
 }
 
 fn Model.follow(edit self, edit state: State, request: Str) {

@@ -116,7 +116,7 @@ test "every client gets the model's replies and notices, through restarts" (seed
     for who in 0..clients.size { lab.connect(who) }
     lab.model.start(lab.clients[0].exchange(["CELLS"])[0])
 
-    for _ in 0..70 { lab.take_step(edit rng) }
+    for _ in 0..84 { lab.take_step(edit rng) }
     for who in 0..clients.size { lab.send(who, []) }
     lab.send(0, lab.model.every_query())
   })
