@@ -576,3 +576,54 @@ test "whatever fails, an undo happens whole or not at all, and is kept if anyone
     expect (was_saved and reply != "ERR unsaved") or (was_dropped and not was_told)
   })
 }
+
+test "of two scorings of a link at once, the second reports the score that the first gave it" {
+  with_server(() => {
+    replies =
+      simulate(only: [], () => send_together([("ann", "SCORE 6 7 0.1"), ("bo", "SCORE 7 6 0.2")]))
+    links = send("ann", "LINKS 6")
+    if replies[0].starts_with("OK 1 ") {
+      expect replies == ["OK 1 ann score - - 6-7 0.8 0.1", "OK 2 bo score - - 6-7 0.1 0.2"]
+      expect links == "OK 5:0.9:joined,7:0.2:joined"
+    } else {
+      expect replies == ["OK 2 ann score - - 6-7 0.2 0.1", "OK 1 bo score - - 6-7 0.8 0.2"]
+      expect links == "OK 5:0.9:joined,7:0.1:joined"
+    }
+  })
+}
+
+test "a scoring that races with a split moves the cut, or else leaves its link cut" {
+  with_server(() => {
+    replies =
+      simulate(only: [], () => send_together([("ann", "SPLIT 1 7"), ("bo", "SCORE 4 5 0.95")]))
+    links = send("ann", "LINKS 5")
+    if replies[1] == "OK 1 bo score - - 4-5 0.6 0.95" {
+      expect replies[0].ends_with(" 6-7 0.8 1 7") and links == "OK 4:0.95:joined,6:0.9:joined"
+    } else {
+      expect replies[1] == "OK 2 bo score - - 4-5 0.6 0.95"
+      expect replies[0].ends_with(" 4-5 0.6 1 7") and links == "OK 4:0.95:apart,6:0.9:joined"
+    }
+  })
+}
+
+test "whatever fails, a scoring is whole or absent, and an undo still finds the earlier score" {
+  with_server(() => {
+    _ = send("ann", "SPLIT 1 7")
+    reply = simulate(() => send("bo", "SCORE 4 5 0.95"))
+    was_told = reply.starts_with("OK")
+
+    // If its connection was reset, the scoring may still be on its way to the disk.
+    if not was_told { wait(10s) }
+
+    power_loss()
+    start([])
+    sign_in("later", "ann")
+    found = ["LINKS 5", "EDIT 2"].map(line => send("later", line))
+    was_saved = found == ["OK 4:0.95:apart,6:0.9:joined", "OK 2 bo score - - 4-5 0.6 0.95"]
+    was_dropped = found == ["OK 4:0.6:apart,6:0.9:joined", "ERR missing 2"]
+    expect (was_saved and reply != "ERR unsaved") or (was_dropped and not was_told)
+
+    expect send("later", "UNDO 1").starts_with("OK ")
+    expect send("later", "LINKS 5") == "OK 4:0.6:joined,6:0.9:joined"
+  })
+}

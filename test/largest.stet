@@ -60,6 +60,7 @@ fn main() {
 
   check(send(editor, "MERGE c2 c3"), "OK 41 ann merge c2,c3 c4:#3cf06f:100000 49995-50000")
   check(send(editor, "SPLIT {"c2,".repeat(99)}c2 {"c3,".repeat(99)}c3"), " 49995-50000 1 ")
+  check(send(editor, "SCORE 50000 49995 0.3"), "OK 43 ann score - - 49995-50000 1 0.3")
 
   _ = exec.stop(server, :kill, 10s)
   restarted = start_server(port, "volume.txt")
@@ -71,10 +72,13 @@ fn main() {
 
   check(send(reader, "EDITS c1"), "OK 1:ann,41:ann,42:ann")
   check(send(reader, "UNDO 1"), "ERR blocked 41:ann,42:ann")
-  check(send(reader, "UNDO 42"), "OK 43 ann undo c5,c6 c7:#3cf06f:100000 49995-50000 42")
+  check(send(reader, "UNDO 42"), "OK 44 ann undo c5,c6 c7:#3cf06f:100000 49995-50000 42")
   check(send(reader, "PREVIEW UNDO 41"), "OK c7 {pieces} 49995-50000")
-  check(send(reader, "UNDO 41"), "OK 44 ann undo c7 c8:#3cf06f:50000,c9:#f0d53c:50000 ")
-  check(send(reader, "UNDO 1"), "OK 45 ann undo c8,c9 c10:#3cf06f:100000 49995-50000,")
+  check(send(reader, "UNDO 41"), "OK 45 ann undo c7 c8:#3cf06f:50000,c9:#f0d53c:50000 ")
+  check(send(reader, "UNDO 1"), "OK 46 ann undo c8,c9 c10:#3cf06f:100000 49995-50000,")
   check(send(reader, "LINKS {middle}"), "OK 49995:0.1:joined,")
+
+  check(send(reader, "SCORE 49995 50000 0.2"), "OK 47 ann score - - 49995-50000 0.1 0.2")
+  check(send(reader, "SPLIT 0 {fragment_count - 1}"), ",49999-50004 1.6 ")
   if exec.stop(restarted, :term, 30s) is not :exited(0) { panic("the server didn't stop cleanly") }
 }
