@@ -235,6 +235,36 @@ fn score_link(
   b: FragmentId,
   given: Correction,
 ) -> Edit {
+  claim state.is_draft_of(old state)
+  claim if succeeds and (old state).is_valid() {
+    state.has_whole_cells() and state.honors_separations()
+  }
+
+  // Anyone may score any link.
+  claim succeeds
+    == ((old state).home(a) is not none
+      and (old state).home(b) is not none
+      and (old state).links.row(volume.pair(a, b)) is not none)
+
+  // It joins and cuts nothing, and changes no other link and no other table.
+  claim every ends: Pair { state.is_joined(ends) == (old state).is_joined(ends) }
+  claim state.keeps_other_links(old state, volume.pair(a, b))
+  claim state.keeps_all_but_links(old state)
+
+  // It reports the link with its lower end first, the score that it had and the one that it has.
+  claim if succeeds {
+    result.action is :score(ends, was, now)
+      and (ends == (a, b) or ends == (b, a))
+      and ends.0 <= ends.1
+      and (old state).links.row(ends)?.score == was
+      and state.links.row(ends)?.score == now
+      and now == given
+  }
+
+  // It never makes a link free to cut, and gives no viewer anything to be told of.
+  claim every ends: Pair { state.score(ends) > 0 or (old state).score(ends) == 0 }
+  claim if succeeds { result.retired.is_empty() and result.created.is_empty() }
+
   for fragment in [a, b] { _ = state.cell_of(fragment) }
   link = volume.pair(a, b)
   earlier = state.replace_score(link, given)
@@ -249,13 +279,13 @@ fn undo(edit state: State, researcher: Str, id: EditId) -> Edit {
 
   claim if succeeds { (old state).may_undo(researcher, id) }
   claim if succeeds {
-    (old state).edits.row(id) is some(undone) and state.has_put_back(old state, undone)
+    (old state).edits.row(id) is some(undone) and state.has_put_back(old state, id, undone)
   }
 
   // Nothing else stops it, unless putting the links back would break a separation.
   claim if fails and (old state).is_valid() and (old state).may_undo(researcher, id) {
     (old state).edits.row(id) is some(undone)
-      and state.has_put_back(old state, undone)
+      and state.has_put_back(old state, id, undone)
       and state.has_whole_cells()
       and state.separations.row(id) is none
       and not state.honors_separations()

@@ -169,6 +169,7 @@ pub proof fn rejoining_keeps_cells_whole(
   before: State,
   ended: State,
   after: State,
+  split: EditId,
   cells: [CellId],
   links: [Pair],
   area: Region,
@@ -176,7 +177,7 @@ pub proof fn rejoining_keeps_cells_whole(
   created: [CellId],
 ) {
   require before.has_whole_cells(), ended.has_ended(before, cells)
-  require after.has_made(ended, pieces, created, none), after.has_rejoined(before, links)
+  require after.has_made(ended, pieces, created, none), after.has_rejoined(before, split, links)
   require every ends in links {
     before.is_within(cells, ends.0) and before.is_within(cells, ends.1)
   }

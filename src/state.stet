@@ -111,6 +111,12 @@ pub EditIndexes is store.Indexes<EditId, Edit> {
       @undone.has(id) == ((old @undone).has(id) or entry.action == :undo(id))
     }
 
+    claim every ends: Pair {
+      @scored.has(ends)
+        == ((old @scored).has(ends)
+          or (entry.action is :merge(link) | :score(link, _, _) and link == ends))
+    }
+
     touched = volume.ends_of(entry.action.links())
     for done, end in touched {
       invariant every fragment: FragmentId {

@@ -41,7 +41,7 @@ pub fn State.unmerge(edit self, cell: CellId, ends: Pair, earlier: EarlierLink) 
 pub fn State.unsplit(edit self, split: EditId, cells: [CellId], links: [Pair]) -> List<CellId> {
   proved require every ends in links { @is_within(cells, ends.0) and @is_within(cells, ends.1) }
   claim @is_draft_of(old self) and identical(@separations, old @separations)
-  claim @has_rejoined(old self, links)
+  claim @has_rejoined(old self, split, links)
   claim if (old self).has_whole_cells() { @has_whole_cells() and @moves_only_to(old self, result) }
 
   @rejoin_all(split, links)
@@ -56,7 +56,17 @@ pub fn State.unsplit(edit self, split: EditId, cells: [CellId], links: [Pair]) -
   spec ended = self
   created = @unite(pieces)
   prove if (old self).has_whole_cells() { @has_whole_cells() } by {
-    reasons.rejoining_keeps_cells_whole(old self, ended, self, cells, links, area, pieces, created)
+    reasons.rejoining_keeps_cells_whole(
+      old self,
+      ended,
+      self,
+      split,
+      cells,
+      links,
+      area,
+      pieces,
+      created,
+    )
   }
 
   created
@@ -64,10 +74,10 @@ pub fn State.unsplit(edit self, split: EditId, cells: [CellId], links: [Pair]) -
 
 fn State.rejoin_all(edit self, split: EditId, links: [Pair]) {
   claim @is_draft_of(old self) and identical(self, State { ..old self, links: @links })
-  claim @has_rejoined(old self, links)
+  claim @has_rejoined(old self, split, links)
 
   for done, ends in links {
-    invariant @has_rejoined(old self, links[..done])
+    invariant @has_rejoined(old self, split, links[..done])
 
     score = @score_when_cut(split, ends) else panic("a cut link stays until its split is undone")
     @links.put(ends, Link { score, is_joined: true })
@@ -77,12 +87,16 @@ fn State.rejoin_all(edit self, split: EditId, links: [Pair]) {
 // Returns the score at which a split, not yet undone, cut this link. The split doesn't record that,
 // but the link keeps it until a merge or a scoring replaces it, and those do.
 pub fn State.score_when_cut(self, split: EditId, ends: Pair) -> Score? {
+  claim every score: Score { (result == score) == @was_cut_at(split, ends, score) }
+
   later = @edits_scoring(ends).filter(id => id > split)
   first = later.min() else return @links.get(ends)?.score
   @edits.get(first)?.earlier_score()
 }
 
 fn State.edits_scoring(self, ends: Pair) -> List<EditId> {
+  claim every id: EditId { result.has(id) == @has_scored(id, ends) }
+
   @edits.all_with_key(it => it.scored, ends).keys()
 }
 

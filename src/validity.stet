@@ -333,6 +333,10 @@ pub spec fn State.reports_cells(self, before: State) -> Bool {
   }
 }
 
+pub spec fn State.keeps_all_but_links(self, before: State) -> Bool {
+  identical(self, State { ..before, links: @links })
+}
+
 // ## Undos
 
 pub spec fn State.is_within(self, cells: [CellId], fragment: FragmentId) -> Bool {
@@ -396,11 +400,47 @@ pub spec fn State.has_link_as(self, ends: Pair, earlier: EarlierLink) -> Bool {
   }
 }
 
-// These links are joined at the scores that they had, and no other link has changed.
-pub spec fn State.has_rejoined(self, before: State, links: [Pair]) -> Bool {
+// Whether this merge or scoring gave the link a score.
+pub spec fn State.has_scored(self, id: EditId, ends: Pair) -> Bool {
+  entry = @edits.row(id) else return false
+  match entry.action {
+    :merge(link) | :score(link, _, _) => link == ends
+    :split(_, _, _, _) | :withdraw(_) | :undo(_) => false
+  }
+}
+
+// Whether this merge or scoring says that it found its link at this score.
+pub spec fn State.has_replaced(self, id: EditId, score: Score) -> Bool {
+  entry = @edits.row(id) else return false
+  if entry.action is :score(_, earlier, _) {
+    earlier == score
+  } else {
+    entry.earlier_link == :apart(score)
+  }
+}
+
+// Whether the first edit to score the link after this split found it at this score. If none has,
+// it's the score that the link has now.
+pub spec fn State.was_cut_at(self, split: EditId, ends: Pair, score: Score) -> Bool {
+  if every later: EditId { later <= split or not @has_scored(later, ends) } {
+    return @links.row(ends)?.score == score
+  }
+
+  any first: EditId {
+    first > split
+      and @has_scored(first, ends)
+      and @has_replaced(first, score)
+      and every other: EditId { not (split < other < first and @has_scored(other, ends)) }
+  }
+}
+
+// These links are joined at the scores that the split cut them at, and no other link has changed.
+pub spec fn State.has_rejoined(self, before: State, split: EditId, links: [Pair]) -> Bool {
   every ends: Pair {
     if links.has(ends) {
-      @is_joined(ends) and @links.row(ends)?.score == before.links.row(ends)?.score
+      @links.row(ends) is some(link)
+        and link.is_joined
+        and before.was_cut_at(split, ends, link.score)
     } else {
       @links.row(ends) == before.links.row(ends)
     }
@@ -414,12 +454,12 @@ pub spec fn State.keeps_other_links(self, before: State, changed: Pair) -> Bool 
 }
 
 // The edit's links are back as it found them, and no other link has changed.
-pub spec fn State.has_put_back(self, before: State, entry: Edit) -> Bool {
+pub spec fn State.has_put_back(self, before: State, id: EditId, entry: Edit) -> Bool {
   match entry.action {
     :merge(ends) => entry.earlier_link is some(earlier)
       and @has_link_as(ends, earlier)
       and @keeps_other_links(before, ends)
-    :split(_, _, severed, _) => @has_rejoined(before, severed)
+    :split(_, _, severed, _) => @has_rejoined(before, id, severed)
     :withdraw(_) | :undo(_) | :score(_, _, _) => false
   }
 }
