@@ -1,6 +1,6 @@
 # Joint Cell Tracing
 
-A TCP server where researchers correct a volume of nerve cell fragments together. They merge cells, or mark two groups of fragments that must be separate, and the server cuts the weakest links between them. Changed cells get new identities, and whoever is viewing them is told. They can preview an edit first, and undo a mistake later.
+A TCP server where researchers correct a volume of nerve cell fragments together. They merge cells, or mark two groups of fragments that must be separate, and the server cuts the weakest links between them. Changed cells get new identities, and whoever is viewing them is told. They can preview a merge or a split first, undo a mistake later, and correct a link's score.
 
 ## Running it
 
@@ -10,7 +10,7 @@ A TCP server where researchers correct a volume of nerve cell fragments together
 
 RESEARCHERS has a name and a token for each person. Make real tokens from 16 random bytes. Nothing is encrypted, so use a tunnel on a network that you don't trust.
 
-The first start copies the volume into the data folder, and later starts need no `--volume`. A folder from before there were undos opens as it is, but that older build can't open it again after a new merge or an undo. The file has lines of `link A B SCORE` for fragments that touch, `fragment A` for one that touches nothing, and comments after `#`. A score is from 0 to 1, with up to six places. Links that score at least 0.5, or what a line `threshold SCORE` says, start out *joined*, and a cell is a set of fragments that joined links connect.
+The first start copies the volume into the data folder, and later starts need no `--volume`. An older build's folder opens as it is. That build can't open it again after a `SCORE`, or, if it's from before there were undos, after a new merge or an undo. The file has lines of `link A B SCORE` for fragments that touch, `fragment A` for one that touches nothing, and comments after `#`. A score is from 0 to 1, with up to six places. Links that score at least 0.5, or what a line `threshold SCORE` says, start out *joined*, and a cell is a set of fragments that joined links connect.
 
 Here is a session, in any client that sends lines to that port. What's sent is marked with `>`.
 
@@ -62,6 +62,7 @@ A TARGET is a fragment, such as `7`, or a cell, such as `c4`. An identity always
 | `SPLIT TARGETS TARGETS` | Cuts the weakest links between two lists of targets, and keeps them apart by a separation, which has this edit's number. The edit. |
 | `WITHDRAW NUMBER` | Ends a separation of yours, without joining anything. The edit. |
 | `UNDO NUMBER` | Takes back a merge or a split of yours, whatever was done since. Its links are put back as it found them, and a split's separation ends. The edit. |
+| `SCORE FRAGMENT FRAGMENT SCORE` | Gives their link a score above 0 and at most 1, for later merges and splits to go by. It stays joined or apart, whatever the threshold. The edit. |
 | `PREVIEW REQUEST` | Shows what a `MERGE`, `SPLIT` or `UNDO` would do now, or gives its refusal. `OLD PIECES LINKS`, and then for a split its total score. |
 
 An edit is written in one of these ways, where OLD lists the identities that it ended, NEW describes the cells that it made, and a link is `A-B`.
@@ -70,6 +71,9 @@ An edit is written in one of these ways, where OLD lists the identities that it 
     NUMBER RESEARCHER split OLD NEW CUT-LINKS TOTAL-SCORE TARGETS TARGETS
     NUMBER RESEARCHER withdraw - - SEPARATION
     NUMBER RESEARCHER undo OLD NEW LINKS UNDONE-NUMBER
+    NUMBER RESEARCHER score - - LINK OLD-SCORE NEW-SCORE
+
+An undo gives its links the scores that its edit found, even if they've been corrected since. So if a split cuts in the wrong place, undo it first, and then score the link.
 
 A preview's PIECES lists the cells that would be made, in the order that they'd be numbered, each as its fragments with `+` between.
 
@@ -83,19 +87,19 @@ When an edit ends a cell that you're viewing, you get `CHANGED` and the edit, an
 | `same CELL` | Both sides of the merge are in this cell already. |
 | `ambiguous CELL CELLS` | One side of the merge has been split into these, so choose among them. |
 | `separated SEPARATIONS` | The merge or the undo would put both sides of these in one cell. |
-| `apart` | The sides of the merge don't touch, so name two fragments. |
+| `apart` | The sides of the merge don't touch, so name two fragments. Or the fragments to score have no link. |
 | `overlap FRAGMENT` | It's in both groups. |
 | `exists NUMBER` | You've separated these groups already. |
 | `forbidden RESEARCHER` | The separation or the edit is theirs. |
-| `final` | The edit is a withdrawal, an undo, or a merge that was saved before there were undos. |
+| `final` | The edit is a withdrawal, an undo, a scoring, or a merge that was saved before there were undos. |
 | `undone NUMBER` | That undo has taken the edit back already. |
 | `blocked EDITS` | These later edits joined or cut one of its links, and have to be undone first. |
 | `too-many`, `quota` | A group can name 100 cells, and your standing separations can mark 1,000,000 fragments in all. |
 | `unsaved`, `uncertain` | The edit wasn't saved, or may not have been, as when the disk fails. |
 
-An undo gets the first that applies of `missing`, `forbidden`, `final`, `undone`, `blocked` and `separated`. A refused request changes nothing, apart from `uncertain`. Before the server hangs up, it may send `BYE` with `shutdown`, `full`, `idle` or `too-long`, which is for a line of over 64 KB.
+An undo gets the first that applies of `missing`, `forbidden`, `final`, `undone`, `blocked` and `separated`, and a scoring the first of `syntax`, `missing` and `apart`. A refused request changes nothing, apart from `uncertain`. Before the server hangs up, it may send `BYE` with `shutdown`, `full`, `idle` or `too-long`, which is for a line of over 64 KB.
 
-A volume can have 100,000 fragments and 500,000 links, in a file of 64 MB, and then needs about 350 MB of memory. The history stays in memory too, and grows by a few hundred KB for an edit that moves or names tens of thousands of fragments, or by several MB for a split that cuts 100,000 links. Once three quarters of the memory is used, merges, splits and undos get `unsaved`, and so do their previews.
+A volume can have 100,000 fragments and 500,000 links, in a file of 64 MB, and then needs about 350 MB of memory. The history stays in memory too, and grows by a few hundred KB for an edit that moves or names tens of thousands of fragments, or by several MB for a split that cuts 100,000 links. Once three quarters of the memory is used, merges, splits, undos and scorings get `unsaved`, and so do previews.
 
 Edits and previews are made one at a time, while queries go on. As measured, one takes up to 0.1 s in a cell of 5,000 fragments, and up to 3 s in a cell of 100,000, or 6 s if it changes 400,000 links. No limit enforces that.
 
@@ -104,12 +108,13 @@ Edits and previews are made one at a time, while queries go on. As measured, one
 validity.stet defines these rules, in terms of the stored rows.
 
 **What the edits do** (edits.stet, and `load` in state.stet)
-- After the volume is loaded into an empty folder, and after every merge, split, withdrawal and undo, each fragment is in one current cell, which is connected and is joined to no other. No cell has both sides of a standing separation.
+- After the volume is loaded into an empty folder, and after every merge, split, withdrawal, undo and scoring, each fragment is in one current cell, which is connected and is joined to no other. No cell has both sides of a standing separation.
 - A split separates just the fragments that its targets stand for. It severs just the links that it lists, its total is the sum of their stored scores, and no other links that would disconnect the groups have a lower total. The search for that cut isn't proved: its answer is checked on every split, and the check is proved to be enough. That a valid split is accepted, and a cut is always found in good time, is only tested.
 - Two fragments in different cells are refused a merge exactly when a separation has a side in each cell. A merge joins a fragment that one target stands for to one that the other does, even if they're outdated, and the new cell has all of both targets. Which link it picks for a cell, and that such a merge is accepted, are only tested.
 - A withdrawal is accepted exactly when the separation stands and is that researcher's.
+- A scoring is accepted exactly when both fragments exist and have a link. It joins and cuts nothing, changes no other link, no cell and no separation, and never lowers a score to 0. Its edit records just the score that the link had, and the one that it was given and now has.
 - An undo is refused exactly when the edit is missing, somebody else's, final, undone or blocked, or putting its links back would break another separation. It ends just the cells that hold an end of those links, and makes or ends no separation but the split's own. Which refusal it gives, the order and colors of its new cells, and that it never panics at a link that isn't as the edit left it, are only tested.
-- A merge changes one link, and records it as it was, and its undo puts back what was recorded. A split's undo joins just the links that it cut, at the scores that they then have. Neither changes any other link. That those scores are still the ones that the split found, after later edits and their undos, is only tested, though their total is checked before each save.
+- A merge changes one link, and records it as it was, and its undo puts back what was recorded. A split's undo joins just the links that it cut, each at the score that its first later merge or scoring says it replaced, or at the one that it has if there was none. Neither changes any other link. That those scores are the ones that the split found, after later edits and their undos, is only tested, though their total is checked before each save.
 - A preview's draft is always discarded (`rehearse` in talk.stet). That its reply shows what the request then does, and that no viewer is told, are only tested.
 - An outdated cell is traced to exactly the cells that its fragments are in now (state.stet).
 
