@@ -105,36 +105,40 @@ Edits and previews are made one at a time, while queries go on. As measured, one
 
 ## What's proved
 
-validity.stet defines these rules, in terms of the stored rows.
+validity.stet defines these rules, in terms of the stored rows. The proofs start from an empty folder, and trust the store's tables and indexes. Rows aren't checked again when a folder is opened, so nothing is proved of a wrong one that an older build saved.
 
 **What the edits do** (edits.stet, and `load` in state.stet)
-- After the volume is loaded into an empty folder, and after every merge, split, withdrawal, undo and scoring, each fragment is in one current cell, which is connected and is joined to no other. No cell has both sides of a standing separation.
-- A split separates just the fragments that its targets stand for. It severs just the links that it lists, its total is the sum of their stored scores, and no other links that would disconnect the groups have a lower total. The search for that cut isn't proved: its answer is checked on every split, and the check is proved to be enough. That a valid split is accepted, and a cut is always found in good time, is only tested.
-- Two fragments in different cells are refused a merge exactly when a separation has a side in each cell. A merge joins a fragment that one target stands for to one that the other does, even if they're outdated, and the new cell has all of both targets. Which link it picks for a cell, and that such a merge is accepted, are only tested.
+- After the volume is loaded, and after every edit, each cell is one connected piece that's joined to no other, and no fragment is in an outdated cell. No cell has both sides of a standing separation.
+- A split's separation marks just the fragments that its targets stand for. The split cuts just the links that it lists, and its total is the sum of their scores.
+- No other cut between a split's groups has a lower total. This is checked on every split, and the check is proved to be enough. The search for the cut isn't proved.
+- Two fragments in different cells are refused a merge exactly when a separation has a side in each cell.
+- A merge joins one link between its targets, even if they're outdated, and changes no other link. The new cell has all of both targets. That it picks the strongest link is only tested.
 - A withdrawal is accepted exactly when the separation stands and is that researcher's.
-- A scoring is accepted exactly when both fragments exist and have a link. It joins and cuts nothing, changes no other link, no cell and no separation, and never lowers a score to 0. Its edit records just the score that the link had, and the one that it was given and now has.
-- An undo is refused exactly when the edit is missing, somebody else's, final, undone or blocked, or putting its links back would break another separation. It ends just the cells that hold an end of those links, and makes or ends no separation but the split's own. Which refusal it gives, the order and colors of its new cells, and that it never panics at a link that isn't as the edit left it, are only tested.
-- A merge changes one link, and records it as it was, and its undo puts back what was recorded. A split's undo joins just the links that it cut, each at the score that its first later merge or scoring says it replaced, or at the one that it has if there was none. Neither changes any other link. That those scores are the ones that the split found, after later edits and their undos, is only tested, though their total is checked before each save.
-- A preview's draft is always discarded (`rehearse` in talk.stet). That its reply shows what the request then does, and that no viewer is told, are only tested.
+- A scoring is accepted exactly when both fragments exist and have a link. It joins and cuts nothing, changes no other link, no cell and no separation, and never lowers a score to 0. It reports just the score that the link had, and the one that it was given and now has.
+- An undo is refused exactly when the edit is missing, somebody else's, final, undone or blocked, or putting its links back would break another separation.
+- An undo changes only its edit's links, and ends no separation but the split's own. Its OLD lists just the cells that hold an end of those links.
+- Undoing a merge puts its link back as the merge found it. Undoing a split joins its links again. That each gets back the score that the split found is only tested, though their total is checked before each save.
+- A preview saves nothing (`rehearse` in talk.stet). That it shows what the request then does, and tells no viewer, is only tested.
 - An outdated cell is traced to exactly the cells that its fragments are in now (state.stet).
 
-**Whatever is saved** (consistency.stet). Every change is checked before it's saved, including one that a later command makes. The checks read only the rows near the change, and what's proved is that this is enough for the whole volume. If a change passes them:
-- The rules above about cells and separations still hold, no fragment is lost, and the folder still names the same volume.
-- A current cell's identity stands for just the fragments in it. Every identity keeps its fragments and its color, and an outdated one never becomes current again.
-- A separation stays as it is, unless the edit is its own researcher's withdrawal of it, or undo of its split.
-- The edit's OLD and NEW are just the cells that it ended and made.
+These rules don't promise that an edit goes through. One that they accept can still fail if memory is short, the disk fails, or a bug causes a panic or breaks a check below. That a valid split, or a valid merge that names a cell, is accepted at all is only tested. Nothing is proved about speed, and REVIEWS.md has a split that takes a minute.
 
-So these last three are checked on every change, and it's only tested that today's edits pass those checks. The proofs start from an empty folder, and take the store's word for its tables and indexes. Rows aren't checked again when a folder is opened, so they say nothing of a wrong one that an older build saved.
+**Checked before each save** (consistency.stet). A change that breaks one of these rules isn't saved. The checks read only the rows near the change, and it's proved that this is enough for the whole volume. That today's edits pass them is only tested.
+- No fragment is lost, cells are connected, and separations hold.
+- A current cell's identity stands for just the fragments in it. Every identity keeps its fragments and its color, and an outdated one never becomes current again.
+- A separation stays as it is, until its own researcher withdraws it or undoes its split.
+- An edit's OLD and NEW are just the cells that it ended and made.
+- The folder keeps its first volume.
 
 **Viewers and colors**
-- Given an edit, a viewer is due a notice exactly when it ends a cell in their view. They then view the new cells in place of the old, and lose no others (viewer.stet). Delivering the notices is only tested.
+- A viewer is due a notice exactly when an edit ends a cell in their view. They then view the new cells in place of the old, and lose no others (viewer.stet). Delivering the notices is only tested.
 - The hue that's chosen for a split-off piece is at least 60 degrees from the one that the largest piece keeps (colors.stet). That each piece is given the right one is only tested.
 
 ## What's only checked or tested
 
 These are **checked before each save, with no proof:** a cell's size, and the edits that it names as making and ending it; that past edits never change; and that each change has one edit, which lists just the links and the separation that changed (audit.stet).
 
-The rest is **only tested.** That includes reading the volume and the requests, the threshold, passing a request and its researcher to the right edit, writing replies, how ties are broken, sign-in, that no token is logged or saved, the order of notices, and that edits survive a crash.
+The rest is **only tested.** That includes reading the volume and the requests, the threshold, passing a request and its researcher to the right edit, writing replies, which refusal is given, how ties are broken, the order and colors of new cells, sign-in, that no token is logged or saved, the order of notices, and that edits survive a crash.
 
 - model.tests predicts every reply in full, apart from the colors that the server is free to choose, on random volumes of up to 10 fragments. It finds a cut by trying them all, and undoes an edit from its own copy of the links as that edit found them.
 - sessions.tests holds the real main to that model, with three viewers, reconnections and restarts.
