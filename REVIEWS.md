@@ -63,3 +63,62 @@ I saw each of these. README.md or NOTES.md names the first five, and they could 
 - One folder taken through the builds from before undos and before `SCORE`, and then this one.
 - The largest volumes in 16 other shapes, with up to 4,000 marks a side, where no split took over
   2 s. A split and an undo of 200,000 links, and a split into 3,000 cells.
+
+## 2027-01-08, second review, of 7494fda
+I looked where the first review didn't, mostly at large cells under a memory limit. I found two more
+bugs, and no lost edit or wrong answer. The code is unchanged, so the two above are still open.
+
+### Bugs, worst first
+**3. When memory is short, a request on a large cell gets no reply, and its connection is reset.**
+
+    awk 'BEGIN { for (i = 1; i < 20000; i++) print "link", i - 1, i, 0.9 }' > chain.txt
+
+- Input: start on that volume with `STET_MEMORY=100M`. To fill the history, send `SPLIT 0,0,…,0 1`,
+  with 32,001 zeros, and undo it, until the split gets `ERR unsaved` (221 times, in a minute). Then
+  send `SPLIT 5 9`, `PREVIEW SPLIT 5 9` or `SCORE 5 6 0.5`.
+- Right: `ERR unsaved`. README.md says that these get it once three quarters of the memory is used,
+  and that each request gets one line.
+- Seen: each time, a reset with no `ERR` or `BYE`. It was the same 20 s later, and after a restart.
+  The edit wasn't saved, but the researcher can't tell that, and loses what they were watching.
+- Queries can fail too. Just after the memory filled, `FIND c1`, `WATCH c1` and `FRAGMENTS c1` were
+  reset in two runs of three. So was `CELLS`, with 100,000 lone fragments and a full 350 MB.
+- A split in a cell of 5,000 was reset too, and so were edits in a grid of 99,000 with 400 MB. It
+  needs no long lines: on bug 4's volume with 400 MB, ten rounds of `SPLIT 0 50000` and its undo
+  worked, and the next split was reset, with only 194 MB of data.
+
+**4. A split that cuts very many links disconnects some viewers without telling them.** This one
+needs a far larger cut than is usual, but no history.
+
+    awk 'BEGIN { print "threshold 0.000001"; for (i = 0; i < 50000; i++) {
+      if (i) { print "link", i - 1, i, 1; print "link", i + 49999, i + 50000, 1 }
+      for (j = i; j < i + 8 && j < 50000; j++) print "link", i, j + 50000, "0.000001" } }' > pair.txt
+
+- Input: start on that volume with `STET_MEMORY=400M`. Have 45 connections `WATCH c1` and keep
+  reading. Send `SPLIT 0 50000` on another, which cuts about 400,000 links.
+- Right: all 45 get `CHANGED`, by rule 6 in NOTES.md. The server let them all in, and has more than
+  the 350 MB that README.md asks for.
+- Seen: the split got `OK`, 37 viewers were told, and 8 were reset with no notice or `BYE`, in each
+  of four runs. With 30 viewers, all were told.
+- With 18-digit fragments, 7 of 25 viewers were reset at 600 MB, and 15 of 50 at 1 GB. With no limit
+  and 30 viewers, all were told, and the server took 1.2 GB.
+
+### For the owner to decide
+9. **How much memory should README.md ask for?** This adds to question 8. With 18-digit fragments,
+   bug 4's volume doesn't load with 420 MB, and does with 450. README.md also gives no cost for
+   separations. Ten researchers at their quota took about 400 MB more, and a merge of two lone
+   fragments, one of which those separations all marked, then took 1.3 s.
+
+### What I tried, and found sound
+- 92 kills while the log was being rewritten, and 16 during the first load. 300 flipped bits
+  in the data folder, each of which gave exit code 4 or changed no answer. A real failed write, by a
+  limit on file size, and the recovery from it. Restarts with the memory full.
+- 15,000 mixed edits by five researchers in a volume of 4,900 fragments, for time, memory and a
+  restart. 66 splits and previews of the largest cell at once, and floods of 1,000 heavy queries.
+  Another client's query never waited over 0.03 s.
+- Batches of 3,000 edits, followed by a half close, a blank line or SIGTERM. Lines at the edge of
+  64 KB, and viewers that were silent for a minute after a line that came in two parts.
+- Bug 1 at the default threshold, in 18 more shapes with hubs, tapers and parallel paths, where no
+  preview of a split took over 3 s. Fragments whose numbers differ only in their high bits.
+- Odd values of RESEARCHERS. Volumes with a byte order mark, CRLF, tabs, NULs or another encoding,
+  given twice over, at the edge of 64 MB, or through a pipe. A data folder that holds the volume,
+  other files and another data folder.
