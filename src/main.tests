@@ -2,7 +2,7 @@
 import tasks
 import server/scenarios {
   Checkpoint, checkpoint, close, count_writes_containing, kill, power_loss, send_sigterm,
-  set_disk_fault, start, wait, write_bytes,
+  set_disk_fault, start, wait, write_bytes, write_file,
 }
 import ./helpers { sample }
 
@@ -158,6 +158,75 @@ test "the server doesn't start with a missing, bad or different volume" {
     )
     restart_with(arguments.words().map(word => "{word}"))
     expect since.exit_codes() == [2] and since.was_logged(message)
+  })
+}
+
+// Stops the server, and starts it on the folder "new" with this volume.
+fn restart_on(text: [u8]) {
+  kill()
+  write_file("new.txt", text)
+  restart_with(["--data", "new", "--volume", "new.txt"])
+}
+
+test "a volume's lines may end with just CR" {
+  with_server(() => {
+    (text, cells) = each(
+      (sample.utf8_lossy().replace("\n", "\r"), "OK c1:#3cf06f:7,c2:#a23cf0:2,c3:#f0d53c:1"),
+      ("link 1 2 0.9\n# more\rlink 2 3 0.9\r", "OK c1:#3cf06f:3"),
+    )
+    restart_on(text)
+    sign_in("later", "ann")
+    expect send("later", "CELLS") == cells
+  })
+}
+
+test "CRLF and CR each count as one line in a volume's error" {
+  with_server(() => {
+    since = checkpoint()
+    restart_on("link 1 2 0.9\r\nlink 2 3 0.9\rlink 3 3 0.9")
+    expect since.exit_codes().last() == 2 and since.was_logged("line 3 of the volume")
+  })
+}
+
+test "a volume with no fragments is refused, and the folder can still take another" {
+  with_server(() => {
+    since = checkpoint()
+    restart_on(each("", "# none\nthreshold 0.4\n"))
+    expect since.exit_codes().last() == 2 and since.was_logged("the volume has no fragments")
+
+    restart_with(["--data", "new", "--volume", "sample.txt"])
+    sign_in("later", "ann")
+    expect send("later", "FIND 1") == "OK c1:#3cf06f:7"
+  })
+}
+
+// An older build accepted an empty file, and left its folder as this does.
+fn run_on_empty_folder() -> u8 {
+  {
+    with saved_state.Store = database.open_in("data") {
+      if database.state().volume_digest is none {
+        digest = codec.hex(sha256.sha256(""))
+        database.change(rules.no_caller(), (state, _) => state.load(volume.Volume {}, digest))
+      }
+
+      database.close()
+    }
+  } catch _ {
+    return 1
+  }
+
+  main()
+}
+
+test "a folder that already has an empty volume still opens" {
+  scenarios.run(run_on_empty_folder, settings: settings, files: [("sample.txt", "")], () => {
+    if each(true, false) {
+      kill()
+      restart_with(["--data", "data"])
+    }
+
+    sign_in("ann", "ann")
+    expect send("ann", "CELLS") == "OK -"
   })
 }
 
