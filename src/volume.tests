@@ -1,3 +1,5 @@
+import random
+
 test "a volume has the fragments that its lines name" {
   volume = parse("# A comment\nthreshold 0.7\n\nlink 9 2 0.25  # weak\r\nfragment 5\nfragment 2\n")
   expect volume.threshold == 0.7
@@ -20,6 +22,37 @@ test "a bad line is reported with its number" {
   ] {
     expect parse("link 1 2 0.5\n{line}") fails InvalidLine { line_number: 2, problem }
       and problem == expected
+  }
+}
+
+test "every link in a file is loaded, or its first bad line is reported by number" (seed: u32) {
+  var rng = random.new(seed), text = "", links = Map<Pair, Score>(), first_bad: Int? = none
+  line_count = rng.below(12)
+  for number in 1..=line_count {
+    var line: Text = ["", " ", "\t"][rng.below(3)]
+    match rng.below(12) {
+      0 => {
+        line.add("link {number} 0")
+        first_bad = first_bad else number
+      }
+      1..=7 => {
+        line.add("link {number} 0 0.5")
+        links[(FragmentId(0), FragmentId(number))] = 0.5
+      }
+      else => {}
+    }
+
+    line.add(["", "#", " # link 98 99 1"][rng.below(3)])
+    line.add(["\n", "\r\n", "\r", ""][rng.below(if number == line_count { 4 } else { 3 })])
+
+    // After a CR, an LF is the rest of the same line end.
+    text.add(if text.ends_with("\r") and line == "\n" { "\r\n" } else { line })
+  }
+
+  if first_bad is some(expected) {
+    expect parse(text) fails InvalidLine { line_number, .. } and line_number == expected
+  } else {
+    expect parse(text).links == links
   }
 }
 
