@@ -26,6 +26,7 @@
    what the preview showed.
 10. Scoring a link joins and cuts nothing, and changes no other link, no cell and no separation.
 11. A scoring reports just the score that the link had, and the one that it was given.
+12. Every link in a volume's file is loaded, or the file is refused.
 
 ## Other rules
 **Merges**
@@ -79,9 +80,10 @@
 **Data and connections**
 - Nobody is shown an edit while it's `uncertain`. If the disk recovers, the edit is dropped, and the
   next one takes its number and its new identities.
-- A data folder keeps its first volume, even one with no fragments. The server exits with 2 if
-  `--volume` differs from it in any byte, or if the file gives a link twice, links a fragment to
-  itself or has a threshold of 0. If there are several thresholds, the last applies to every link.
+- A data folder keeps its first volume, even an empty one that an older build accepted. The server
+  exits with 2 if `--volume` differs from it in any byte, or if the file gives a link twice, links a
+  fragment to itself or has a threshold of 0. If there are several thresholds, the last applies to
+  every link.
 - A researcher's history and connections have no quota, since researchers are trusted colleagues. So
   a runaway client can take every connection, or fill the memory and stop everybody's edits until
   more is added. It took 470 of the longest splits, each withdrawn again, to fill 200 MB.

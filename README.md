@@ -10,7 +10,9 @@ A TCP server where researchers correct a volume of nerve cell fragments together
 
 RESEARCHERS has a name and a token for each person. Make real tokens from 16 random bytes. Nothing is encrypted, so use a tunnel on a network that you don't trust.
 
-The first start copies the volume into the data folder, and later starts need no `--volume`. An older build's folder opens as it is. That build can't open it again after a `SCORE`, or, if it's from before there were undos, after a new merge or an undo. The file has lines of `link A B SCORE` for fragments that touch, `fragment A` for one that touches nothing, and comments after `#`. A score is from 0 to 1, with up to six places. Links that score at least 0.5, or what a line `threshold SCORE` says, start out *joined*, and a cell is a set of fragments that joined links connect.
+The first start copies the volume into the data folder, and later starts need no `--volume`. An older build's folder opens as it is. That build can't open it again after a `SCORE`, or, if it's from before there were undos, after a new merge or an undo. The file has lines of `link A B SCORE` for fragments that touch, `fragment A` for one that touches nothing, and comments after `#`. A line ends at LF, CRLF or CR. A score is from 0 to 1, with up to six places. Links that score at least 0.5, or what a line `threshold SCORE` says, start out *joined*, and a cell is a set of fragments that joined links connect.
+
+A file with a bad line or no fragments is refused, with exit code 2, and the folder can then take another. But a file that's been cut short can't always be told from a whole one, so check your copy before the first start. A folder keeps what it first loaded, even if an older build missed links in it.
 
 Here is a session, in any client that sends lines to that port. What's sent is marked with `>`.
 

@@ -74,6 +74,7 @@ fn load_volume(path: Path) {
     fail config.exit_error(2, "line {e.line_number} of the volume: {e.problem.message}")
   }
 
+  if parsed.fragments.is_empty() { fail config.exit_error(2, "the volume has no fragments") }
   database.change(rules.no_caller(), (state, _) => state.load(parsed, digest))
 }
 

@@ -54,10 +54,14 @@ pub table Problem | message: Str {
 pub data InvalidLine { line_number: Int, problem: Problem }
 
 pub fn parse(text: Str) -> Volume fails InvalidLine {
-  var volume = Volume {}
-  for index, line in text.lines() {
-    (content, _) = line.cut('#')
-    volume.add_line(content) catch problem { fail InvalidLine { line_number: index + 1, problem } }
+  var volume = Volume {}, line_number = 0
+  for stretch in text.lines() {
+    // A line ends at LF, CRLF or CR, and `lines` knows only the first two.
+    for line in stretch.split('\r') {
+      line_number += 1
+      (content, _) = line.cut('#')
+      volume.add_line(content) catch problem { fail InvalidLine { line_number, problem } }
+    }
   }
 
   volume
