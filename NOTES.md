@@ -1,11 +1,7 @@
 # Notes
 
 ## Open questions
-1. Should a corrected score outlive the undo of an earlier merge or split of its link? Rule 8 says
-   that an undo puts the link back just as the edit found it, and the ticket for `SCORE` doesn't
-   change that rule. So the correction is lost, even if it's somebody else's, and nobody is warned.
-   In the sample, `SPLIT 1 7`, `SCORE 4 5 0.95` and `UNDO 1` leave 4-5 at 0.6, and the same split
-   cuts it again. To mend a bad cut, undo it first and then score the link.
+None.
 
 ## Rules that must always hold
 1. Every fragment belongs to exactly one cell, and a cell is one connected piece.
@@ -61,7 +57,7 @@
 - Undoing a merge makes no separation, and removes the link if the merge created it, even if it has
   been scored since.
 - A scoring never blocks an undo. The undo keeps a score that was given before the undone edit, and
-  replaces one that was given to that edit's links after it.
+  replaces one that was given to that edit's links after it, even by somebody else, with no warning.
 - A merge that was saved before there were undos is final. `EDITS` lists it, and it can block an
   undo.
 - A preview takes its turn among the edits, so it waits for those before it, and later ones wait for
