@@ -44,40 +44,52 @@ fn scattered_groups(size: Size, edit rng: random.Rng) -> Text {
   "{marks[..size].join(",")} {marks[size..2 * size].join(",")}"
 }
 
-// A split touches about as many rows as loading the volume does, so that sets its time limit on any
-// machine.
-fn is_split_in_time(port: net.Port, groups: Str) -> Bool {
+// Returns the reply to a request on a new server, or none if it's late. A split touches about as
+// many rows as loading the volume does, so that sets its time limit on any machine.
+fn reply_in_time(port: net.Port, request: Str) -> Text? {
   started = Clock.monotonic()
   server = start_server(port, "volume.txt")
   if not is_listening(server) { panic("the server didn't start") }
   limit = 10 * (Clock.monotonic() - started)
 
   editor = connect(port)
-  reply = some(tasks.limit_waits(limit, () => send(editor, "SPLIT {groups}"))) catch e {
+  reply = some(tasks.limit_waits(limit, () => send(editor, request))) catch e {
     if e.cause is not :timed_out { fail e }
     none
   }
 
   _ = exec.stop(server, :kill, 10s)
   io.remove_tree(client.data_folder(port))
-  check(reply else return false, "OK 1 ann split c1 ")
-  true
+  reply
 }
 
-fn main() -> u8 {
+// Checks that each request's reply has the text that's paired with it. Returns false if any is
+// late.
+pub fn are_in_time(name: Str, volume_text: Str, cases: [(Text, Str)]) -> Bool {
   port = settings.port("PORT") else panic("PORT isn't set")
-  var rng = random.new(1), late = List<Text>()
-  for shape in Shape.all {
-    io.save("volume.txt", volume(shape, edit rng))
-    scattered = scattered_groups(500 + rng.below(4_500), edit rng)
-    splits: List<Text> = ["0 {fragment_count - 1}", "0 1", scattered]
-    in_time =
-      tasks.map_index(splits.size, i => is_split_in_time(net.Port(Int(port) + i), splits[i]))
-    for i, groups in splits {
-      if not in_time[i] { late.push("{shape.name} {groups.first_bytes(12)}") }
+  io.save("volume.txt", volume_text)
+  replies = tasks.map_index(cases.size, i => reply_in_time(net.Port(Int(port) + i), cases[i].0))
+  for i, (request, expected) in cases {
+    if replies[i] is some(reply) {
+      check(reply, expected)
+    } else {
+      Console.print("too slow: {name} {request.first_bytes(30)}")
     }
   }
 
-  for split in late { Console.print("too slow: {split}") }
-  if late.is_empty() { 0 } else { 1 }
+  not replies.has(none)
+}
+
+pub fn split_of(groups: Str) -> (Text, Str) { ("SPLIT {groups}", "OK 1 ann split c1 ") }
+
+fn main() -> u8 {
+  var rng = random.new(1), is_late = false
+  for shape in Shape.all {
+    text = volume(shape, edit rng)
+    scattered = scattered_groups(500 + rng.below(4_500), edit rng)
+    splits = [split_of("0 {fragment_count - 1}"), split_of("0 1"), split_of(scattered)]
+    if not are_in_time(shape.name, text, splits) { is_late = true }
+  }
+
+  if is_late { 1 } else { 0 }
 }
