@@ -51,11 +51,34 @@ test "a larger graph is cut where the library's maximum flow cuts it" (seed: u32
     edges.push(Edge { a, b: (a + 1 + rng.below(reach)) % size, weight: u32(1 + rng.below(9)) })
   }
 
+  expect_library_cut(size, edges, 0, size / 2)
+}
+
+// The search changes its method only after many rounds, which a graph without hubs seldom needs.
+test "a graph with hubs is cut where the library's maximum flow cuts it" (seed: u32) {
+  var rng = random.new(seed), edges = List<Edge>()
+  (size, hub_count) = (100 + rng.below(300), 1 + rng.below(3))
+  (strong, weak, spread) = (size << rng.below(10), 1 << rng.below(6), [1, 100][rng.below(2)])
+  for b in hub_count + 1..size {
+    a = max(b - 1 - rng.below(2), hub_count)
+    edges.push(Edge { a, b, weight: u32(strong + rng.below(spread)) })
+    edges.push(Edge {
+      a: rng.below(hub_count),
+      b,
+      weight: u32(weak + rng.below(min(spread, weak))),
+    })
+  }
+
+  (first, second) = (rng.below(size / 2), size / 2 + rng.below(size / 2))
+  expect_library_cut(size, edges, first, second)
+}
+
+fn expect_library_cut(size: Size, edges: [Edge], first: Size, second: Size) {
   var marks = List.filled(size, Mark.unmarked)
-  marks[0] = :first
-  marks[size / 2] = :second
+  marks[first] = :first
+  marks[second] = :second
   network = graph.Network.undirected(size, edges.map(edge => (Int(edge.a), Int(edge.b))))
     else panic("the edges are in range")
   expect weakest(marks, edges)
-    == network.max_flow(0, size / 2, edges.map(edge => edge.weight)).is_source_side
+    == network.max_flow(first, second, edges.map(edge => edge.weight)).is_source_side
 }

@@ -7,9 +7,9 @@ import settings
 import tasks
 import ./client { check, connect, is_listening, send, start_server }
 
-const fragment_count = 100_000
+pub const fragment_count = 100_000
 
-type Shape = chain | band | sheet | star | tree | spiny_branch | side_by_side
+pub type Shape = chain | band | sheet | star | tree | spiny_branch | side_by_side
 
 // Returns a fragment's links to lower ones, with their scores in millionths.
 fn links_below(shape: Shape, id: Int, edit rng: random.Rng) -> List<(Int, Int)> {
@@ -27,7 +27,7 @@ fn links_below(shape: Shape, id: Int, edit rng: random.Rng) -> List<(Int, Int)> 
   links.filter(((other, _)) => other >= 0)
 }
 
-fn volume(shape: Shape, edit rng: random.Rng) -> Text {
+pub fn volume(shape: Shape, edit rng: random.Rng) -> Text {
   var text = "threshold 0.000001\n"
   for id in 1..fragment_count {
     for (other, score) in links_below(shape, id, edit rng) {
