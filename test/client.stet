@@ -4,7 +4,7 @@ import net
 
 pub fn data_folder(port: net.Port) -> Path { "data-{port}" }
 
-pub fn start_server(port: net.Port, file: Str) -> exec.Child {
+pub fn start_server(port: net.Port, file: Str, memory: Literal? = none) -> exec.Child {
   program = Env.get("PROGRAM") else panic("PROGRAM isn't set")
   arguments: List<Text> = [
     "--listen",
@@ -14,11 +14,14 @@ pub fn start_server(port: net.Port, file: Str) -> exec.Child {
     "--volume",
     file,
   ]
-  options = exec.Start {
-    output: :pipe,
-    error: :inherit,
-    settings: [exec.EnvVar { name: "RESEARCHERS", value: "ann:ann-0123456789abcdef" }],
+
+  var settings: List<exec.EnvVar> =
+    [exec.EnvVar { name: "RESEARCHERS", value: "ann:ann-0123456789abcdef" }]
+  if memory is some(limit) {
+    settings.push(exec.EnvVar { name: "STET_MEMORY", value: "{limit}" })
   }
+
+  options = exec.Start { output: :pipe, error: :inherit, settings }
 
   :started(server) =
     exec.start(exec.any_program(program, arguments), options) else panic("the server didn't start")
@@ -26,6 +29,13 @@ pub fn start_server(port: net.Port, file: Str) -> exec.Child {
 }
 
 pub fn is_listening(server: exec.Child) -> Bool { Exec.stream(server, :output)?.next() is not none }
+
+// Starts the server on volume.txt, and waits until it's ready.
+pub fn start_with_memory(port: net.Port, memory: Literal?) -> exec.Child {
+  server = start_server(port, "volume.txt", memory)
+  if not is_listening(server) { panic("the server didn't start") }
+  server
+}
 
 pub fn connect(port: net.Port) -> net.Conn {
   client = net.connect("127.0.0.1", port)
@@ -47,4 +57,10 @@ pub fn send(client: net.Conn, line: Str) -> Text {
 
 pub fn check(reply: Str, part: Str) {
   if not reply.contains(part) { panic("expected {part} in {reply.first_bytes(300)}") }
+}
+
+pub fn check_one_of(reply: Str, expected: [Str]) {
+  if not expected.any(it => it == reply) {
+    panic("expected {expected[0].first_bytes(300)}, and got {reply.first_bytes(300)}")
+  }
 }
