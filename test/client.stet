@@ -55,6 +55,32 @@ pub fn send(client: net.Conn, line: Str) -> Text {
   receive(client)
 }
 
+// Reads until this many lines have come, and expects that no more are on their way.
+pub fn receive_lines(client: net.Conn, count: Size) -> List<Text> {
+  var lines = List<Text>()
+  while lines.size < count { lines += receive(client).lines().map(line => "{line}") }
+  lines
+}
+
+// Returns about the longest split of these fragments.
+pub fn long_split(first: Str, second: Str) -> Text {
+  "SPLIT {"{first},".repeat(64_000 / (first.size + 1))}{first} {second}"
+}
+
+// Splits two fragments that are in different cells, and withdraws that, until the memory is full.
+// Returns the number of the last edit that was made.
+pub fn fill_history(client: net.Conn, first: Str, second: Str) -> Int {
+  split = long_split(first, second)
+  var last = 0
+  loop {
+    reply = send(client, split)
+    if reply == "ERR unsaved" { return last }
+    last = reply.words().get(1)?.to_int() else panic("a split got {reply.first_bytes(300)}")
+    last += 1
+    check(send(client, "WITHDRAW {last - 1}"), "OK {last} ")
+  }
+}
+
 pub fn check(reply: Str, part: Str) {
   if not reply.contains(part) { panic("expected {part} in {reply.first_bytes(300)}") }
 }
