@@ -1,56 +1,88 @@
 // How cells and edits are written in replies.
 import ./colors
+import ./excerpt { Excerpt }
 import ./ids { CellId, EditId }
 import ./scores
-import ./state { Edit, State }
+import ./state { Action, State }
 import ./volume { Pair }
 
 // Describes each cell by its identity, color and number of fragments, as in c7:#f03c3c:12.
 pub fn describe_cells(state: State, cells: [CellId]) -> Text {
-  ids.show_list(cells.map(id => {
-    cell = state.cell(id)
-    "{ids.show_cell(id)}:{colors.show(cell.hue)}:{cell.size}"
-  }))
+  ids.show_list(cells.map(id => describe_cell(state, id)))
+}
+
+fn describe_cell(state: State, id: CellId) -> Text {
+  cell = state.cell(id)
+  "{ids.show_cell(id)}:{colors.show(cell.hue)}:{cell.size}"
 }
 
 pub fn describe_edit(state: State, id: EditId) -> Text {
-  entry = recorded(state, id)
-  cells = "{ids.show_cells(entry.retired)} {describe_cells(state, entry.created)}"
-  links = show_links(changed_links(state, entry))
-  match entry.action {
-    :merge(_) => "{id} {entry.researcher} merge {cells} {links}"
-    :split(first, second, _, total) => {
-      groups = "{ids.show_targets(first)} {ids.show_targets(second)}"
-      "{id} {entry.researcher} split {cells} {links} {scores.show(total)} {groups}"
+  excerpt_of_edit(state, id, 0, Int.max_value()).text
+}
+
+// Describes an edit from one of its items up to another, at a cost that depends only on how many
+// those are. What it reads never changes, so excerpts from different States fit together.
+pub fn excerpt_of_edit(state: State, id: EditId, start: Int, end: Int) -> Excerpt {
+  var line = Excerpt(start, end)
+  state.read_edit(id, entry => {
+    line.add("{id} {entry.researcher} {kind(entry.action)}")
+    line.add_list(entry.retired, ids.show_cell)
+    line.add_list(entry.created, cell => describe_cell(state, cell))
+    add_links(edit line, state, entry.action)
+    match entry.action {
+      :merge(_) => {}
+      :split(first, second, _, total) => {
+        line.add(scores.show(total))
+        line.add_list(first, ids.show_target)
+        line.add_list(second, ids.show_target)
+      }
+      :withdraw(other) | :undo(other) => line.add("{other}")
+      :score(_, earlier, given) => line.add("{scores.show(earlier)} {scores.show(given)}")
     }
-    :withdraw(separation) => "{id} {entry.researcher} withdraw {cells} {separation}"
-    :undo(undone) => "{id} {entry.researcher} undo {cells} {links} {undone}"
-    :score(link, earlier, given) => {
-      change = "{scores.show(earlier)} {scores.show(given)}"
-      "{id} {entry.researcher} score {cells} {show_links([link])} {change}"
-    }
+  })
+
+  line
+}
+
+table kind(action: Action) -> Str {
+  :merge(_)          => "merge"
+  :split(_, _, _, _) => "split"
+  :withdraw(_)       => "withdraw"
+  :undo(_)           => "undo"
+  :score(_, _, _)    => "score"
+}
+
+// An undo's links are those of the edit that it took back.
+fn add_links(edit line: Excerpt, state: State, action: Action) {
+  if action is :undo(undone) {
+    state.read_edit(undone, entry => add_own_links(edit line, entry.action))
+  } else {
+    add_own_links(edit line, action)
   }
 }
+
+fn add_own_links(edit line: Excerpt, action: Action) {
+  match action {
+    :merge(link) | :score(link, _, _) => line.add_list([link], show_link)
+    :split(_, _, severed, _) => line.add_list(severed, show_link)
+    :withdraw(_) | :undo(_) => {}
+  }
+}
+
+fn show_link(ends: Pair) -> Text { "{ends.0}-{ends.1}" }
 
 // Describes an edit that has just been made in a draft, with no new identity or color.
 pub fn describe_preview(draft: State, id: EditId) -> Text {
-  entry = recorded(draft, id)
-  pieces = entry.created.map(cell => draft.members(cell).map(fragment => "{fragment}").join("+"))
-  cells = "{ids.show_cells(entry.retired)} {ids.show_list(pieces)}"
-  line = "{cells} {show_links(changed_links(draft, entry))}"
-  if entry.action is :split(_, _, _, total) { "{line} {scores.show(total)}" } else { line }
-}
+  var line = Excerpt(0, Int.max_value())
+  draft.read_edit(id, entry => {
+    line.add_list(entry.retired, ids.show_cell)
+    line.add_list(
+      entry.created,
+      cell => draft.members(cell).map(fragment => "{fragment}").join("+"),
+    )
+    add_links(edit line, draft, entry.action)
+    if entry.action is :split(_, _, _, total) { line.add(scores.show(total)) }
+  })
 
-fn changed_links(state: State, entry: Edit) -> List<Pair> {
-  if entry.action is :undo(undone) {
-    recorded(state, undone).action.links()
-  } else {
-    entry.action.links()
-  }
+  line.text
 }
-
-fn recorded(state: State, id: EditId) -> Edit {
-  state.edits.get(id) else panic("an edit is never removed")
-}
-
-fn show_links(links: [Pair]) -> Text { ids.show_list(links.map(ends => "{ends.0}-{ends.1}")) }

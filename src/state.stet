@@ -423,6 +423,12 @@ pub fn State.past_edit(self, id: EditId) -> Edit fails Refusal {
   @edits.get(id) else fail Refusal.missing_edit(id)
 }
 
+// Reads an edit without copying it, since it may list hundreds of thousands of links. The id has to
+// come from the State itself.
+pub fn State.read_edit<R: Owned>(self, id: EditId, f: fn(Edit) -> R) -> R {
+  @edits.read(id, f) else panic("an edit is never removed")
+}
+
 // Returns the undo that has taken this edit back.
 pub fn State.undo_of(self, id: EditId) -> EditId? {
   claim (result is not none) == @is_undone(id)

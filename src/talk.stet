@@ -9,7 +9,7 @@ import server/listener { Connection }
 import server/rules
 import server/saved_state
 import ./edits
-import ./ids { CellId, Target }
+import ./ids { CellId, EditId, Target }
 import ./protocol { Command, Query, Request }
 import ./queries
 import ./replies
@@ -18,6 +18,7 @@ import ./viewer { Viewer }
 
 const max_greeting_size = 1 << 10
 const max_line_size = 64 << 10
+const items_per_part = 256  // An item takes up to 40 bytes.
 
 pub const options: listener.Options = listener.Options {
   idle_timeout: 30s,  // until the client has signed in
@@ -92,14 +93,22 @@ fn wait_for_line(edit connection: Connection, edit viewer: Viewer) -> List<u8> {
 
 fn send_notices(edit connection: Connection, edit viewer: Viewer, edit_count: Size) {
   while viewer.edits_seen < edit_count {
-    if next_notice(edit viewer) is some(notice) { connection.send(notice) }
+    id = viewer.next_edit()
+    is_due = database.state().read_edit(id, entry => viewer.follow(entry))
+    if is_due { send_edit(edit connection, "CHANGED", id) }
   }
 }
 
-fn next_notice(edit viewer: Viewer) -> Text? {
-  (state, id) = (database.state(), viewer.next_edit())
-  entry = state.edits.get(id) else panic("a reply depends only on edits that have been saved")
-  if viewer.follow(entry) { "CHANGED {replies.describe_edit(state, id)}\n" } else { none }
+// Sends a saved edit a part at a time, so that it takes next to no memory, however large it is.
+fn send_edit(edit connection: Connection, first_word: Str, id: EditId) {
+  var start = 0
+  loop {
+    part = replies.excerpt_of_edit(database.state(), id, start, start + items_per_part)
+    opening: Text = if start == 0 { "{first_word} " } else { "" }
+    connection.send("{opening}{part.text}{if part.is_last() { "\n" } else { "" }}")
+    if part.is_last() { return }
+    start += items_per_part
+  }
 }
 
 fn respond(researcher: Str, request: Request) -> Reply {

@@ -15,8 +15,9 @@ pub fn start_server(port: net.Port, file: Str, memory: Literal? = none) -> exec.
     file,
   ]
 
-  var settings: List<exec.EnvVar> =
-    [exec.EnvVar { name: "RESEARCHERS", value: "ann:ann-0123456789abcdef" }]
+  var settings: List<exec.EnvVar> = [
+    exec.EnvVar { name: "RESEARCHERS", value: "ann:ann-0123456789abcdef" },
+  ]
   if memory is some(limit) {
     settings.push(exec.EnvVar { name: "STET_MEMORY", value: "{limit}" })
   }
