@@ -13,8 +13,8 @@ None.
    new identity, and an old one is never used again.
 5. If I name an outdated cell, my edit applies to the fragments that I was looking at, or it's
    refused. The server never guesses.
-6. I'm told of every change to a cell that I'm viewing, once and in order, with the identities and
-   colors that everyone else sees.
+6. So long as I keep reading, I'm told of every change to a cell that I'm viewing, whole, once and in
+   order, however large it is, with the identities and colors that everyone else sees.
 7. An edit happens whole or not at all, and one that anybody was told of is never lost.
 8. An undo puts back each link that the edit changed, just as the edit found it. It changes no other
    link, and ends no other separation.
