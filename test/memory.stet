@@ -5,14 +5,14 @@ import net
 import settings
 import ./client { check, check_one_of, connect, fill_history, send, start_with_memory }
 
-fn lines(from: Int, to: Int, line: fn(Int) -> Text) -> Text {
+pub fn lines(from: Int, to: Int, line: fn(Int) -> Text) -> Text {
   List.filled_by(to - from, i => "{line(from + i)}\n").join("")
 }
 
-fn stop(server: exec.Child) { _ = exec.stop(server, :kill, 10s) }
+pub fn stop(server: exec.Child) { _ = exec.stop(server, :kill, 10s) }
 
 // Returns the reply, after any notices.
-fn ask(editor: net.Conn, request: Str) -> Text {
+pub fn ask(editor: net.Conn, request: Str) -> Text {
   var received = send(editor, request)
   loop {
     last = received.lines().last() else panic("the server sent an empty line")
@@ -29,7 +29,7 @@ fn check_count(editor: net.Conn, edit_count: Int) {
 }
 
 // Sends an edit, which has to be made or else refused for lack of memory.
-fn try_edit(editor: net.Conn, request: Str, edit edit_count: Int) -> Bool {
+pub fn try_edit(editor: net.Conn, request: Str, edit edit_count: Int) -> Bool {
   reply = ask(editor, request)
   is_made = reply != "ERR unsaved"
   if is_made {
