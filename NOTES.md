@@ -23,6 +23,8 @@ None.
 10. Scoring a link joins and cuts nothing, and changes no other link, no cell and no separation.
 11. A scoring reports just the score that the link had, and the one that it was given.
 12. Every link in a volume's file is loaded, or the file is refused.
+13. Each request of mine gets one reply, even when memory is short, and a refusal for lack of memory
+    changes nothing.
 
 ## Other rules
 **Merges**

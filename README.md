@@ -97,7 +97,8 @@ When an edit ends a cell that you're viewing, you get `CHANGED` and the edit, an
 | `undone NUMBER` | That undo has taken the edit back already. |
 | `blocked EDITS` | These later edits joined or cut one of its links, and have to be undone first. |
 | `too-many`, `quota` | A group can name 100 cells, and your standing separations can mark 1,000,000 fragments in all. |
-| `unsaved`, `uncertain` | The edit wasn't saved, or may not have been, as when the disk fails. |
+| `unsaved`, `uncertain` | The edit wasn't saved, or may not have been, as when the disk fails. An edit or a preview that there's no memory for gets `unsaved`. |
+| `busy` | There's no memory for this query, `WATCH` or `UNWATCH` just now. Your view is as it was. |
 
 An undo gets the first that applies of `missing`, `forbidden`, `final`, `undone`, `blocked` and `separated`, and a scoring the first of `syntax`, `missing` and `apart`. A refused request changes nothing, apart from `uncertain`. Before the server hangs up, it may send `BYE` with `shutdown`, `full`, `idle` or `too-long`, which is for a line of over 64 KB.
 

@@ -127,6 +127,13 @@ test "a line that isn't a command closes the connection, and the lines after it 
   })
 }
 
+test "a line that isn't text closes the connection, even if it begins with a command" {
+  with_server(() => {
+    reply = write_bytes("ann", concat(["LINKS ", [0xff], "\nLINKS 2\n"]), 1s)
+    expect reply.bytes() == "ERR unknown\n" and reply.is_closed()
+  })
+}
+
 test "a merge that was confirmed survives a power failure" {
   with_server(() => {
     expect send("ann", "MERGE 9 10") == "OK 1 ann merge c2,c3 c4:#a23cf0:3 9-10"

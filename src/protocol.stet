@@ -30,6 +30,20 @@ pub type Command =
   | undo(EditId)
   | score(FragmentId, FragmentId, Correction)
 
+// What a request does with the data. That can be told even if there's no memory to parse it.
+pub type Kind = edits | previews | reads
+
+// Goes by the first word, and returns none if that isn't a command.
+pub fn kind_of(line: [u8]) -> Kind? {
+  match try (try line.words().first()).utf8() {
+    "MERGE" | "SPLIT" | "WITHDRAW" | "UNDO" | "SCORE" => :edits
+    "PREVIEW" => :previews
+    "CELLS" | "FIND" | "FRAGMENTS" | "LINKS" | "HISTORY" | "EDIT" | "EDITS" | "SEPARATIONS"
+      | "WATCH" | "UNWATCH" => :reads
+    else => none
+  }
+}
+
 pub fn parse(line: [u8]) -> Request fails Refusal {
   if line.words().first() is some(word) and word == "PREVIEW" {
     return :preview(parse_previewed(line.trim_start()[word.size..]))
@@ -64,14 +78,9 @@ fn parse_plain(line: [u8]) -> Request {
       :command(:score(parse_fragment(a), parse_fragment(b), parse_correction(score)))
     ["WATCH", target] => :watch(parse_target(target))
     ["UNWATCH", target] => :unwatch(parse_target(target))
-    [word, ..] if is_command(word) => fail Refusal.syntax
+    _ if kind_of(line) is not none => fail Refusal.syntax
     else => fail Refusal.unknown
   }
-}
-
-fn is_command(word: Str) -> Bool {
-  word is "CELLS" | "FIND" | "FRAGMENTS" | "LINKS" | "HISTORY" | "EDIT" | "EDITS" | "SEPARATIONS"
-    | "MERGE" | "SPLIT" | "WITHDRAW" | "UNDO" | "SCORE" | "WATCH" | "UNWATCH"
 }
 
 fn parse_fragment(word: Str) -> FragmentId { ids.parse_fragment(word) else fail Refusal.syntax }

@@ -60,3 +60,13 @@ test "any arguments get a reply of one line" (words: List<Word>) {
     expect is_reply(send(edit state, line))
   }
 }
+
+test "a line's first word says what kind of request it is" {
+  for word in ["MERGE", "SPLIT", "WITHDRAW", "UNDO", "SCORE"] {
+    expect kind_of(" {word}\tx") == :edits
+  }
+
+  expect kind_of("PREVIEW") == :previews
+  expect kind_of(each("CELLS", "EDIT 1", "WATCH 1", "UNWATCH")) == :reads
+  expect kind_of(each("", "MERGED 1 2", "x CELLS")) is none
+}

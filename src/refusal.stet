@@ -1,4 +1,4 @@
-// Why a request was refused. A refused request changes nothing.
+// Why a request was refused. A refused request changes nothing, unless it's uncertain.
 import ./ids { CellId, EditId, FragmentId, Target }
 
 pub type Refusal =
@@ -18,6 +18,9 @@ pub type Refusal =
   | final                            // The edit is of a kind that can't be undone.
   | undone(by: EditId)               // This undo has taken the edit back already.
   | blocked(List<Standing>)          // These later edits joined or cut one of the edit's links.
+  | busy                             // There's no memory for a request that only reads.
+  | unsaved                          // The edit wasn't saved, or the previewed one wouldn't be.
+  | uncertain                        // The edit may have been saved.
 
 // A separation that stands, or an edit that hasn't been undone, and whose it is.
 pub data Standing { id: EditId, researcher: Text }
@@ -44,5 +47,8 @@ pub fn Refusal.reply(self) -> Text {
     :final => "ERR final"
     :undone(id) => "ERR undone {id}"
     :blocked(edits) => "ERR blocked {show_standing(edits)}"
+    :busy => "ERR busy"
+    :unsaved => "ERR unsaved"
+    :uncertain => "ERR uncertain"
   }
 }

@@ -429,6 +429,15 @@ pub fn State.read_edit<R: Owned>(self, id: EditId, f: fn(Edit) -> R) -> R {
   @edits.read(id, f) else panic("an edit is never removed")
 }
 
+// Whether this researcher made any edit after the first `count`.
+pub fn State.has_edit_after(self, count: Size, researcher: Str) -> Bool {
+  for number in count + 1..=@edits.size() {
+    if @read_edit(EditId(number), entry => entry.researcher == researcher) { return true }
+  }
+
+  false
+}
+
 // Returns the undo that has taken this edit back.
 pub fn State.undo_of(self, id: EditId) -> EditId? {
   claim (result is not none) == @is_undone(id)

@@ -378,3 +378,10 @@ test "a small change to a large cell is saved as a difference" {
   state = sample_after(["MERGE 1 10"])
   expect state.makeups.get(CellId(4)) == Makeup { base: CellId(1), gained: fragments([10]) }
 }
+
+test "a researcher's edits are found among those after a given one" {
+  var state = sample_after(["MERGE 9 10"])
+  expect send(edit state, "MERGE 1 8", "bo").starts_with("OK 2 ")
+  expect state.has_edit_after(0, "ann") and not state.has_edit_after(1, "ann")
+  expect state.has_edit_after(1, "bo") and not state.has_edit_after(2, "bo")
+}

@@ -2,7 +2,12 @@
 //
 // Before a reply goes out, the client is told of every edit that came before it, and of none that
 // came after. So a client that applies its lines in order never goes back in time.
+//
+// When memory is short, the runtime stops a task that holds much of it, which at worst is 64 KB. So
+// a connection's own task holds little. Each request runs in another, and whatever is large is sent
+// in parts or kept in a Frozen, which no task is charged for.
 import net
+import tasks
 import server/auth_throttle
 import server/config
 import server/listener { Connection }
@@ -10,8 +15,9 @@ import server/rules
 import server/saved_state
 import ./edits
 import ./ids { CellId, EditId, Target }
-import ./protocol { Command, Query, Request }
+import ./protocol { Command, Kind, Query, Request }
 import ./queries
+import ./refusal { Refusal }
 import ./replies
 import ./state { database, State }
 import ./viewer { Viewer }
@@ -29,8 +35,15 @@ pub const options: listener.Options = listener.Options {
 }
 
 // A reply, and the number of edits that had been made when it was true.
-data Reply { line: Text, edit_count: Size, view: ViewChange = :unchanged }
-type ViewChange = unchanged | watch(List<CellId>) | unwatch(List<CellId>)
+data Reply { body: Body, edit_count: Size, view: ViewChange = :unchanged }
+type Body = line(Frozen<Text>) | saved(EditId)
+type ViewChange = unchanged | watch(Frozen<List<CellId>>) | unwatch(Frozen<List<CellId>>)
+
+fn Reply.new(line: Str, edit_count: Size) -> Reply {
+  Reply { body: :line(Frozen.of("{line}\n")), edit_count }
+}
+
+fn refuse(refusal: Refusal) -> Reply { Reply(refusal.reply(), database.state().edits.size()) }
 
 pub fn handle_connection(edit connection: Connection, tokens: config.Tokens) {
   researcher = sign_in(edit connection, tokens) else return connection.send("ERR denied\n")
@@ -40,26 +53,30 @@ pub fn handle_connection(edit connection: Connection, tokens: config.Tokens) {
   var viewer = Viewer(database.state().edits.size())
   loop {
     line = wait_for_line(edit connection, edit viewer)
-    request = protocol.parse(line) catch refusal {
-      connection.send("{refusal.reply()}\n")
 
-      // The client may be speaking another protocol, so its later lines mustn't run as commands.
-      if refusal is :unknown { return }
+    // The client may be speaking another protocol, so its later lines mustn't run as commands.
+    kind = protocol.kind_of(line) else return connection.send("{Refusal.unknown.reply()}\n")
+
+    // The replies so far shouldn't wait for the disk.
+    if kind is :edits | :previews { connection.flush() }
+
+    reply = respond_or_refuse(researcher, kind, line) catch Refusal(refusal) {
+      connection.send("{refusal.reply()}\n")
+      if refusal is :unknown { return }  // It isn't text.
       continue
     }
 
-    // The replies so far shouldn't wait for the disk.
-    if request is :command(_) | :preview(_) { connection.flush() }
-
-    reply = respond(researcher, request)
     send_notices(edit connection, edit viewer, reply.edit_count)
     match reply.view {
       :unchanged => {}
-      :watch(cells) => viewer.watch(cells)
-      :unwatch(cells) => viewer.unwatch(cells)
+      :watch(cells) => viewer.watch(cells.value)
+      :unwatch(cells) => viewer.unwatch(cells.value)
     }
 
-    connection.send("{reply.line}\n")
+    match reply.body {
+      :line(text) => connection.send(text.value)
+      :saved(id) => send_edit(edit connection, "OK", id)
+    }
   }
 }
 
@@ -111,6 +128,33 @@ fn send_edit(edit connection: Connection, first_word: Str, id: EditId) {
   }
 }
 
+// Carries out a line in a task of its own, and refuses it if that's stopped for lack of memory.
+// Fails with a Refusal if the line can't be parsed.
+fn respond_or_refuse(researcher: Str, kind: Kind, line: [u8]) -> Reply {
+  edit_count = database.state().edits.size()
+  tasks.isolated(() => respond(researcher, protocol.parse(line))) catch tasks.StopReport(stop) {
+    if stop.reason is not :memory { fail listener.EndReason.stopped(stop.reason) }
+    match kind {
+      :reads => refuse(:busy)
+      :previews => refuse(:unsaved)
+      :edits => if stop.had_side_effect { settle(researcher, edit_count) } else { refuse(:unsaved) }
+    }
+  }
+}
+
+// Replies to an edit that was stopped as it was being handed to the store. It's known to be unsaved
+// if a later turn finds that its researcher has made none since there were this many.
+fn settle(researcher: Str, edit_count: Size) -> Reply {
+  may_be_saved = tasks.isolated(() => database.change(rules.no_caller(), (state, tx) => {
+    tx.rollback()
+    state.has_edit_after(edit_count, researcher)
+  })) catch _ {
+    return refuse(:uncertain)
+  }
+
+  refuse(if may_be_saved { :uncertain } else { :unsaved })
+}
+
 fn respond(researcher: Str, request: Request) -> Reply {
   match request {
     :query(query) => answer(query)
@@ -124,14 +168,15 @@ fn respond(researcher: Str, request: Request) -> Reply {
 fn answer(query: Query) -> Reply {
   state = database.state()
   line = "OK {queries.run(state, query)}" catch refusal { refusal.reply() }
-  Reply { line, edit_count: state.edits.size() }
+  Reply(line, state.edits.size())
 }
 
-fn change_view(target: Target, change: fn(List<CellId>) -> ViewChange) -> Reply {
+fn change_view(target: Target, change: fn(Frozen<List<CellId>>) -> ViewChange) -> Reply {
   state = database.state()
   edit_count = state.edits.size()
-  cells = state.trace(target) catch refusal { return Reply { line: refusal.reply(), edit_count } }
-  Reply { line: "OK {replies.describe_cells(state, cells)}", edit_count, view: change(cells) }
+  cells = state.trace(target) catch refusal { return Reply(refusal.reply(), edit_count) }
+  reply = Reply("OK {replies.describe_cells(state, cells)}", edit_count)
+  Reply { ..reply, view: change(Frozen.of(cells)) }
 }
 
 // Makes an edit, and returns once it's on disk.
@@ -139,14 +184,13 @@ fn save(researcher: Str, command: Command) -> Reply {
   database.change(rules.no_caller(), (state, tx) => {
     id = edits.run(edit state, researcher, command) catch refusal {
       tx.rollback()
-      return Reply { line: refusal.reply(), edit_count: state.edits.size() }
+      return Reply(refusal.reply(), state.edits.size())
     }
 
-    Reply { line: "OK {replies.describe_edit(state, id)}", edit_count: state.edits.size() }
+    Reply { body: :saved(id), edit_count: state.edits.size() }
   }) catch failure {
     Log.line("can't save an edit: {failure}")
-    line = if failure.had_no_effect() { "ERR unsaved" } else { "ERR uncertain" }
-    Reply { line, edit_count: database.state().edits.size() }
+    refuse(if failure.had_no_effect() { :unsaved } else { :uncertain })
   }
 }
 
@@ -156,7 +200,7 @@ fn preview(researcher: Str, command: Command) -> Reply {
     rehearse(edit state, edit tx, researcher, command)
   }) catch failure {
     Log.line("can't preview an edit: {failure}")
-    Reply { line: "ERR unsaved", edit_count: database.state().edits.size() }
+    refuse(:unsaved)
   }
 }
 
@@ -171,11 +215,11 @@ fn rehearse(
   edit_count = draft.edits.size()
   id = edits.run(edit draft, researcher, command) catch refusal {
     tx.rollback()
-    return Reply { line: refusal.reply(), edit_count }
+    return Reply(refusal.reply(), edit_count)
   }
 
   tx.dry_run()
-  Reply { line: "OK {replies.describe_preview(draft, id)}", edit_count }
+  Reply("OK {replies.describe_preview(draft, id)}", edit_count)
 }
 
 pub fn send_goodbye(socket: net.Conn, reason: listener.EndReason) {
