@@ -88,4 +88,5 @@ None.
 - Connections aren't encrypted, so anyone who can read the network gets tokens.
 - A researcher's name has only ASCII letters, digits and `. - _ @`.
 - A client is dropped if it's silent for 30 s before it signs in, takes 30 s over a line, or reads
-  nothing that it's sent for a minute. Otherwise it may stay silent for good.
+  nothing that it's sent for a minute. Otherwise it may stay silent for good. One that trickles a
+  line of over 4 KB may get up to 90 s.

@@ -127,6 +127,37 @@ test "a line that isn't a command closes the connection, and the lines after it 
   })
 }
 
+test "a line of up to 64 KB is read whole, wherever its words fall" {
+  with_server(() => {
+    (size, ending) = (each(4_096, 4_097, 4_099, 4_103, 8_193, 65_535, 65_536), each("", "\r"))
+    line = each("LINKS 10".pad_start(size), "LINKS{"10".pad_start(size - 5)}")
+    expect send("ann", "{line}{ending}") == "OK -"
+    expect send("ann", "{"LINKS 10".pad_start(65_537)}{ending}") == "BYE too-long"
+  })
+}
+
+test "a long line has 30 s in all, and its client is told of edits meanwhile" {
+  with_server(() => {
+    _ = send("bo", "WATCH c2")
+    part = " ".repeat(5_000)
+    expect write_bytes("bo", "LINKS{part}", 1s).bytes() == ""
+    _ = send("ann", "MERGE 9 10")
+    expect receive("bo") == "CHANGED 1 ann merge c2,c3 c4:#a23cf0:3 9-10"
+    expect send("bo", "1") == "OK 2:0.95:joined,8:0.4:apart"
+
+    for _ in 0..2 { expect write_bytes("bo", part, 12s).bytes() == "" }
+    expect write_bytes("bo", part, 12s).bytes() == "BYE idle\n"
+  })
+}
+
+test "a client that's partway through a long line is told of a shutdown" {
+  with_server(() => {
+    expect write_bytes("bo", "LINKS{" ".repeat(10_000)}", 1s).bytes() == ""
+    send_sigterm()
+    expect receive("bo") == "BYE shutdown"
+  })
+}
+
 test "a line that isn't text closes the connection, even if it begins with a command" {
   with_server(() => {
     reply = write_bytes("ann", concat(["LINKS ", [0xff], "\nLINKS 2\n"]), 1s)

@@ -15,6 +15,7 @@ import server/rules
 import server/saved_state
 import ./edits
 import ./ids { CellId, EditId, Target }
+import ./line { Line, part_size }
 import ./protocol { Command, Kind, Query, Request }
 import ./queries
 import ./refusal { Refusal }
@@ -23,12 +24,12 @@ import ./state { database, State }
 import ./viewer { Viewer }
 
 const max_greeting_size = 1 << 10
-const max_line_size = 64 << 10
+const line_timeout = 30s
 const items_per_part = 256  // An item takes up to 40 bytes.
 
 pub const options: listener.Options = listener.Options {
   idle_timeout: 30s,  // until the client has signed in
-  request_read_timeout: 30s,
+  request_read_timeout: line_timeout,
   shutdown_timeout: 4s,
   files_per_connection: 0,
   memory_per_connection: 4 << 20,  // A reply can list every cell of the largest volume.
@@ -55,7 +56,7 @@ pub fn handle_connection(edit connection: Connection, tokens: config.Tokens) {
     line = wait_for_line(edit connection, edit viewer)
 
     // The client may be speaking another protocol, so its later lines mustn't run as commands.
-    kind = protocol.kind_of(line) else return connection.send("{Refusal.unknown.reply()}\n")
+    kind = protocol.kind_of(line.opening) else return connection.send("{Refusal.unknown.reply()}\n")
 
     // The replies so far shouldn't wait for the disk.
     if kind is :edits | :previews { connection.flush() }
@@ -95,7 +96,8 @@ fn sign_in(edit connection: Connection, tokens: config.Tokens) -> Text? {
 }
 
 // Sends notices as edits are saved, until the client sends a line.
-fn wait_for_line(edit connection: Connection, edit viewer: Viewer) -> List<u8> {
+fn wait_for_line(edit connection: Connection, edit viewer: Viewer) -> Line {
+  var line = Line(), deadline: MonotonicTime? = none
   loop {
     send_notices(edit connection, edit viewer, database.state().edits.size())
     next = viewer.next_edit()
@@ -103,8 +105,18 @@ fn wait_for_line(edit connection: Connection, edit viewer: Viewer) -> List<u8> {
       fail listener.EndReason.aborted
     }
 
+    // The listener gives each part the time for a whole line.
+    connection.read_timeout = deadline.map(time => max(time - Clock.monotonic(), 0s))
     connection.mark_idle()  // A shutdown doesn't wait for a connection that is between requests.
-    return connection.read_line_or(max_line_size, news.key, () => news.is_due()) else continue
+    last = connection.read_line_or(part_size, news.key, () => news.is_due()) catch :too_long {
+      if line.is_nearly_full() { fail listener.EndReason.too_long }
+      line.add(connection.read_exact(part_size))
+      deadline = deadline else (Clock.monotonic() + line_timeout)
+      continue
+    }
+
+    line.add(last else continue)
+    return line
   }
 }
 
@@ -130,9 +142,11 @@ fn send_edit(edit connection: Connection, first_word: Str, id: EditId) {
 
 // Carries out a line in a task of its own, and refuses it if that's stopped for lack of memory.
 // Fails with a Refusal if the line can't be parsed.
-fn respond_or_refuse(researcher: Str, kind: Kind, line: [u8]) -> Reply {
+fn respond_or_refuse(researcher: Str, kind: Kind, line: Line) -> Reply {
   edit_count = database.state().edits.size()
-  tasks.isolated(() => respond(researcher, protocol.parse(line))) catch tasks.StopReport(stop) {
+  tasks.isolated(
+    () => respond(researcher, protocol.parse(line.whole()))
+  ) catch tasks.StopReport(stop) {
     if stop.reason is not :memory { fail listener.EndReason.stopped(stop.reason) }
     match kind {
       :reads => refuse(:busy)
