@@ -1,4 +1,5 @@
 // These tests run the real main on a simulated network, disk and clock.
+import runtime
 import tasks
 import server/scenarios {
   Checkpoint, checkpoint, close, count_writes_containing, kill, power_loss, send_sigterm,
@@ -643,6 +644,22 @@ test "after a failed sync, a preview gets the refusal that its request does" {
     set_disk_fault(:error)
     expect send("ann", "MERGE 9 10") == "ERR uncertain"
     for line in ["PREVIEW MERGE 8 10", "MERGE 8 10"] { expect send("bo", line) == "ERR unsaved" }
+  })
+}
+
+test "while memory is short a preview gets the refusal that its request does, and then both work" {
+  with_server(() => {
+    _ = send("ann", "MERGE 9 10")
+    line = each("MERGE 1 8", "MERGE c1 c2", "SPLIT 1 7", "SPLIT 1 10", "UNDO 1")
+    runtime.simulate_memory_shortage(true)
+    for request in ["PREVIEW {line}", "{line}"] { expect send("ann", request) == "ERR unsaved" }
+    for request in ["PREVIEW MERGE 1 2", "MERGE 1 2"] {
+      expect send("ann", request) == "ERR same c1"
+    }
+
+    runtime.simulate_memory_shortage(false)
+    expect send("ann", "PREVIEW {line}").starts_with("OK ")
+    expect send("ann", line).starts_with("OK 2 ")
   })
 }
 

@@ -25,4 +25,16 @@ fn main() {
     expected = if previewed == "ERR unsaved" { "ERR unsaved" } else { " ann merge c1,c2 " }
     check(send(editor, "MERGE 1 8"), expected)
   })
+
+  // Each limit leaves a different amount of room, which may be enough for just the smaller edits.
+  limits: [Literal; 10] = ["48M", "49M", "50M", "51M", "58M", "59M", "60M", "61M", "66M", "69M"]
+  for limit in limits {
+    with_full_memory(port, limit, editor => {
+      requests: List<Text> = [client.long_split("8", "10"), "SPLIT 1 7", "MERGE 9 10"]
+      for request in requests {
+        previewed = send(editor, "PREVIEW {request}")
+        if previewed != "ERR unsaved" { check(send(editor, request), "OK ") }
+      }
+    })
+  }
 }
