@@ -19,7 +19,8 @@ None.
 8. An undo puts back each link that the edit changed, just as the edit found it. It changes no other
    link, and ends no other separation.
 9. A preview changes nothing and tells no viewer. With no edit between, the request then does just
-   what the preview showed.
+   what the preview showed, unless it can't be saved. While edits are being refused for lack of
+   memory, so are previews.
 10. Scoring a link joins and cuts nothing, and changes no other link, no cell and no separation.
 11. A scoring reports just the score that the link had, and the one that it was given.
 12. Every link in a volume's file is loaded, or the file is refused.
@@ -65,6 +66,8 @@ None.
 - A preview takes its turn among the edits, so it waits for those before it, and later ones wait for
   it. While the store is refusing edits it gets `unsaved` too, but never `uncertain`. It writes
   nothing, so it can't foresee that a write will fail, as on a full disk.
+- When the memory is full, a withdrawal usually still works, and so may an undo that removes a link
+  or a separation. That undo's preview gets `unsaved`, like any other.
 
 **Colors**
 - A merged cell keeps the color of the larger of the two, or in a tie the older. After a split, the

@@ -2,7 +2,12 @@
 //
 // A line is made of items, which are its words and the members of its lists. They're all added in
 // order, and the excerpt keeps those from `start` up to `end`.
-pub type Excerpt { start: Int, end: Int, item_count: Int = 0, pub readonly text: Text = "" }
+pub type Excerpt {
+  start: Int,
+  end: Int,
+  pub readonly item_count: Int = 0,  // in the whole line
+  pub readonly text: Text = "",
+}
 
 pub fn Excerpt.new(start: Int, end: Int) -> Excerpt { Excerpt { start, end } }
 

@@ -650,8 +650,9 @@ test "after a failed sync, a preview gets the refusal that its request does" {
 test "while memory is short a preview gets the refusal that its request does, and then both work" {
   with_server(() => {
     _ = send("ann", "MERGE 9 10")
-    line = each("MERGE 1 8", "MERGE c1 c2", "SPLIT 1 7", "SPLIT 1 10", "UNDO 1")
+    line = each("MERGE 1 8", "MERGE c1 c2", "SPLIT 1 7", "SPLIT 1 10")
     runtime.simulate_memory_shortage(true)
+    expect send("ann", "PREVIEW UNDO 1") == "ERR unsaved"
     for request in ["PREVIEW {line}", "{line}"] { expect send("ann", request) == "ERR unsaved" }
     for request in ["PREVIEW MERGE 1 2", "MERGE 1 2"] {
       expect send("ann", request) == "ERR same c1"
@@ -660,6 +661,14 @@ test "while memory is short a preview gets the refusal that its request does, an
     runtime.simulate_memory_shortage(false)
     expect send("ann", "PREVIEW {line}").starts_with("OK ")
     expect send("ann", line).starts_with("OK 2 ")
+  })
+}
+
+test "while memory is short, an undo that removes a link still works, and so does a withdrawal" {
+  with_server(() => {
+    for line in ["MERGE 9 10", "SPLIT 1 7"] { _ = send("ann", line) }
+    runtime.simulate_memory_shortage(true)
+    expect send("ann", each("UNDO 1", "WITHDRAW 2")).starts_with("OK 3 ")
   })
 }
 

@@ -7,6 +7,7 @@
 // a connection's own task holds little. Each request runs in another, and whatever is large is sent
 // in parts or kept in a Frozen, which no task is charged for.
 import net
+import serving
 import tasks
 import server/auth_throttle
 import server/config
@@ -210,31 +211,42 @@ fn save(researcher: Str, command: Command) -> Reply {
 
 // Makes an edit in its turn, with all the checks of a real one, and then discards it.
 fn preview(researcher: Str, command: Command) -> Reply {
-  database.change(rules.no_caller(), (state, tx) => {
+  rehearsal = database.change(rules.no_caller(), (state, tx) => {
     rehearse(edit state, edit tx, researcher, command)
   }) catch failure {
     Log.line("can't preview an edit: {failure}")
-    refuse(:unsaved)
+    return refuse(:unsaved)
   }
+
+  if rehearsal.item_count is some(count) and not has_memory_for(count) { return refuse(:unsaved) }
+  Reply(rehearsal.line, rehearsal.edit_count)
 }
+
+// A preview's reply, and the size of its edit unless that was refused.
+data Rehearsal { line: Text, edit_count: Size, item_count: Int? = none }
 
 fn rehearse(
   edit draft: State,
   edit tx: saved_state.Tx,
   researcher: Str,
   command: Command,
-) -> Reply {
+) -> Rehearsal {
   claim tx.saves_nothing()
 
   edit_count = draft.edits.size()
   id = edits.run(edit draft, researcher, command) catch refusal {
     tx.rollback()
-    return Reply(refusal.reply(), edit_count)
+    return Rehearsal { line: refusal.reply(), edit_count }
   }
 
   tx.dry_run()
-  Reply("OK {replies.describe_preview(draft, id)}", edit_count)
+  item_count = replies.excerpt_of_edit(draft, id, 0, 0).item_count
+  Rehearsal { line: "OK {replies.describe_preview(draft, id)}", edit_count, item_count }
 }
+
+// The store refuses an edit once 75% of the memory is used, counting some of the edit itself, but
+// may let a dry run through. This counts 8 bytes for each of the edit's items, in pages of 4 KB.
+fn has_memory_for(item_count: Int) -> Bool { not serving.lasts_past(75, item_count * 8 / 4_096) }
 
 pub fn send_goodbye(socket: net.Conn, reason: listener.EndReason) {
   match reason {
