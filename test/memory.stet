@@ -22,7 +22,7 @@ pub fn ask(editor: net.Conn, request: Str) -> Text {
 }
 
 // Checks that the history has just this many edits.
-fn check_count(editor: net.Conn, edit_count: Int) {
+pub fn check_count(editor: net.Conn, edit_count: Int) {
   check_one_of(ask(editor, "EDIT {edit_count + 1}"), ["ERR missing {edit_count + 1}"])
   reply = ask(editor, "EDIT {edit_count}")
   if reply != "ERR busy" { check(reply, "OK {edit_count} ann ") }

@@ -8,7 +8,7 @@ import ./client { check_one_of, connect, receive, send, start_with_memory }
 
 // Two chains of `length` fragments, which count up from `first`, and the many weak links between
 // them.
-fn two_chains(first: Int, length: Int) -> (Text, List<Text>) {
+pub fn two_chains(first: Int, length: Int) -> (Text, List<Text>) {
   var text = "threshold 0.000001\n", weak = List<Text>()
   for a in first..first + length {
     if a > first {
