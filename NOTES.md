@@ -79,8 +79,12 @@ None.
   cells can look alike or share one, even if they're neighbors.
 
 **Data and connections**
-- Nobody is shown an edit while it's `uncertain`. If the disk recovers, the edit is dropped, and the
-  next one takes its number and its new identities.
+- Nobody is shown an edit that a disk fault left `uncertain`. If the disk recovers, it's dropped, and
+  the next one takes its number and its new identities.
+- An edit is also `uncertain` if memory runs out as it's being saved, and the history then has a new
+  edit by its researcher, or can't be checked. If it was saved, it stands, and viewers are told.
+- A large reply counts as used memory until its client has read it, so slow readers can bring
+  `unsaved` and `busy` a little sooner.
 - A data folder keeps its first volume, even an empty one that an older build accepted. The server
   exits with 2 if `--volume` differs from it in any byte, or if the file gives a link twice, links a
   fragment to itself or has a threshold of 0. If there are several thresholds, the last applies to

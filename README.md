@@ -102,9 +102,13 @@ When an edit ends a cell that you're viewing, you get `CHANGED` and the edit, an
 
 An undo gets the first that applies of `missing`, `forbidden`, `final`, `undone`, `blocked` and `separated`, and a scoring the first of `syntax`, `missing` and `apart`. A refused request changes nothing, apart from `uncertain`. Before the server hangs up, it may send `BYE` with `shutdown`, `full`, `idle` or `too-long`, which is for a line of over 64 KB.
 
-A volume can have 100,000 fragments and 500,000 links, in a file of 64 MB, and then needs about 350 MB of memory. The history stays in memory too, and grows by a few hundred KB for an edit that moves or names tens of thousands of fragments, or by several MB for a split that cuts 100,000 links. Once three quarters of the memory is used, merges, splits, undos and scorings get `unsaved`, and so do previews.
+A volume can have 100,000 fragments and 500,000 links, in a file of 64 MB, and then needs about 400 MB of memory, or 450 MB if its fragments have 18 digits. The history stays in memory too, and grows by a few hundred KB for an edit that moves or names tens of thousands of fragments, or by several MB for a split that cuts 100,000 links.
 
-Edits and previews are made one at a time, while queries go on. As measured, one takes up to 0.1 s in a cell of 5,000 fragments, and up to 3 s in a cell of 100,000, or 6 s if it changes 400,000 links. No limit enforces that.
+Once three quarters of the memory is used, merges, splits, undos and scorings get `unsaved`, and so do previews. A request that needs a lot of memory is refused sooner, with `unsaved` or `busy`. The connection stays open, with its view, and notices are sent however large they are. There are two limits to that:
+- A preview can't foresee memory running out after it, even as its own edit is saved. So very near the limit, an edit can get `unsaved` though its preview got `OK`, or the other way round.
+- Don't restart with less memory than the data needs. If the data alone takes seven eighths of it, a client that sends many requests at once can be reset, and from fifteen sixteenths any client can.
+
+Edits and previews are made one at a time, while queries go on. As measured, one takes up to 0.1 s in a cell of 5,000 fragments, and up to 3 s in a cell of 100,000, or 6 s if it changes 400,000 links. The slowest splits that are known are in cells of 100,000 with hubs, which are fragments with weak links to very many others. A sheet with three hubs took up to 7 s with hundreds or thousands of scattered marks, and a band with 100 hubs 4 s. No limit enforces these times.
 
 ## What's proved
 
@@ -124,7 +128,7 @@ validity.stet defines these rules, in terms of the stored rows. The proofs start
 - A preview saves nothing (`rehearse` in talk.stet). That it shows what the request then does, and tells no viewer, is only tested.
 - An outdated cell is traced to exactly the cells that its fragments are in now (state.stet).
 
-These rules don't promise that an edit goes through. One that they accept can still fail if memory is short, the disk fails, or a bug causes a panic or breaks a check below. That a valid split, or a valid merge that names a cell, is accepted at all is only tested. Nothing is proved about speed, and REVIEWS.md has a split that takes a minute.
+These rules don't promise that an edit goes through. One that they accept can still fail if memory is short, the disk fails, or a bug causes a panic or breaks a check below. That a valid split, or a valid merge that names a cell, is accepted at all is only tested. Nothing is proved about speed or memory.
 
 **Checked before each save** (consistency.stet). A change that breaks one of these rules isn't saved. The checks read only the rows near the change, and it's proved that this is enough for the whole volume. That today's edits pass them is only tested.
 - No fragment is lost, cells are connected, and separations hold.
@@ -141,16 +145,17 @@ These rules don't promise that an edit goes through. One that they accept can st
 
 These are **checked before each save, with no proof:** a cell's size, and the edits that it names as making and ending it; that past edits never change; and that each change has one edit, which lists just the links and the separation that changed (audit.stet).
 
-The rest is **only tested.** That includes reading the volume and the requests, the threshold, passing a request and its researcher to the right edit, writing replies, which refusal is given, how ties are broken, the order and colors of new cells, sign-in, that no token is logged or saved, the order of notices, and that edits survive a crash.
+The rest is **only tested.** That includes reading the volume and the requests, the threshold, passing a request and its researcher to the right edit, writing replies, which refusal is given, how ties are broken, the order and colors of new cells, sign-in, that no token is logged or saved, the order of notices, what happens when memory is short, and that edits survive a crash.
 
 - model.tests predicts every reply in full, apart from the colors that the server is free to choose, on random volumes of up to 10 fragments. It finds a cut by trying them all, and undoes an edit from its own copy of the links as that edit found them.
 - sessions.tests holds the real main to that model, with three viewers, reconnections and restarts.
 - state.tests breaks each rule on purpose, to see that the change is refused. It also tests that a long history doesn't make a cell slow to trace.
-- main.tests simulates races, disk faults and a full server, and test/largest.stet runs the built server on the largest volume. test/shapes.stet times splits of the largest cells, in seven shapes.
+- main.tests simulates races, disk faults and a full server, and test/largest.stet runs the built server on the largest volume. test/shapes.stet times splits of the largest cells, in seven shapes, and hubs.stet and shortcuts.stet do that with hubs.
+- test/memory.stet, shortage.stet, previews.stet and viewers.stet run the built server with its memory full. So does slow/rounds.stet, which takes minutes and is run by hand.
 
 ## The code
 
-- main.stet loads the volume (volume.stet) and listens. talk.stet handles a connection, with protocol.stet, replies.stet and refusal.stet for its lines.
+- main.stet loads the volume (volume.stet) and listens. talk.stet handles a connection, with protocol.stet, replies.stet and refusal.stet for its lines. line.stet reads a long one in parts, and excerpt.stet writes one in parts.
 - edits.stet and queries.stet carry out requests on the tables in state.stet. Nothing in them waits.
 - cutting.stet reads a cell's links, and region.stet turns them into a graph for pieces.stet and cut.stet, whose cuts come from flow.stet.
 - undoing.stet puts an edit's links back, and makes the new cells. A preview runs the real edit on a draft.

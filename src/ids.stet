@@ -32,8 +32,6 @@ pub fn show_target(target: Target) -> Text {
   }
 }
 
-pub fn show_targets(targets: [Target]) -> Text { show_list(targets.map(it => show_target(it))) }
-
 // Edits count from 1, in the order that they were made.
 pub type EditId = distinct Int
 
