@@ -13,8 +13,8 @@ None.
    new identity, and an old one is never used again.
 5. If I name an outdated cell, my edit applies to the fragments that I was looking at, or it's
    refused. The server never guesses.
-6. So long as I keep reading, I'm told of every change to a cell that I'm viewing, whole, once and in
-   order, however large it is, with the identities and colors that everyone else sees.
+6. So long as I keep reading, I'm told of every change to a cell that I'm viewing, whole, once and
+   in order, however large it is, with the identities and colors that everyone else sees.
 7. An edit happens whole or not at all, and one that anybody was told of is never lost.
 8. An undo puts back each link that the edit changed, just as the edit found it. It changes no other
    link, and ends no other separation.
@@ -79,8 +79,8 @@ None.
   cells can look alike or share one, even if they're neighbors.
 
 **Data and connections**
-- Nobody is shown an edit that a disk fault left `uncertain`. If the disk recovers, it's dropped, and
-  the next one takes its number and its new identities.
+- Nobody is shown an edit that a disk fault left `uncertain`. If the disk recovers, it's dropped,
+  and the next one takes its number and its new identities.
 - An edit is also `uncertain` if memory runs out as it's being saved, and the history then has a new
   edit by its researcher, or can't be checked. If it was saved, it stands, and viewers are told.
 - A large reply counts as used memory until its client has read it, so slow readers can bring
