@@ -3,7 +3,7 @@ import runtime
 import tasks
 import server/scenarios {
   Checkpoint, checkpoint, close, count_writes_containing, kill, power_loss, send_sigterm,
-  set_disk_fault, start, wait, write_bytes, write_file,
+  set_disk_fault, start, wait, write_bytes, write_bytes_until, write_file,
 }
 import ./helpers { sample }
 
@@ -349,6 +349,93 @@ test "a shutdown tells a viewer, and doesn't wait for it" {
     send_sigterm()
     expect since.exit_codes() == [0] and checkpoint().at - since.at < 3_000
     expect receive("bo") == "BYE shutdown"
+  })
+}
+
+// ## A line's 30 seconds
+
+const blanks = " ".repeat(5_000)
+const merge_notice = "CHANGED 1 bo merge c2,c3 c4:#a23cf0:3 9-10\n"
+
+// Has ann send this, and returns all that she gets until it's `time` after the checkpoint.
+fn ann_gets(sent: Str, time: Duration, since: Checkpoint) -> Text {
+  left = time - Duration.from_ms(checkpoint().at - since.at)
+  write_bytes_until("ann", sent, left, _ => false).bytes().utf8_lossy()
+}
+
+test "a colleague's edit doesn't cut a long line's time short" {
+  with_server(() => {
+    _ = send("ann", "WATCH c2")
+    since = checkpoint()
+    expect ann_gets("LINKS{blanks}", 16s, since) == ""
+    _ = send("bo", "MERGE 9 10")
+    expect ann_gets("", 25s, since) == merge_notice
+    expect send("ann", "1") == "OK 2:0.95:joined,8:0.4:apart"
+  })
+}
+
+test "a notice gives a line no more time" {
+  with_server(() => {
+    _ = send("ann", "WATCH c2")
+    since = checkpoint()
+    expect ann_gets("LINKS", 10s, since) == ""
+    expect ann_gets(blanks, 20s, since) == ""
+    _ = send("bo", "MERGE 9 10")
+    expect ann_gets("", 29s, since) == merge_notice
+    expect ann_gets("", 31s, since) == "BYE idle\n"
+  })
+}
+
+test "a merge that isn't whole 30 s after its first byte isn't made" {
+  with_server(() => {
+    since = checkpoint()
+    expect ann_gets("MERGE", 20s, since) == ""
+    expect ann_gets(each(blanks, " 1"), 29s, since) == ""
+    wait(6s)
+    expect send("ann", "9 10") == "BYE idle"
+    expect send("bo", "EDIT 1") == "ERR missing 1"
+  })
+}
+
+test "a line that never ends is dropped after 30 s, however much of it keeps coming" {
+  with_server(() => {
+    (since, part) = (checkpoint(), " ".repeat(each(1, 150, 2_000)))
+    expect ann_gets("LINKS", 1s, since) == ""
+    for second in 2..30 { expect ann_gets(part, 1s * second, since) == "" }
+    expect ann_gets(part, 31s, since) == "BYE idle\n"
+  })
+}
+
+test "a client may stay silent after a slow line" {
+  with_server(() => {
+    since = checkpoint()
+    expect ann_gets("LINKS", 20s, since) == ""
+    expect ann_gets(blanks, 25s, since) == ""
+    expect ann_gets("10\n", 85s, since) == "OK -\n"
+    expect send("ann", "LINKS 10") == "OK -"
+  })
+}
+
+test "each line has its own 30 s" {
+  with_server(() => {
+    since = checkpoint()
+    expect ann_gets("LINKS{blanks}", 20s, since) == ""
+    expect ann_gets("10\n", 25s, since) == "OK -\n"
+    expect ann_gets("LINKS{blanks}", 50s, since) == ""
+    expect send("ann", "10") == "OK -"
+  })
+}
+
+test "a line's time starts once the request before it has been answered" {
+  with_server(() => {
+    set_disk_fault(:slow(5s))
+    reply = write_bytes("ann", "MERGE 1 8\nLINKS{each(" ", blanks)}", 1m)
+    expect reply.bytes() == "OK 1 ann merge c1,c2 c4:#3cf06f:9 1-8\n"
+
+    since = checkpoint()
+    expect ann_gets("", 29s, since) == ""
+    (rest, answer) = each(("10\n", "OK -\n"), ("10", "BYE idle\n"))
+    expect ann_gets(rest, 31s, since) == answer
   })
 }
 
