@@ -1,4 +1,5 @@
 // These tests run the real main on a simulated network, disk and clock.
+import random
 import runtime
 import tasks
 import server/scenarios {
@@ -436,6 +437,71 @@ test "a line's time starts once the request before it has been answered" {
     expect ann_gets("", 29s, since) == ""
     (rest, answer) = each(("10\n", "OK -\n"), ("10", "BYE idle\n"))
     expect ann_gets(rest, 31s, since) == answer
+  })
+}
+
+const tick = 800ms  // so that 30 s ends halfway through one
+const last_tick_in_time = 37
+
+// Returns what to send at each tick, for a line of any size that's divided in any way.
+fn any_pacing(edit rng: random.Rng, request: Str) -> List<Text> {
+  size = request.size + rng.below([10, 4_200, 9_000, 65_000][rng.below(4)])
+  line = "{request.pad_start(size)}{["\n", "\r\n"][rng.below(2)]}"
+  last = [rng.below(50), last_tick_in_time, last_tick_in_time + 1][rng.below(3)]
+
+  var parts = List<Text>(), start = 0
+  gap = 1 + rng.below(30)
+  for i in 0..last {
+    is_silent = i > 0 and rng.below(gap) > 0
+    count = if is_silent { 0 } else { 1 + rng.below([5, 300, size][rng.below(3)]) }
+    end = min(start + count, line.size - 1)
+    parts.push(line[start..end])
+    start = end
+  }
+
+  parts.push(line[start..])
+  parts
+}
+
+test "a line is carried out just if it's whole in 30 s, whatever happens meanwhile" (seed: u32) {
+  set_time_limit(120s)
+  var rng = random.new(seed)
+  with_server(() => {
+    _ = send("ann", "WATCH c2")
+    var since = checkpoint(), time = 0s, edit_count = 0, merge: Int? = none
+    for _ in 0..3 {
+      parts = any_pacing(edit rng, "SCORE 6 7 0.8")
+      silence = [0, rng.below(50)][rng.below(2)]
+      for i in -silence..parts.size {
+        // bo may make an edit that ann is told of, or one that she isn't.
+        var expected = ""
+        choice = rng.below(20)
+        if choice < 2 { edit_count += 1 }
+        if choice == 0 {
+          reply = send("bo", if merge is some(number) { "UNDO {number}" } else { "MERGE 9 10" })
+          merge = if merge is none { edit_count } else { none }
+          expected = "CHANGED {reply.trim_prefix("OK ")}\n"
+        } else if choice == 1 {
+          _ = send("bo", "SCORE 1 2 0.95")
+        }
+
+        is_whole = i == parts.size - 1
+        is_late = i == last_tick_in_time and not is_whole
+        if is_whole {
+          edit_count += 1
+          expected.add("OK {edit_count} ann score - - 6-7 0.8 0.8\n")
+        } else if is_late {
+          expected.add("BYE idle\n")
+        }
+
+        time += tick
+        expect ann_gets(if i < 0 { "" } else { parts[i] }, time, since) == expected
+        if is_late {
+          expect send("bo", "EDIT {edit_count + 1}") == "ERR missing {edit_count + 1}"
+          return
+        }
+      }
+    }
   })
 }
 

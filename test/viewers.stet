@@ -24,7 +24,7 @@ pub fn two_chains(first: Int, length: Int) -> (Text, List<Text>) {
   (text, weak)
 }
 
-fn viewers_of(port: net.Port, fragments: [Int], count: Size) -> List<net.Conn> {
+pub fn viewers_of(port: net.Port, fragments: [Int], count: Size) -> List<net.Conn> {
   var viewers = List<net.Conn>()
   for _ in 0..count { viewers.push(connect(port)) }
   for viewer in viewers {
@@ -34,7 +34,7 @@ fn viewers_of(port: net.Port, fragments: [Int], count: Size) -> List<net.Conn> {
   viewers
 }
 
-fn notice_for(reply: Str) -> Text {
+pub fn notice_for(reply: Str) -> Text {
   "CHANGED {reply.strip_prefix("OK ") else panic("an edit got {reply}")}"
 }
 
