@@ -26,6 +26,8 @@ None.
 12. Every link in a volume's file is loaded, or the file is refused.
 13. Each request of mine gets one reply, even when memory is short, and a refusal for lack of memory
     changes nothing.
+14. If my line arrives within 30 s, I'm not dropped for being slow, whatever anybody else does. If
+    it doesn't, it's never carried out.
 
 ## Other rules
 **Merges**
@@ -95,5 +97,6 @@ None.
 - Connections aren't encrypted, so anyone who can read the network gets tokens.
 - A researcher's name has only ASCII letters, digits and `. - _ @`.
 - A client is dropped if it's silent for 30 s before it signs in, takes 30 s over a line, or reads
-  nothing that it's sent for a minute. Otherwise it may stay silent for good. One that trickles a
-  line of over 4 KB may get up to 90 s.
+  nothing that it's sent for a minute. Otherwise it may stay silent for good.
+- If a line's time runs out while its client is behind with its notices, `BYE idle` comes after
+  those that the server had set out to send.

@@ -102,6 +102,8 @@ When an edit ends a cell that you're viewing, you get `CHANGED` and the edit, an
 
 An undo gets the first that applies of `missing`, `forbidden`, `final`, `undone`, `blocked` and `separated`, and a scoring the first of `syntax`, `missing` and `apart`. A refused request changes nothing, apart from `uncertain`. Before the server hangs up, it may send `BYE` with `shutdown`, `full`, `idle` or `too-long`, which is for a line of over 64 KB.
 
+A line of any length has 30 s in all from its first byte, not counting the time that the server spends on your earlier requests. If it isn't whole by then, you get `BYE idle`, and it isn't carried out. Notices still come meanwhile, and between lines you may stay silent for good once you've signed in.
+
 A volume can have 100,000 fragments and 500,000 links, in a file of 64 MB, and then needs about 400 MB of memory, or 450 MB if its fragments have 18 digits. The history stays in memory too, and grows by a few hundred KB for an edit that moves or names tens of thousands of fragments, or by several MB for a split that cuts 100,000 links.
 
 Once three quarters of the memory is used, merges, splits, undos and scorings get `unsaved`, and so do previews. A request that needs a lot of memory is refused sooner, with `unsaved` or `busy`. The connection stays open, with its view, and notices are sent however large they are. There are two limits to that:
@@ -145,17 +147,18 @@ These rules don't promise that an edit goes through. One that they accept can st
 
 These are **checked before each save, with no proof:** a cell's size, and the edits that it names as making and ending it; that past edits never change; and that each change has one edit, which lists just the links and the separation that changed (audit.stet).
 
-The rest is **only tested.** That includes reading the volume and the requests, the threshold, passing a request and its researcher to the right edit, writing replies, which refusal is given, how ties are broken, the order and colors of new cells, sign-in, that no token is logged or saved, the order of notices, what happens when memory is short, and that edits survive a crash.
+The rest is **only tested.** That includes reading the volume and the requests, the threshold, passing a request and its researcher to the right edit, writing replies, which refusal is given, how ties are broken, the order and colors of new cells, sign-in, that no token is logged or saved, the order of notices, a line's 30 s, what happens when memory is short, and that edits survive a crash.
 
 - model.tests predicts every reply in full, apart from the colors that the server is free to choose, on random volumes of up to 10 fragments. It finds a cut by trying them all, and undoes an edit from its own copy of the links as that edit found them.
 - sessions.tests holds the real main to that model, with three viewers, reconnections and restarts.
 - state.tests breaks each rule on purpose, to see that the change is refused. It also tests that a long history doesn't make a cell slow to trace.
 - main.tests simulates races, disk faults and a full server, and test/largest.stet runs the built server on the largest volume. test/shapes.stet times splits of the largest cells, in seven shapes, and hubs.stet and shortcuts.stet do that with hubs.
+- main.tests also times lines of random sizes and paces among a colleague's edits. test/backlog.stet times them on the built server, for clients that are behind with their notices.
 - test/memory.stet, shortage.stet, previews.stet and viewers.stet run the built server with its memory full. So does slow/rounds.stet, which takes minutes and is run by hand.
 
 ## The code
 
-- main.stet loads the volume (volume.stet) and listens. talk.stet handles a connection, with protocol.stet, replies.stet and refusal.stet for its lines. line.stet reads a long one in parts, and excerpt.stet writes one in parts.
+- main.stet loads the volume (volume.stet) and listens. talk.stet handles a connection, with protocol.stet, replies.stet and refusal.stet for its lines. line.stet gathers one in parts and keeps its time, and excerpt.stet writes one in parts.
 - edits.stet and queries.stet carry out requests on the tables in state.stet. Nothing in them waits.
 - cutting.stet reads a cell's links, and region.stet turns them into a graph for pieces.stet and cut.stet, whose cuts come from flow.stet.
 - undoing.stet puts an edit's links back, and makes the new cells. A preview runs the real edit on a draft.

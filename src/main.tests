@@ -160,6 +160,23 @@ test "a client that's partway through a long line is told of a shutdown" {
   })
 }
 
+test "a shutdown answers the edits that have arrived, even if they came during a notice" {
+  with_server(() => {
+    _ = send("ann", "WATCH c2")
+    for round in 0..each(0, 3) {
+      _ = send("bo", "SPLIT {"8,".repeat(30_000)}8 9")
+      _ = send("bo", "UNDO {2 * round + 1}")
+    }
+
+    set_disk_fault(:slow(500ms))
+    _ = write_bytes("ann", "SCORE 6 7 0.1\nSCORE 6 7 0.2\n", 100ms)
+    wait(each(0s, 600ms))
+    send_sigterm()
+    answers = receive("ann").lines().map(line => "{line.cut_text("6-7 ").1 else line}")
+    expect answers == ["0.8 0.1", "0.1 0.2", "BYE shutdown"]
+  })
+}
+
 test "a line that isn't text closes the connection, even if it begins with a command" {
   with_server(() => {
     reply = write_bytes("ann", concat(["LINKS ", [0xff], "\nLINKS 2\n"]), 1s)

@@ -16,7 +16,7 @@ import server/rules
 import server/saved_state
 import ./edits
 import ./ids { CellId, EditId, Target }
-import ./line { Line, part_size }
+import ./line { Line, part_size, time_limit }
 import ./protocol { Command, Kind, Query, Request }
 import ./queries
 import ./refusal { Refusal }
@@ -25,12 +25,11 @@ import ./state { database, State }
 import ./viewer { Viewer }
 
 const max_greeting_size = 1 << 10
-const line_timeout = 30s
 const items_per_part = 256  // An item takes up to 40 bytes.
 
 pub const options: listener.Options = listener.Options {
-  idle_timeout: 30s,  // until the client has signed in
-  request_read_timeout: line_timeout,
+  idle_timeout: 30s,                 // until the client has signed in
+  request_read_timeout: time_limit,  // for the greeting, since a Line keeps its own time
   shutdown_timeout: 4s,
   files_per_connection: 0,
   memory_per_connection: 4 << 20,  // A reply can list every cell of the largest volume.
@@ -52,9 +51,10 @@ pub fn handle_connection(edit connection: Connection, tokens: config.Tokens) {
   connection.send("OK {researcher}\n")
   connection.idle_timeout = forever  // A viewer may only listen. TCP keepalive drops a dead one.
 
-  var viewer = Viewer(database.state().edits.size())
+  var viewer = Viewer(database.state().edits.size()), surplus = List<u8>()
   loop {
-    line = wait_for_line(edit connection, edit viewer)
+    line = wait_for_line(edit connection, edit viewer, surplus)
+    surplus = line.surplus
 
     // The client may be speaking another protocol, so its later lines mustn't run as commands.
     kind = protocol.kind_of(line.opening) else return connection.send("{Refusal.unknown.reply()}\n")
@@ -96,37 +96,95 @@ fn sign_in(edit connection: Connection, tokens: config.Tokens) -> Text? {
   }
 }
 
-// Sends notices as edits are saved, until the client sends a line.
-fn wait_for_line(edit connection: Connection, edit viewer: Viewer) -> Line {
-  var line = Line(), deadline: MonotonicTime? = none
+// Sends notices as edits are saved, until the client has sent the line that begins with `start`.
+fn wait_for_line(edit connection: Connection, edit viewer: Viewer, start: [u8]) -> Line {
+  var line = Line()
+  line.add(start)
   loop {
-    send_notices(edit connection, edit viewer, database.state().edits.size())
-    next = viewer.next_edit()
-    news = database.watch(state => state.edits.has(next)) catch _ {
-      fail listener.EndReason.aborted
+    read_buffered(edit connection, edit line)
+
+    // Replies that were held back mustn't use up the line's time.
+    if line.stage is :arriving { connection.flush() }
+
+    edit_count = database.state().edits.size()
+    while next_notice(edit viewer, edit_count) is some(id) {
+      line = send_notice_and_read(edit connection, id, line)
     }
 
-    // The listener gives each part the time for a whole line.
-    connection.read_timeout = deadline.map(time => max(time - Clock.monotonic(), 0s))
+    if line.stage is :whole { return line }
     connection.mark_idle()  // A shutdown doesn't wait for a connection that is between requests.
-    last = connection.read_line_or(part_size, news.key, () => news.is_due()) catch :too_long {
-      if line.is_nearly_full() { fail listener.EndReason.too_long }
-      line.add(connection.read_exact(part_size))
-      deadline = deadline else (Clock.monotonic() + line_timeout)
-      continue
-    }
-
-    line.add(last else continue)
-    return line
+    if line.stage is :late { fail listener.EndReason.idle }
+    if line.stage is :too_long { fail listener.EndReason.too_long }
+    wait_for_input_or_edit(edit connection, edit line, viewer.next_edit())
   }
 }
 
+// Later lines stay in the buffer, so that the listener sends their replies together.
+fn read_buffered(edit connection: Connection, edit line: Line) {
+  while line.stage is :arriving and connection.buffered_size() > 0 {
+    connection.mark_idle()  // Only the line's last part begins a request.
+    size = connection.buffered().first_items(part_size - 1).find_or_end('\n') + 1
+    line.add(connection.read_some(size))
+  }
+}
+
+fn wait_for_input_or_edit(edit connection: Connection, edit line: Line, id: EditId) {
+  news = database.watch(state => state.edits.has(id)) catch _ { fail listener.EndReason.aborted }
+  event = connection.wait_for_input_or(news.key, line.start_wait(), () => news.is_due())
+  if event is :timed_out { line.time_out() }
+}
+
+// A notice waits for as long as its client takes to read it. So another task reads the line
+// meanwhile, or there would be no telling when that began or ended.
+fn send_notice_and_read(edit connection: Connection, id: EditId, line: Line) -> Line {
+  socket = connection.socket
+  (failure, longer) = tasks.race(
+    () => {
+      send_edit(edit connection, "CHANGED", id) catch reason { return some(reason) }
+      none
+    },
+    () => read_until_canceled(socket, line),
+  )
+  if failure is some(reason) { fail reason }
+  longer
+}
+
+// If the client has hung up, that's left for the connection's next read to find.
+fn read_until_canceled(socket: net.ConnId, take line: Line) -> Line {
+  while line.stage is :arriving and not tasks.is_canceled() {
+    var bytes = List<u8>()
+    :ok(size) = Net.read_some(socket, edit bytes, part_size) else break
+    if size > 0 {
+      line.add(bytes)
+      continue
+    }
+
+    time_left = line.start_wait()
+    if time_left == 0s {
+      line.time_out()
+    } else {
+      _ = tasks.limit_waits(time_left, () => Net.wait_for_any([socket], []))
+    }
+  }
+
+  _ = tasks.sleep(forever)  // Returning sooner would cancel the notice.
+  line
+}
+
 fn send_notices(edit connection: Connection, edit viewer: Viewer, edit_count: Size) {
+  while next_notice(edit viewer, edit_count) is some(id) {
+    send_edit(edit connection, "CHANGED", id)
+  }
+}
+
+// Follows the first `edit_count` edits, as far as the next one that the client has to be told of.
+fn next_notice(edit viewer: Viewer, edit_count: Size) -> EditId? {
   while viewer.edits_seen < edit_count {
     id = viewer.next_edit()
-    is_due = database.state().read_edit(id, entry => viewer.follow(entry))
-    if is_due { send_edit(edit connection, "CHANGED", id) }
+    if database.state().read_edit(id, entry => viewer.follow(entry)) { return id }
   }
+
+  none
 }
 
 // Sends a saved edit a part at a time, so that it takes next to no memory, however large it is.
