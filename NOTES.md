@@ -98,5 +98,5 @@ None.
 - A researcher's name has only ASCII letters, digits and `. - _ @`.
 - A client is dropped if it's silent for 30 s before it signs in, takes 30 s over a line, or reads
   nothing that it's sent for a minute. Otherwise it may stay silent for good.
-- If a line's time runs out while its client is behind with its notices, `BYE idle` comes after
-  those that the server had set out to send.
+- If a line's time runs out while its client is behind with its notices, it gets them all first, and
+  then `BYE idle`.

@@ -102,21 +102,20 @@ fn wait_for_line(edit connection: Connection, edit viewer: Viewer, start: [u8]) 
   line.add(start)
   loop {
     read_buffered(edit connection, edit line)
+    if line.stage is not :arriving { break }
 
-    // Replies that were held back mustn't use up the line's time.
-    if line.stage is :arriving { connection.flush() }
-
-    edit_count = database.state().edits.size()
-    while next_notice(edit viewer, edit_count) is some(id) {
+    connection.flush()  // Replies that were held back mustn't use up the line's time.
+    if next_notice(edit viewer, database.state().edits.size()) is some(id) {
       line = send_notice_and_read(edit connection, id, line)
+    } else {
+      wait_for_input_or_edit(edit connection, edit line, viewer.next_edit())
     }
-
-    if line.stage is :whole { return line }
-    connection.mark_idle()  // A shutdown doesn't wait for a connection that is between requests.
-    if line.stage is :late { fail listener.EndReason.idle }
-    if line.stage is :too_long { fail listener.EndReason.too_long }
-    wait_for_input_or_edit(edit connection, edit line, viewer.next_edit())
   }
+
+  send_notices(edit connection, edit viewer, database.state().edits.size())
+  if line.stage is :whole { return line }
+  connection.mark_idle()  // Otherwise the listener takes a notice to be cut off, and resets.
+  fail if line.stage is :late { listener.EndReason.idle } else { listener.EndReason.too_long }
 }
 
 // Later lines stay in the buffer, so that the listener sends their replies together.
@@ -130,6 +129,7 @@ fn read_buffered(edit connection: Connection, edit line: Line) {
 
 fn wait_for_input_or_edit(edit connection: Connection, edit line: Line, id: EditId) {
   news = database.watch(state => state.edits.has(id)) catch _ { fail listener.EndReason.aborted }
+  connection.mark_idle()  // A shutdown doesn't wait for a connection that is between requests.
   event = connection.wait_for_input_or(news.key, line.start_wait(), () => news.is_due())
   if event is :timed_out { line.time_out() }
 }
