@@ -1,8 +1,5 @@
 # Notes
 
-## Open questions
-None.
-
 ## Rules that must always hold
 1. Every fragment belongs to exactly one cell, and a cell is one connected piece.
 2. A split leaves no cell with fragments of both marked groups, and no other cut that does so has a
@@ -20,14 +17,16 @@ None.
    link, and ends no other separation.
 9. A preview changes nothing and tells no viewer. With no edit between, the request then does just
    what the preview showed, unless it can't be saved. While edits are being refused for lack of
-   memory, so are previews.
+   memory, so are previews. Very near the limit the two can differ, as README.md says under
+   [When memory is short](README.md#when-memory-is-short).
 10. Scoring a link joins and cuts nothing, and changes no other link, no cell and no separation.
 11. A scoring reports just the score that the link had, and the one that it was given.
 12. Every link in a volume's file is loaded, or the file is refused.
 13. Each request of mine gets one reply, even when memory is short, and a refusal for lack of memory
-    changes nothing.
+    changes nothing. But a connection can be reset if the data alone nearly fills the memory, as
+    README.md says under [When memory is short](README.md#when-memory-is-short).
 14. If my line arrives within 30 s, I'm not dropped for being slow, whatever anybody else does. If
-    it doesn't, it's never carried out.
+    it doesn't, it's never carried out. I get any notices that I'm behind with, and then `BYE idle`.
 
 ## Other rules
 **Merges**
@@ -46,8 +45,8 @@ None.
   there's none, the separation is still made. A cut can leave more than two cells.
 - A split numbers its new cells in order of the cells that they came from, and then of their lowest
   fragments.
-- Only the researcher who made a separation may withdraw it, and it binds them too. If one leaves,
-  the operator can give a new token to their name.
+- A separation binds its own researcher too. It belongs to their name and not their token, so if
+  they leave, the operator can give that name a new token and withdraw it.
 - A separation holds apart just the fragments that it marks, and doesn't protect the links that it
   cut. So in the sample, after ann's `SPLIT 1 7` has cut 4-5, bo can `SPLIT 1 2` and then
   `MERGE 4 5`.
@@ -57,14 +56,10 @@ None.
   `0.5000000` all mean 0.5. Nothing is rounded.
 
 **Undos and previews**
-- An undo ends every cell that holds an end of the edit's links, even if its fragments stay
-  together. It numbers all the new cells in order of their lowest fragments.
-- Undoing a merge makes no separation, and removes the link if the merge created it, even if it has
-  been scored since.
-- A scoring never blocks an undo. The undo keeps a score that was given before the undone edit, and
-  replaces one that was given to that edit's links after it, even by somebody else, with no warning.
-- A merge that was saved before there were undos is final. `EDITS` lists it, and it can block an
-  undo.
+- An undo gives a cell a new identity even if its fragments stay together. It numbers all the new
+  cells in order of their lowest fragments.
+- Undoing a merge makes no separation, and removes the link if the merge created it.
+- A scoring never blocks an undo, even if it's somebody else's, and nobody is warned that it's lost.
 - A preview takes its turn among the edits, so it waits for those before it, and later ones wait for
   it. While the store is refusing edits it gets `unsaved` too, but never `uncertain`. It writes
   nothing, so it can't foresee that a write will fail, as on a full disk.
@@ -77,8 +72,8 @@ None.
 - If an undo's new cells have just the fragments of those that the undone edit ended, one for one,
   each gets its old color back. If any differs, none does: cells that come together take the color
   of the largest, or in a tie the oldest, and a cell that falls apart is colored as by a split.
-- A split-off piece only has to differ in color from the largest. There are 360 colors, so other
-  cells can look alike or share one, even if they're neighbors.
+- There are 360 colors, so cells can look alike or share one, even if they're neighbors, or two of
+  the smaller pieces of one split.
 
 **Data and connections**
 - Nobody is shown an edit that a disk fault left `uncertain`. If the disk recovers, it's dropped,
@@ -87,16 +82,12 @@ None.
   edit by its researcher, or can't be checked. If it was saved, it stands, and viewers are told.
 - A large reply counts as used memory until its client has read it, so slow readers can bring
   `unsaved` and `busy` a little sooner.
-- A data folder keeps its first volume, even an empty one that an older build accepted. The server
-  exits with 2 if `--volume` differs from it in any byte, or if the file gives a link twice, links a
-  fragment to itself or has a threshold of 0. If there are several thresholds, the last applies to
-  every link.
+- The server exits with 2 if `--volume` differs from the folder's in any byte, or if the file gives
+  a link twice, links a fragment to itself or has a threshold of 0. If there are several thresholds,
+  the last applies to every link.
 - A researcher's history and connections have no quota, since researchers are trusted colleagues. So
   a runaway client can take every connection, or fill the memory and stop everybody's edits until
-  more is added. It took 470 of the longest splits, each withdrawn again, to fill 200 MB.
-- Connections aren't encrypted, so anyone who can read the network gets tokens.
+  more is added.
 - A researcher's name has only ASCII letters, digits and `. - _ @`.
-- A client is dropped if it's silent for 30 s before it signs in, takes 30 s over a line, or reads
-  nothing that it's sent for a minute. Otherwise it may stay silent for good.
-- If a line's time runs out while its client is behind with its notices, it gets them all first, and
-  then `BYE idle`.
+- A client is dropped if it's silent for 30 s before it signs in, or reads nothing that it's sent
+  for a minute.
