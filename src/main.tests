@@ -7,46 +7,31 @@ import server/scenarios {
   set_disk_fault, start, wait, write_bytes, write_bytes_until, write_file,
 }
 import ./helpers { sample }
+import ./scenes {
+  Crash, crash, receive, restart, send, send_together, settings, sign_in, sign_in_ann_and_bo,
+  with_server,
+}
 
 with scenarios
 
-const researchers =
-  "RESEARCHERS=ann:ann-0123456789abcdef,bo:bo-0123456789abcdef,cy:cy-0123456789abcdef,"
-    + "visitor:visitor-0123456789abcdef"
-
-const settings: [Str] = [
-  researchers,
-  "--listen",
-  "127.0.0.1:8090",
-  "--data",
-  "data",
-  "--volume",
-  "sample.txt",
-]
-
-// Starts the server, with ann and bo signed in on connections of those names.
-fn with_server(scenario: fn()) {
-  scenarios.run(
-    main,
-    settings: settings,
-    files: [("sample.txt", sample), ("other.txt", "link 1 2 1\n"), ("bad.txt", "link 1 1 1\n")],
-    () => {
-      for name in ["ann", "bo"] { sign_in(name, name) }
-      scenario()
-    },
-  )
+// Returns a whole command line, which replaces the first start's.
+fn flags(rest: Str) -> List<Text> {
+  "--listen 127.0.0.1:8090 {rest}".words().map(word => "{word}")
 }
 
-// Sends a line on the named connection, which stays open, and returns what comes back.
-fn send(connection: Str, line: Str) -> Text {
-  write_bytes(connection, "{line}\n", 10s).bytes().utf8_lossy().trim_end()
+// Saves a volume, and returns the flags that load it into the folder "new".
+fn new_volume(text: [u8]) -> List<Text> {
+  write_file("new.txt", text)
+  flags("--data new --volume new.txt")
 }
 
-fn sign_in(connection: Str, name: Str) {
-  expect send(connection, "HELLO {name}-0123456789abcdef") == "OK {name}"
+// Restarts the server with a bad setting or volume, for which it has to log this and exit with 2.
+fn expect_refused_start(how: Crash, changes: [Text], message: Str) {
+  crash(how)
+  since = checkpoint()
+  start(changes)
+  expect since.exit_codes() == [2] and since.was_logged(message)
 }
-
-fn restart_with(arguments: List<Text>) { start(["--listen", "127.0.0.1:8090"] + arguments) }
 
 test "a fragment's links are listed with their scores" {
   with_server(() => {
@@ -99,7 +84,7 @@ fn run_with_two_places() -> u8 {
 
 test "a full server turns a newcomer away, and keeps the researchers who have signed in" {
   scenarios.run(run_with_two_places, settings: settings, files: [("sample.txt", sample)], () => {
-    for name in ["ann", "bo"] { sign_in(name, name) }
+    sign_in_ann_and_bo()
     _ = send("bo", "WATCH c2")
     wait(1m)
     reply = write_bytes("third", "", 10s)
@@ -187,42 +172,30 @@ test "a line that isn't text closes the connection, even if it begins with a com
 test "a merge that was confirmed survives a power failure" {
   with_server(() => {
     expect send("ann", "MERGE 9 10") == "OK 1 ann merge c2,c3 c4:#a23cf0:3 9-10"
-    power_loss()
-    start([])
-    sign_in("later", "bo")
-    expect send("later", "CELLS") == "OK c1:#3cf06f:7,c4:#a23cf0:3"
+    restart(:power_loss)
+    expect send("bo", "CELLS") == "OK c1:#3cf06f:7,c4:#a23cf0:3"
   })
 }
 
 test "the volume is kept, so a later start needs no file" {
   with_server(() => {
-    power_loss()
-    restart_with(["--data", "data"])
-    sign_in("later", "ann")
-    expect send("later", "LINKS 9") == "OK 7:0.1:apart,8:0.9:joined"
+    restart(:power_loss, flags("--data data"))
+    expect send("ann", "LINKS 9") == "OK 7:0.1:apart,8:0.9:joined"
   })
 }
 
 test "the server doesn't start with a missing, bad or different volume" {
   with_server(() => {
-    power_loss()
-    since = checkpoint()
+    write_file("other.txt", "link 1 2 1\n")
+    write_file("bad.txt", "link 1 1 1\n")
     (arguments, message) = each(
       ("--data new", "has no volume yet"),
       ("--data new --volume lost.txt", "can't read the volume"),
       ("--data new --volume bad.txt", "line 1 of the volume"),
       ("--data data --volume other.txt", "has a different volume"),
     )
-    restart_with(arguments.words().map(word => "{word}"))
-    expect since.exit_codes() == [2] and since.was_logged(message)
+    expect_refused_start(:power_loss, flags(arguments), message)
   })
-}
-
-// Stops the server, and starts it on the folder "new" with this volume.
-fn restart_on(text: [u8]) {
-  kill()
-  write_file("new.txt", text)
-  restart_with(["--data", "new", "--volume", "new.txt"])
 }
 
 test "a volume's lines may end with just CR" {
@@ -231,27 +204,24 @@ test "a volume's lines may end with just CR" {
       (sample.utf8_lossy().replace("\n", "\r"), "OK c1:#3cf06f:7,c2:#a23cf0:2,c3:#f0d53c:1"),
       ("link 1 2 0.9\n# more\rlink 2 3 0.9\r", "OK c1:#3cf06f:3"),
     )
-    restart_on(text)
-    sign_in("later", "ann")
-    expect send("later", "CELLS") == cells
+    restart(:kill, new_volume(text))
+    expect send("ann", "CELLS") == cells
   })
 }
 
 test "CRLF and CR each count as one line in a volume's error" {
   with_server(() => {
-    since = checkpoint()
-    restart_on("link 1 2 0.9\r\nlink 2 3 0.9\rlink 3 3 0.9")
-    expect since.exit_codes().last() == 2 and since.was_logged("line 3 of the volume")
+    changes = new_volume("link 1 2 0.9\r\nlink 2 3 0.9\rlink 3 3 0.9")
+    expect_refused_start(:kill, changes, "line 3 of the volume")
   })
 }
 
 test "a volume with no fragments is refused, and the folder can still take another" {
   with_server(() => {
-    since = checkpoint()
-    restart_on(each("", "# none\nthreshold 0.4\n"))
-    expect since.exit_codes().last() == 2 and since.was_logged("the volume has no fragments")
+    changes = new_volume(each("", "# none\nthreshold 0.4\n"))
+    expect_refused_start(:kill, changes, "the volume has no fragments")
 
-    restart_with(["--data", "new", "--volume", "sample.txt"])
+    start(flags("--data new --volume sample.txt"))
     sign_in("later", "ann")
     expect send("later", "FIND 1") == "OK c1:#3cf06f:7"
   })
@@ -277,31 +247,20 @@ fn run_on_empty_folder() -> u8 {
 
 test "a folder that already has an empty volume still opens" {
   scenarios.run(run_on_empty_folder, settings: settings, files: [("sample.txt", "")], () => {
-    if each(true, false) {
-      kill()
-      restart_with(["--data", "data"])
-    }
-
-    sign_in("ann", "ann")
+    sign_in_ann_and_bo()
+    if each(true, false) { restart(:kill, flags("--data data")) }
     expect send("ann", "CELLS") == "OK -"
   })
 }
 
 test "the server doesn't start if a researcher's name could pass for other words of a reply" {
   with_server(() => {
-    power_loss()
-    since = checkpoint()
-    start(["RESEARCHERS=ann lee:ann-0123456789abcdef"])
-    expect since.exit_codes() == [2] and since.was_logged("a researcher's name")
+    changes: List<Text> = ["RESEARCHERS=ann lee:ann-0123456789abcdef"]
+    expect_refused_start(:power_loss, changes, "a researcher's name")
   })
 }
 
 // ## Viewers
-
-// Returns what arrives on a connection within a second, unasked.
-fn receive(connection: Str) -> Text {
-  write_bytes(connection, "", 1s).bytes().utf8_lossy().trim_end()
-}
 
 test "a viewer follows a cell through merges and splits, and isn't told of other cells" {
   with_server(() => {
@@ -553,18 +512,15 @@ test "a merge is previewed and undone after a restart, and its viewer is told" {
   with_server(() => {
     _ = send("bo", "WATCH c2")
     _ = send("ann", "MERGE c1 c2")
-    power_loss()
-    start([])
-    sign_in("editor", "ann")
-    sign_in("viewer", "bo")
-    _ = send("viewer", "WATCH c2")
-    expect send("editor", "PREVIEW UNDO 1") == "OK c4 1+2+3+4+5+6+7,8+9 1-8"
+    restart(:power_loss)
+    _ = send("bo", "WATCH c2")
+    expect send("ann", "PREVIEW UNDO 1") == "OK c4 1+2+3+4+5+6+7,8+9 1-8"
 
     undo = "2 ann undo c4 c5:#3cf06f:7,c6:#a23cf0:2 1-8 1"
-    expect send("editor", "UNDO 1") == "OK {undo}"
-    expect receive("viewer") == "CHANGED {undo}"
-    expect send("editor", "LINKS 8") == "OK 1:0.4:apart,2:0.2:apart,9:0.9:joined"
-    expect send("editor", "SEPARATIONS 8") == "OK -"
+    expect send("ann", "UNDO 1") == "OK {undo}"
+    expect receive("bo") == "CHANGED {undo}"
+    expect send("ann", "LINKS 8") == "OK 1:0.4:apart,2:0.2:apart,9:0.9:joined"
+    expect send("ann", "SEPARATIONS 8") == "OK -"
   })
 }
 
@@ -584,23 +540,15 @@ test "a link that's scored below the threshold stays joined, and no viewer is to
 test "a scoring survives a restart, and is an edit even if the score is the same" {
   with_server(() => {
     _ = send("ann", "SCORE 6 7 1")
-    power_loss()
-    start([])
-    sign_in("reader", "ann")
-    sign_in("editor", "bo")
-    expect send("reader", "EDIT 1") == "OK 1 ann score - - 6-7 0.8 1"
-    expect send("reader", "LINKS 7") == "OK 6:1:joined,9:0.1:apart"
-    expect send("editor", "SCORE 6 7 0.50") == "OK 2 bo score - - 6-7 1 0.5"
-    expect send("editor", "SCORE 6 7 0.50") == "OK 3 bo score - - 6-7 0.5 0.5"
+    restart(:power_loss)
+    expect send("ann", "EDIT 1") == "OK 1 ann score - - 6-7 0.8 1"
+    expect send("ann", "LINKS 7") == "OK 6:1:joined,9:0.1:apart"
+    expect send("bo", "SCORE 6 7 0.50") == "OK 2 bo score - - 6-7 1 0.5"
+    expect send("bo", "SCORE 6 7 0.50") == "OK 3 bo score - - 6-7 0.5 0.5"
   })
 }
 
 // ## Races and failures
-
-// Sends each line on its own connection at the same time, and returns the replies.
-fn send_together(requests: [(Str, Str)]) -> List<Text> {
-  tasks.map(requests, ((connection, line)) => send(connection, line))
-}
 
 test "of two merges that together would undo a separation, one is refused" {
   with_server(() => {
@@ -729,11 +677,9 @@ test "an uncertain edit doesn't come back after another has taken its number and
     merge = "OK 1 bo merge c1,c2 c4:#3cf06f:9 1-8"
     expect send("bo", "MERGE 1 8") == merge
 
-    if each(true, false) { power_loss() } else { kill() }
-    start([])
-    sign_in("later", "cy")
-    expect send("later", "EDIT 1") == merge
-    expect send("later", "CELLS") == "OK c3:#f0d53c:1,c4:#3cf06f:9"
+    restart(each(Crash.all))
+    expect send("ann", "EDIT 1") == merge
+    expect send("ann", "CELLS") == "OK c3:#f0d53c:1,c4:#3cf06f:9"
   })
 }
 
@@ -918,15 +864,13 @@ test "whatever fails, a scoring is whole or absent, and an undo still finds the 
     // If its connection was reset, the scoring may still be on its way to the disk.
     if not was_told { wait(10s) }
 
-    power_loss()
-    start([])
-    sign_in("later", "ann")
-    found = ["LINKS 5", "EDIT 2"].map(line => send("later", line))
+    restart(:power_loss)
+    found = ["LINKS 5", "EDIT 2"].map(line => send("ann", line))
     was_saved = found == ["OK 4:0.95:apart,6:0.9:joined", "OK 2 bo score - - 4-5 0.6 0.95"]
     was_dropped = found == ["OK 4:0.6:apart,6:0.9:joined", "ERR missing 2"]
     expect (was_saved and reply != "ERR unsaved") or (was_dropped and not was_told)
 
-    expect send("later", "UNDO 1").starts_with("OK ")
-    expect send("later", "LINKS 5") == "OK 4:0.6:joined,6:0.9:joined"
+    expect send("ann", "UNDO 1").starts_with("OK ")
+    expect send("ann", "LINKS 5") == "OK 4:0.6:joined,6:0.9:joined"
   })
 }
