@@ -331,6 +331,15 @@ test "an undo of a split that cut nothing has to end its separation" {
     .contains("says what it did")
 }
 
+// ## Finding edits
+
+test "a researcher's edits are found among those after a given one" {
+  var state = sample_after(["MERGE 9 10"])
+  expect send(edit state, "MERGE 1 8", "bo").starts_with("OK 2 ")
+  expect state.has_edit_after(0, "ann") and not state.has_edit_after(1, "ann")
+  expect state.has_edit_after(1, "bo") and not state.has_edit_after(2, "bo")
+}
+
 // ## The cost of tracing
 
 // The number of rows and fragments that are read to recall a cell's members.
@@ -377,11 +386,4 @@ test "whatever its history, a cell is traced in a time that depends only on its 
 test "a small change to a large cell is saved as a difference" {
   state = sample_after(["MERGE 1 10"])
   expect state.makeups.get(CellId(4)) == Makeup { base: CellId(1), gained: fragments([10]) }
-}
-
-test "a researcher's edits are found among those after a given one" {
-  var state = sample_after(["MERGE 9 10"])
-  expect send(edit state, "MERGE 1 8", "bo").starts_with("OK 2 ")
-  expect state.has_edit_after(0, "ann") and not state.has_edit_after(1, "ann")
-  expect state.has_edit_after(1, "bo") and not state.has_edit_after(2, "bo")
 }
