@@ -72,6 +72,15 @@ test "a volume's lines may end with just CR" {
   })
 }
 
+test "a volume may begin with a byte order mark, and its last threshold applies to every link" {
+  with_server(() => {
+    text = "threshold 0.3\nlink 1 2 0.6\nlink 2 3 0.7\nthreshold 0.7\n"
+    restart(:kill, new_volume(concat([[0xef, 0xbb, 0xbf], text])))
+    expect send("ann", "LINKS 2") == "OK 1:0.6:apart,3:0.7:joined"
+    expect send("ann", "CELLS") == "OK c1:#3cf06f:1,c2:#a23cf0:2"
+  })
+}
+
 test "CRLF and CR each count as one line in a volume's error" {
   with_server(() => {
     changes = new_volume("link 1 2 0.9\r\nlink 2 3 0.9\rlink 3 3 0.9")
@@ -122,6 +131,17 @@ test "the server doesn't start if a researcher's name could pass for other words
   with_server(() => {
     changes: List<Text> = ["RESEARCHERS=ann lee:ann-0123456789abcdef"]
     expect_refused_start(:power_loss, changes, "a researcher's name")
+  })
+}
+
+test "a name that's given a new token keeps its separations, and its old token is denied" {
+  with_server(() => {
+    _ = send("ann", "SPLIT 1 7")
+    crash(:kill)
+    start(["RESEARCHERS=ann:new-0123456789abcdef"])
+    expect send("old", "HELLO ann-0123456789abcdef") == "ERR denied"
+    expect send("new", "HELLO new-0123456789abcdef") == "OK ann"
+    expect send("new", "WITHDRAW 1") == "OK 2 ann withdraw - - 1"
   })
 }
 

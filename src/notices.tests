@@ -50,6 +50,30 @@ test "an outdated cell is traced when it's watched or unwatched" {
   })
 }
 
+test "a refused request leaves the view as it was" {
+  with_server(() => {
+    _ = send("bo", "WATCH c2")
+    expect send("bo", "UNWATCH") == "ERR syntax"
+    expect send("bo", "UNWATCH c9") == "ERR missing c9"
+    expect send("bo", "PREVIEW UNWATCH c2") == "ERR syntax"
+    expect send("bo", "SPLIT {"c1,".repeat(100)}c1 10") == "ERR too-many"
+    _ = send("ann", "MERGE 9 10")
+    expect receive("bo") == "CHANGED 1 ann merge c2,c3 c4:#a23cf0:3 9-10"
+  })
+}
+
+// These splits have 255, 256 and 257 items, and 256 are sent at a time.
+test "an edit's reply, notice and record agree, wherever its parts end" {
+  with_server(() => {
+    _ = send("bo", "WATCH c1")
+    ones = "{"1,".repeat(each(248, 249, 250) - 1)}1"
+    split = "1 ann split c1 c4:#3cf06f:4,c5:#f03ca5:3 4-5 0.6 {ones} 7"
+    expect send("ann", "SPLIT {ones} 7") == "OK {split}"
+    expect receive("bo") == "CHANGED {split}"
+    expect send("bo", "EDIT 1") == "OK {split}"
+  })
+}
+
 test "a viewer that stops reading holds up nobody, and then misses nothing" {
   with_server(() => {
     _ = send("bo", "WATCH c2")

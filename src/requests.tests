@@ -5,6 +5,17 @@ import ./scenes { receive, restart, send, sign_in, with_server }
 
 with scenarios
 
+// ## How a request is written
+
+test "words may be divided by tabs, and a reply leaves out a number's leading zeros" {
+  with_server(() => {
+    expect send("ann", "FIND c01") == "OK c1:#3cf06f:7"
+    expect send("ann", "PREVIEW\tSPLIT\t01\t007") == "OK c1 1+2+3+4,5+6+7 4-5 0.6"
+    split = "OK 1 ann split c1 c4:#3cf06f:4,c5:#f03ca5:3 4-5 0.6 1,1 7"
+    expect send("ann", "SPLIT 01,1 007") == split
+  })
+}
+
 // ## Queries
 
 test "a fragment's links are listed with their scores" {

@@ -21,6 +21,13 @@ test "a line that isn't text closes the connection, even if it begins with a com
   })
 }
 
+test "whatever follows PREVIEW, the connection stays open" {
+  with_server(() => {
+    reply = write_bytes("ann", concat(["PREVIEW MERGE 1 ", [0xff], "\nLINKS 10\n"]), 1s)
+    expect reply.bytes() == "ERR syntax\nOK -\n" and not reply.is_closed()
+  })
+}
+
 // ## Shutdowns
 
 test "a shutdown tells a viewer, and doesn't wait for it" {
