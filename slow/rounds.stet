@@ -2,25 +2,25 @@
 // as they're handed to the store, and those too have to get `unsaved` and leave nothing behind.
 //
 // This takes a few minutes. Run it in an empty folder, with PROGRAM and PORT set as for test/.
-import io
-import settings
-import /test/client { connect, start_with_memory }
-import /test/memory { check_count, stop, try_edit }
-import /test/viewers { two_chains }
+import net
+import /test/support/lab { with_lab }
+import /test/support/memory { check_count, try_edit }
+import /test/support/volumes { two_chains }
 
-fn main() {
-  port = settings.port("PORT") else panic("PORT isn't set")
-  io.save("volume.txt", two_chains(0, 50_000).0)
-  server = start_with_memory(port, "400M")
-  editor = connect(port)
+// Returns the number of edits that were made.
+fn edit_until_refused(editor: net.Conn) -> Int {
   var edit_count = 0, refusals = 0
   while refusals < 5 {
     request: Text = if edit_count % 2 == 0 { "SPLIT 0 50000" } else { "UNDO {edit_count}" }
     if not try_edit(editor, request, edit edit_count) { refusals += 1 }
   }
 
-  stop(server)
-  restarted = start_with_memory(port, none)
-  check_count(connect(port), edit_count)
-  stop(restarted)
+  edit_count
+}
+
+fn main() {
+  with_lab(two_chains(0, 50_000).0, lab => {
+    edit_count = lab.with_server("400M", () => edit_until_refused(lab.connect()))
+    lab.with_server(() => check_count(lab.connect(), edit_count))
+  })
 }

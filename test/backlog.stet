@@ -1,12 +1,10 @@
 // Times lines that arrive while the server is waiting to send their clients notices. A scene can't,
 // since its clients read whenever they write.
-import io
 import net
-import settings
 import tasks
-import ./client { check, check_one_of, connect, receive_lines, send, start_with_memory }
-import ./memory { lines, stop }
-import ./viewers { notice_for, two_chains, viewers_of }
+import ./support/client { check_contains, check_equal, notice_for, receive_lines, send }
+import ./support/lab { Lab, with_lab }
+import ./support/volumes { lines, two_chains }
 
 // When a client ends its line, and when it starts to read, counting from the line's first byte.
 data Pace { ends_at: Duration, reads_at: Duration }
@@ -19,7 +17,7 @@ const paces: List<Pace> = [
 ]
 
 // Sends a merge of two lone fragments slowly, with two more requests just behind it.
-fn merge_slowly(port: net.Port, viewer: net.Conn, fragment: Int, pace: Pace, notices: [Text]) {
+fn merge_slowly(lab: Lab, viewer: net.Conn, fragment: Int, pace: Pace, notices: [Text]) {
   (blanks, is_in_time) = (" ".repeat(5_000), pace.ends_at < 30s)
   viewer.add("MERGE{blanks}")
   (_, received) = tasks.all(
@@ -35,34 +33,32 @@ fn merge_slowly(port: net.Port, viewer: net.Conn, fragment: Int, pace: Pace, not
     },
   )
 
-  for i, notice in notices { check_one_of(received[i], [notice]) }
+  for i, notice in notices { check_equal(received[i], notice) }
   links: Text = if is_in_time { "OK {fragment + 1}:1:joined" } else { "OK -" }
-  check_one_of(send(connect(port), "LINKS {fragment}"), [links])
+  check_equal(send(lab.connect(), "LINKS {fragment}"), links)
 
   replies = received[notices.size..].join("\n")
   if is_in_time {
-    check(replies, " {fragment}-{fragment + 1}\n{links}\nERR missing 99")
+    check_contains(replies, " {fragment}-{fragment + 1}\n{links}\nERR missing 99")
   } else {
-    check_one_of(replies, ["BYE idle"])
+    check_equal(replies, "BYE idle")
   }
 }
 
 fn main() {
-  port = settings.port("PORT") else panic("PORT isn't set")
   first = 10.pow(17)
   lone = lines(0, 2 * paces.size, id => "fragment {id}")
-  io.save("volume.txt", "{two_chains(first, 5_000).0}{lone}")
-  server = start_with_memory(port, none)
-  slow = viewers_of(port, [first], paces.size)
+  with_lab("{two_chains(first, 5_000).0}{lone}", lab => lab.with_server(() => {
+    slow = lab.viewers_of([first], paces.size)
 
-  // These notices come to 9 MB, which is more than a socket holds.
-  editor = connect(port)
-  var notices = List<Text>()
-  for _ in 0..3 {
-    notices.push(notice_for(send(editor, "SPLIT {first} {first + 5_000}")))
-    notices.push(notice_for(send(editor, "UNDO {notices.size}")))
-  }
+    // These notices come to 9 MB, which is more than a socket holds.
+    editor = lab.connect()
+    var notices = List<Text>()
+    for _ in 0..3 {
+      notices.push(notice_for(send(editor, "SPLIT {first} {first + 5_000}")))
+      notices.push(notice_for(send(editor, "UNDO {notices.size}")))
+    }
 
-  _ = tasks.map_index(paces.size, i => merge_slowly(port, slow[i], 2 * i, paces[i], notices))
-  stop(server)
+    _ = tasks.map_index(paces.size, i => merge_slowly(lab, slow[i], 2 * i, paces[i], notices))
+  }))
 }

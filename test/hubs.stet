@@ -1,8 +1,7 @@
 // Splits the largest cells that have hubs, which are fragments with weak links to very many others.
 import random
-import ./shapes { are_in_time }
-
-const fragment_count = 100_000
+import ./support/timing { are_in_time }
+import ./support/volumes { fragment_count }
 
 // Fragment 0 is the hub, and the others are a chain. The scores are in millionths.
 fn chain_with_hub(hub_score: fn() -> Int, chain_score: fn() -> Int) -> Text {

@@ -1,14 +1,11 @@
 // Runs the built server on the largest volume, which is one long thin cell, with many viewers.
-//
-// This starts in an empty folder, with the program's path in PROGRAM and a free port in PORT.
 import exec
-import io
 import net
 import random
-import settings
-import ./client { check, connect, is_listening, receive, send, start_server }
+import ./support/client { check_contains, receive, send }
+import ./support/lab { free_port, Lab, with_lab }
+import ./support/volumes { fragment_count }
 
-const fragment_count = 100_000
 const link_count = 500_000
 const middle = fragment_count / 2
 
@@ -29,56 +26,74 @@ fn volume() -> Text {
 
 fn joined(from: Int, to: Int) -> Text { List.filled_by(to - from, i => "{from + i}").join("+") }
 
-fn main() {
-  port = settings.port("PORT") else panic("PORT isn't set")
-  io.save("too-large.txt", volume() + "link 1 99 0\n")
-  if is_listening(start_server(port, "too-large.txt")) { panic("one link too many was accepted") }
+// What a preview shows of a cut across the middle.
+fn halves() -> Text { "{joined(0, middle)},{joined(middle, fragment_count)}" }
 
-  io.save("volume.txt", volume())
-  server = start_server(port, "volume.txt")
-  if not is_listening(server) { panic("the server didn't start") }
-
-  editor = connect(port)
+fn make_edits(lab: Lab) {
+  editor = lab.connect()
   var viewers = List<net.Conn>()
-  for _ in 0..50 { viewers.push(connect(port)) }
-  for viewer in viewers { check(send(viewer, "WATCH 7"), "OK c1:#3cf06f:100000") }
+  for _ in 0..50 { viewers.push(lab.connect()) }
+  for viewer in viewers {
+    check_contains(send(viewer, "WATCH 7"), "OK c1:#3cf06f:100000")
+  }
 
-  pieces = "{joined(0, middle)},{joined(middle, fragment_count)}"
-  check(send(editor, "PREVIEW SPLIT 0 {fragment_count - 1}"), "OK c1 {pieces} 49995-50000,")
+  check_contains(
+    send(editor, "PREVIEW SPLIT 0 {fragment_count - 1}"),
+    "OK c1 {halves()} 49995-50000,",
+  )
 
   split = send(editor, "SPLIT 0 {fragment_count - 1}")
-  check(split, "OK 1 ann split c1 c2:#3cf06f:50000,c3:#f0d53c:50000 49995-50000,")
-  check(split, ",49999-50004 1.5 ")
-  for viewer in viewers { check(receive(viewer), "CHANGED {split.trim_prefix("OK ")}") }
+  check_contains(split, "OK 1 ann split c1 c2:#3cf06f:50000,c3:#f0d53c:50000 49995-50000,")
+  check_contains(split, ",49999-50004 1.5 ")
+  for viewer in viewers {
+    check_contains(receive(viewer), "CHANGED {split.trim_prefix("OK ")}")
+  }
 
   // Each of these marks 50,001 fragments, so the 20th would go over a million.
-  for i in 0..19 { check(send(editor, "SPLIT c2 {middle + i}"), "OK {i + 2} ") }
-  check(send(editor, "SPLIT c2 {middle + 19}"), "ERR quota")
-  check(send(editor, "MERGE c2 c3"), "ERR separated 1:ann,2:ann,")
-  check(send(editor, "UNDO 1"), "ERR separated 2:ann,3:ann,")
-  for number in 1..=20 { check(send(editor, "WITHDRAW {number}"), "OK ") }
+  for i in 0..19 {
+    check_contains(send(editor, "SPLIT c2 {middle + i}"), "OK {i + 2} ")
+  }
 
-  check(send(editor, "MERGE c2 c3"), "OK 41 ann merge c2,c3 c4:#3cf06f:100000 49995-50000")
-  check(send(editor, "SPLIT {"c2,".repeat(99)}c2 {"c3,".repeat(99)}c3"), " 49995-50000 1 ")
-  check(send(editor, "SCORE 50000 49995 0.3"), "OK 43 ann score - - 49995-50000 1 0.3")
+  check_contains(send(editor, "SPLIT c2 {middle + 19}"), "ERR quota")
+  check_contains(send(editor, "MERGE c2 c3"), "ERR separated 1:ann,2:ann,")
+  check_contains(send(editor, "UNDO 1"), "ERR separated 2:ann,3:ann,")
+  for number in 1..=20 { check_contains(send(editor, "WITHDRAW {number}"), "OK ") }
 
-  _ = exec.stop(server, :kill, 10s)
-  restarted = start_server(port, "volume.txt")
-  if not is_listening(restarted) { panic("the server didn't start again") }
+  check_contains(send(editor, "MERGE c2 c3"), "OK 41 ann merge c2,c3 c4:#3cf06f:100000 49995-50000")
+  check_contains(send(editor, "SPLIT {"c2,".repeat(99)}c2 {"c3,".repeat(99)}c3"), " 49995-50000 1 ")
+  check_contains(send(editor, "SCORE 50000 49995 0.3"), "OK 43 ann score - - 49995-50000 1 0.3")
+}
 
-  reader = connect(port)
-  check(send(reader, "FIND c1"), "OK c5:#3cf06f:50000,c6:#ba3cf0:50000")
-  check(send(reader, "FRAGMENTS c4"), List.filled_by(fragment_count, id => "{id}").join(","))
+fn trace_and_undo(reader: net.Conn) {
+  check_contains(send(reader, "FIND c1"), "OK c5:#3cf06f:50000,c6:#ba3cf0:50000")
+  check_contains(
+    send(reader, "FRAGMENTS c4"),
+    List.filled_by(fragment_count, id => "{id}").join(","),
+  )
 
-  check(send(reader, "EDITS c1"), "OK 1:ann,41:ann,42:ann")
-  check(send(reader, "UNDO 1"), "ERR blocked 41:ann,42:ann")
-  check(send(reader, "UNDO 42"), "OK 44 ann undo c5,c6 c7:#3cf06f:100000 49995-50000 42")
-  check(send(reader, "PREVIEW UNDO 41"), "OK c7 {pieces} 49995-50000")
-  check(send(reader, "UNDO 41"), "OK 45 ann undo c7 c8:#3cf06f:50000,c9:#f0d53c:50000 ")
-  check(send(reader, "UNDO 1"), "OK 46 ann undo c8,c9 c10:#3cf06f:100000 49995-50000,")
-  check(send(reader, "LINKS {middle}"), "OK 49995:0.1:joined,")
+  check_contains(send(reader, "EDITS c1"), "OK 1:ann,41:ann,42:ann")
+  check_contains(send(reader, "UNDO 1"), "ERR blocked 41:ann,42:ann")
+  check_contains(send(reader, "UNDO 42"), "OK 44 ann undo c5,c6 c7:#3cf06f:100000 49995-50000 42")
+  check_contains(send(reader, "PREVIEW UNDO 41"), "OK c7 {halves()} 49995-50000")
+  check_contains(send(reader, "UNDO 41"), "OK 45 ann undo c7 c8:#3cf06f:50000,c9:#f0d53c:50000 ")
+  check_contains(send(reader, "UNDO 1"), "OK 46 ann undo c8,c9 c10:#3cf06f:100000 49995-50000,")
+  check_contains(send(reader, "LINKS {middle}"), "OK 49995:0.1:joined,")
 
-  check(send(reader, "SCORE 49995 50000 0.2"), "OK 47 ann score - - 49995-50000 0.1 0.2")
-  check(send(reader, "SPLIT 0 {fragment_count - 1}"), ",49999-50004 1.6 ")
-  if exec.stop(restarted, :term, 30s) is not :exited(0) { panic("the server didn't stop cleanly") }
+  check_contains(send(reader, "SCORE 49995 50000 0.2"), "OK 47 ann score - - 49995-50000 0.1 0.2")
+  check_contains(send(reader, "SPLIT 0 {fragment_count - 1}"), ",49999-50004 1.6 ")
+}
+
+fn main() {
+  too_large = volume() + "link 1 99 0\n"
+  with_lab(too_large, lab => {
+    lab.check_refused_start(free_port(0), 2)
+
+    lab.save_volume(volume())
+    lab.with_server(() => make_edits(lab))
+
+    server = lab.start()
+    reader = lab.connect()
+    trace_and_undo(reader)
+    if exec.stop(server, :term, 30s) is not :exited(0) { panic("the server didn't stop cleanly") }
+  })
 }

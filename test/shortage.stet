@@ -1,12 +1,11 @@
 // Sends every kind of request to one folder under many memory limits. Each has to get the reply
 // that it gets with no limit, or else a refusal that changes nothing.
-import io
-import net
 import random
-import settings
 import tasks
-import ./client { check, check_one_of, connect, long_split, send, start_with_memory }
-import ./memory { lines, stop, try_edit }
+import ./support/client { check_contains, send }
+import ./support/lab { Lab, with_lab }
+import ./support/memory { check_equal_or_refused, fill_history, long_split, try_edit }
+import ./support/volumes { lines }
 
 // c1 is a star, c2 a chain and c3 a pair. Every other fragment is a cell of its own.
 fn volume() -> Text {
@@ -49,30 +48,29 @@ fn refusal_of(request: Str) -> Str {
   }
 }
 
-fn answers_with_no_limit(port: net.Port, requests: [Text]) -> List<Text> {
-  server = start_with_memory(port, none)
-  asker = connect(port)
-  answers = requests.map(request => send(asker, request))
-  stop(server)
-  answers
+fn answers_with_no_limit(lab: Lab, requests: [Text]) -> List<Text> {
+  lab.with_server(() => {
+    asker = lab.connect()
+    requests.map(request => send(asker, request))
+  })
 }
 
-fn ask_at_once(port: net.Port, requests: [Text], answers: [Text]) {
+fn ask_at_once(lab: Lab, requests: [Text], answers: [Text]) {
   _ = tasks.map_index(4, seed => {
     var rng = random.new(seed), order = List.filled_by(requests.size, i => i)
     rng.shuffle(edit order)
-    asker = connect(port)
+    asker = lab.connect()
     for i in order {
-      check_one_of(send(asker, requests[i]), [answers[i], refusal_of(requests[i])])
+      check_equal_or_refused(send(asker, requests[i]), answers[i], refusal_of(requests[i]))
     }
   })
 }
 
 // Makes edits of each kind and size while viewing them. Whichever are refused, the view has to
 // last.
-fn edit_and_undo(port: net.Port, edit edit_count: Int) {
-  editor = connect(port)
-  check(send(editor, "WATCH 30000"), "OK c")
+fn edit_and_undo(lab: Lab, edit edit_count: Int) {
+  editor = lab.connect()
+  check_contains(send(editor, "WATCH 30000"), "OK c")
   _ = try_edit(editor, "SCORE 10005 10006 0.5", edit edit_count)
 
   // An undo may be refused too, so each call uses other fragments.
@@ -91,27 +89,28 @@ fn edit_and_undo(port: net.Port, edit edit_count: Int) {
   reply = send(editor, "MERGE 30000 {35_000 + edit_count}")
   if reply != "ERR unsaved" {
     edit_count += 1
-    check(reply, "CHANGED {edit_count} ann merge ")
+    check_contains(reply, "CHANGED {edit_count} ann merge ")
   }
 }
 
 fn main() {
-  port = settings.port("PORT") else panic("PORT isn't set")
-  io.save("volume.txt", volume())
-  first = start_with_memory(port, "100M")
-  editor = connect(port)
-  check(send(editor, "SPLIT 0 {List.filled_by(9_999, i => "{i + 1}").join(",")}"), "OK 1 ")
-  var edit_count = client.fill_history(editor, "39998", "39999")
-  stop(first)
+  with_lab(volume(), lab => {
+    var edit_count = lab.with_server("100M", () => {
+      editor = lab.connect()
+      leaves = List.filled_by(9_999, i => "{i + 1}")
+      check_contains(send(editor, "SPLIT 0 {leaves.join(",")}"), "OK 1 ")
+      fill_history(editor, "39998", "39999")
+    })
 
-  // The data takes over seven eighths of the first of these, and about two thirds of the last.
-  limits: [Literal; 6] = ["83M", "87M", "92M", "100M", "106M", "112M"]
-  requests = questions()
-  for memory in limits {
-    answers = answers_with_no_limit(port, requests)
-    server = start_with_memory(port, memory)
-    ask_at_once(port, requests, answers)
-    edit_and_undo(port, edit edit_count)
-    stop(server)
-  }
+    // The data takes over seven eighths of the first of these, and about two thirds of the last.
+    limits: [Literal; 6] = ["83M", "87M", "92M", "100M", "106M", "112M"]
+    requests = questions()
+    for memory in limits {
+      answers = answers_with_no_limit(lab, requests)
+      lab.with_server(memory, () => {
+        ask_at_once(lab, requests, answers)
+        edit_and_undo(lab, edit edit_count)
+      })
+    }
+  })
 }
