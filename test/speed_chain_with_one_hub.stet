@@ -1,4 +1,5 @@
-// Splits the largest cells that have hubs, which are fragments with weak links to very many others.
+// Times splits of the longest chain with a hub, which is a fragment with a weak link to every
+// other.
 import random
 import ./support/timing { are_in_time }
 import ./support/volumes { fragment_count }

@@ -1,4 +1,5 @@
-// Fills the built server's memory with history, to see that each request still gets its reply.
+// Fills the built server's memory with history, to see that requests on a large cell, or on very
+// many cells, still get their replies.
 import ./support/client { ask, check_contains, check_equal }
 import ./support/lab { Lab, with_lab }
 import ./support/memory { check_count, check_equal_or_refused, fill_history, try_edit }
