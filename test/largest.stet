@@ -86,7 +86,7 @@ fn trace_and_undo(reader: net.Conn) {
 fn main() {
   too_large = volume() + "link 1 99 0\n"
   with_lab(too_large, lab => {
-    lab.check_refused_start(free_port(0), 2)
+    lab.check_refused_start(free_port(0), exit_code: 2)
 
     lab.save_volume(volume())
     lab.with_server(() => make_edits(lab))

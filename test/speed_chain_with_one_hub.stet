@@ -1,5 +1,4 @@
-// Times splits of the longest chain with a hub, which is a fragment with a weak link to every
-// other.
+// Times splits of the longest chain with a hub, a fragment that has weak links to all the others.
 import random
 import ./support/timing { are_in_time }
 import ./support/volumes { fragment_count }
