@@ -2,7 +2,7 @@
 import ./ids { CellId, EditId, FragmentId, Target }
 import ./protocol { Command }
 import ./reasons
-import ./refusal { Refusal, Standing }
+import ./refusal { EditLabel, Refusal }
 import ./scores { Correction, Score }
 import ./separation { Groups, Separation }
 import ./state { Cut, Edit, State }
@@ -123,18 +123,18 @@ fn check_separations(state: State, a: CellId, b: CellId) {
 
   // A separation that's in the way has marks in both cells, so it's enough to search one.
   (_, smaller) = state.larger_first(a, b)
-  var undone = List<Standing>()
+  var broken = List<EditLabel>()
   nearby = state.separations_marking(state.members(smaller))
   prove every id: EditId { nearby.has(id) or not state.parts(id, a, b) }
   for done, id in nearby {
-    invariant undone.is_empty()
+    invariant broken.is_empty()
       == every earlier in nearby[..done] { not state.parts(earlier, a, b) }
 
     Separation { researcher, groups } = state.separation(id)
-    if state.place(groups).is_undone_by_merging(a, b) { undone.push(Standing { id, researcher }) }
+    if state.place(groups).is_broken_by_merging(a, b) { broken.push(EditLabel { id, researcher }) }
   }
 
-  if not undone.is_empty() { fail Refusal.separated(undone) }
+  if not broken.is_empty() { fail Refusal.separated(broken) }
 }
 
 // The marks may be in any number of cells, as after somebody else's split. Only a cell that has
@@ -352,7 +352,7 @@ fn check_is_latest(state: State, id: EditId, links: [Pair]) {
   claim fails == any later: EditId { state.blocks(later, id) }
 
   own = Set.of(links)
-  var blocking = List<Standing>()
+  var blocking = List<EditLabel>()
   touched = volume.ends_of(links)
   nearby = state.edits_touching(touched)
   prove every ends in links { touched.has(ends.0) }
@@ -365,7 +365,7 @@ fn check_is_latest(state: State, id: EditId, links: [Pair]) {
     if other <= id { continue }
     later = state.past_edit(other)
     if later.action.links().any(ends => own.has(ends)) {
-      blocking.push(Standing { id: other, researcher: later.researcher })
+      blocking.push(EditLabel { id: other, researcher: later.researcher })
     }
   }
 
@@ -385,14 +385,14 @@ fn check_are_apart(state: State, created: [CellId]) {
     }
   }
 
-  var broken = List<Standing>()
+  var broken = List<EditLabel>()
   nearby = state.separations_marking(state.members_of_all(created))
   for done, id in nearby {
     invariant broken.is_empty() == every earlier in nearby[..done] { state.honors(earlier) }
 
     Separation { researcher, groups } = state.separation(id)
     if not state.place(groups).shared_cells().is_empty() {
-      broken.push(Standing { id, researcher })
+      broken.push(EditLabel { id, researcher })
     }
   }
 

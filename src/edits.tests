@@ -89,7 +89,7 @@ test "a cell's fragments are remembered through splits and merges" {
   expect send(edit state, "FRAGMENTS c8") == "OK 2,3,4"
 }
 
-test "a merge is refused until the separation that it would undo is withdrawn" {
+test "a merge is refused until the separation that it would break is withdrawn" {
   var state = sample_after(["SPLIT 1 7"])
   expect send(edit state, "MERGE 4 5", "bo") == "ERR separated 1:ann"
   expect send(edit state, "MERGE 7 1", "ann") == "ERR separated 1:ann"
@@ -100,7 +100,7 @@ test "a merge is refused until the separation that it would undo is withdrawn" {
   expect send(edit state, "MERGE 4 5", "bo").starts_with("OK 3 bo merge c4,c5 ")
 }
 
-test "a separation can't be undone by way of a third cell" {
+test "a separation can't be broken by way of a third cell" {
   var state = sample_after(["SPLIT 1 7", "MERGE 1 8", "MERGE 10 5"])
   expect send(edit state, "MERGE 9 10") == "ERR separated 1:ann"
 }

@@ -142,8 +142,8 @@ fn Model.merge(edit self, researcher: Str, a: Str, b: Str) -> Text {
   if parts.size == 1 { fail Refused { reason: "same {names(parts)}" } }
 
   whole = parts.flat_map(cell => cell.fragments).sorted()
-  undone = @separations.filter(it => overlap(it.first, whole) and overlap(it.second, whole))
-  if not undone.is_empty() { fail Refused { reason: "separated {show_standing(undone)}" } }
+  broken = @separations.filter(it => overlap(it.first, whole) and overlap(it.second, whole))
+  if not broken.is_empty() { fail Refused { reason: "separated {show_standing(broken)}" } }
 
   pairs = from.flat_map(one => to.map(other => ordered(one, other))).sorted()
   link = if pairs.size == 1 {

@@ -1,7 +1,7 @@
 // The commands that only read.
 import ./ids { EditId }
 import ./protocol { Query }
-import ./refusal { Refusal, Standing }
+import ./refusal { EditLabel, Refusal }
 import ./replies
 import ./scores
 import ./state { State }
@@ -28,14 +28,14 @@ pub fn run(state: State, query: Query) -> Text fails Refusal {
     }
     :edits(target) => {
       found = state.edits_touching(state.fragments_of(target))
-      refusal.show_standing(found.map(id => Standing {
+      refusal.show_labels(found.map(id => EditLabel {
         id,
         researcher: state.past_edit(id).researcher,
       }))
     }
     :separations(target) => {
       found = state.separations_marking(state.fragments_of(target))
-      refusal.show_standing(found.map(id => Standing {
+      refusal.show_labels(found.map(id => EditLabel {
         id,
         researcher: state.separation(id).researcher,
       }))

@@ -6,7 +6,7 @@ with scenarios
 
 // ## Merges and splits
 
-test "of two merges that together would undo a separation, one is refused" {
+test "of two merges that together would break a separation, one is refused" {
   with_server(() => {
     _ = send("ann", "SPLIT 1 7")
     replies = simulate(only: [], () => send_together([("ann", "MERGE 1 8"), ("bo", "MERGE 7 9")]))

@@ -9,7 +9,7 @@ pub type Refusal =
   | missing_edit(EditId)             // There's no such edit, or no such separation stands.
   | ambiguous(Target, List<CellId>)  // One side of a merge has since been divided among these.
   | same_cell(CellId)                // Both sides of a merge are in this cell already.
-  | separated(List<Standing>)        // The merge or the undo would break these separations.
+  | separated(List<EditLabel>)       // The merge or the undo would break these separations.
   | apart                            // A merge's sides, or the fragments to score, have no link.
   | overlap(FragmentId)              // It's in both groups of a split.
   | exists(EditId)                   // The researcher has separated these groups already.
@@ -17,16 +17,16 @@ pub type Refusal =
   | forbidden(owner: Text)           // The separation or the edit is somebody else's.
   | final                            // The edit is of a kind that can't be undone.
   | undone(by: EditId)               // This undo has taken the edit back already.
-  | blocked(List<Standing>)          // These later edits joined or cut one of the edit's links.
+  | blocked(List<EditLabel>)         // These later edits joined or cut one of the edit's links.
   | busy                             // There's no memory for a request that only reads.
   | unsaved                          // The edit wasn't saved, or the previewed one wouldn't be.
   | uncertain                        // The edit may have been saved.
 
-// A separation that stands, or an edit that hasn't been undone, and whose it is.
-pub data Standing { id: EditId, researcher: Text }
+// How a reply names an edit. A separation has the label of the split that made it.
+pub data EditLabel { id: EditId, researcher: Text }
 
-pub fn show_standing(standing: [Standing]) -> Text {
-  ids.show_list(standing.map(it => "{it.id}:{it.researcher}"))
+pub fn show_labels(labels: [EditLabel]) -> Text {
+  ids.show_list(labels.map(it => "{it.id}:{it.researcher}"))
 }
 
 pub fn Refusal.reply(self) -> Text {
@@ -38,7 +38,7 @@ pub fn Refusal.reply(self) -> Text {
     :missing_edit(id) => "ERR missing {id}"
     :ambiguous(target, cells) => "ERR ambiguous {ids.show_target(target)} {ids.show_cells(cells)}"
     :same_cell(id) => "ERR same {ids.show_cell(id)}"
-    :separated(separations) => "ERR separated {show_standing(separations)}"
+    :separated(separations) => "ERR separated {show_labels(separations)}"
     :apart => "ERR apart"
     :overlap(id) => "ERR overlap {id}"
     :exists(id) => "ERR exists {id}"
@@ -46,7 +46,7 @@ pub fn Refusal.reply(self) -> Text {
     :forbidden(owner) => "ERR forbidden {owner}"
     :final => "ERR final"
     :undone(id) => "ERR undone {id}"
-    :blocked(edits) => "ERR blocked {show_standing(edits)}"
+    :blocked(edits) => "ERR blocked {show_labels(edits)}"
     :busy => "ERR busy"
     :unsaved => "ERR unsaved"
     :uncertain => "ERR uncertain"

@@ -2,7 +2,8 @@
 import ./cut { Mark }
 import ./ids { CellId, FragmentId }
 
-// It stands from the split that made it, whose number it has, until its researcher withdraws it.
+// It stands from the split that made it, whose number it has, until its researcher withdraws it or
+// undoes that split.
 pub data Separation { researcher: Text, groups: Groups }
 
 pub data Groups { first: Set<FragmentId>, second: Set<FragmentId> }
@@ -42,7 +43,7 @@ pub fn Placement.shared_cells(self) -> List<CellId> {
   @first.intersection(@second).keys().sorted()
 }
 
-pub fn Placement.is_undone_by_merging(self, a: CellId, b: CellId) -> Bool {
+pub fn Placement.is_broken_by_merging(self, a: CellId, b: CellId) -> Bool {
   // If the groups are apart, a merge is refused exactly when it would bring any two of their
   // fragments together.
   claim if every cell in @first { not @second.has(cell) } {

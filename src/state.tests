@@ -104,7 +104,7 @@ test "a makeup can't be based on an outdated cell, on its own or on a missing on
   expect rule_broken_by_makeup(makeup).contains("makeup")
 }
 
-test "a separation can't be undone by a merge, or be made without a cut" {
+test "a separation can't be broken by a merge, or be made without a cut" {
   merging = rule_broken_by(state => {
     state.join(ends(4, 5))
     _ = state.merge_cells(CellId(4), CellId(5))
