@@ -142,7 +142,7 @@ fn State.plan_cut(self, cell: CellId, groups: Groups) -> (List<Pair>, Region) {
 }
 
 fn State.sever_all(edit self, links: [Pair]) -> Total {
-  claim @is_draft_of(old self) and identical(self, State { ..old self, links: @links })
+  claim @is_draft_of(old self) and @keeps_all_but_links(old self)
   claim if every ends in links { (old self).is_joined(ends) } { @has_severed(old self, links) }
   claim result.units == (old self).total(links)
 

@@ -211,7 +211,7 @@ pub fn State.load(edit self, volume: Volume, digest: Str) {
 
 // Saves the volume's links, and returns those that start out joined.
 fn State.add_links(edit self, volume: Volume) -> List<Bond> {
-  claim @is_draft_of(old self) and identical(self, State { ..old self, links: @links })
+  claim @is_draft_of(old self) and @keeps_all_but_links(old self)
   claim every ends: Pair {
     @is_joined(ends) == ((old self).is_joined(ends) or region.has_bond(result, ends))
   }
@@ -330,7 +330,7 @@ fn note_moves(edit is_member: Map<FragmentId, Bool>, moved: [FragmentId], is_in:
   for fragment in moved { _ = is_member.get_or_insert(fragment, is_in) }
 }
 
-// Replaces two cells with one, which keeps the color of the larger, or else of the older.
+// Replaces two cells with one.
 pub fn State.merge_cells(edit self, a: CellId, b: CellId) -> CellId {
   claim @is_draft_of(old self)
   claim not (old self).knows(result) and @has_merged(old self, a, b, result)
@@ -343,8 +343,14 @@ pub fn State.merge_cells(edit self, a: CellId, b: CellId) -> CellId {
   @add_cell(cell, fragments, Makeup { base: larger, gained })
 }
 
+// Returns the largest of these cells, or in a tie the oldest. Cells that come together keep its
+// color.
+fn State.largest_of(self, cells: [CellId]) -> CellId {
+  cells.min_by(id => (-@cell(id).size, id)) else panic("there's at least one cell")
+}
+
 pub fn State.larger_first(self, a: CellId, b: CellId) -> (CellId, CellId) {
-  if (-@cell(a).size, a) < (-@cell(b).size, b) { (a, b) } else { (b, a) }
+  if @largest_of([a, b]) == a { (a, b) } else { (b, a) }
 }
 
 // Replaces a cell with its pieces. The largest keeps its color, or else the first of the largest.

@@ -73,7 +73,7 @@ pub fn State.unsplit(edit self, split: EditId, cells: [CellId], links: [Pair]) -
 }
 
 fn State.rejoin_all(edit self, split: EditId, links: [Pair]) {
-  claim @is_draft_of(old self) and identical(self, State { ..old self, links: @links })
+  claim @is_draft_of(old self) and @keeps_all_but_links(old self)
   claim @has_rejoined(old self, split, links)
 
   for done, ends in links {
@@ -107,8 +107,7 @@ pub fn State.members_of_all(self, cells: [CellId]) -> List<FragmentId> {
   cells.flat_map(id => @members(id)).sorted()
 }
 
-// Makes a cell of each piece, which has all of one or more ended cells. It keeps the color of the
-// largest, or else of the oldest of the largest.
+// Makes a cell of each piece, which has all of one or more ended cells.
 fn State.unite(edit self, pieces: [List<FragmentId>]) -> List<CellId> {
   claim @is_draft_of(old self)
   claim if (old self).knows_every_home() and region.are_disjoint(pieces) {
@@ -118,7 +117,7 @@ fn State.unite(edit self, pieces: [List<FragmentId>]) -> List<CellId> {
   var created = List<CellId>()
   for done, piece in pieces {
     parts = @cells_of(piece) catch _ { panic("a piece is made of fragments") }
-    largest = parts.min_by(id => (-@cell(id).size, id)) else panic("a piece isn't empty")
+    largest = @largest_of(parts)
     gained = piece.filter(fragment => @fragments.get(fragment)?.cell != largest)
     cell = Cell { hue: @cell(largest).hue, size: piece.size, made_by: @next_edit() }
     spec was = self
