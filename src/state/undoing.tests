@@ -1,4 +1,4 @@
-import ./helpers { sample_after, send, state_from }
+import ../helpers { sample_after, send, state_from }
 
 test "an undone merge's link is apart at its old score, and its cells have their old colors" {
   var state = sample_after(["MERGE c1 c2"])
