@@ -33,54 +33,82 @@ pub type Command =
 // What a request does with the data. That can be told even if there's no memory to parse it.
 pub type Kind = edits | previews | reads
 
-// Goes by the first word, and returns none if that isn't a command.
-pub fn kind_of(line: [u8]) -> Kind? {
-  match try (try line.words().first()).utf8() {
-    "MERGE" | "SPLIT" | "WITHDRAW" | "UNDO" | "SCORE" => :edits
-    "PREVIEW" => :previews
-    "CELLS" | "FIND" | "FRAGMENTS" | "LINKS" | "HISTORY" | "EDIT" | "EDITS" | "SEPARATIONS"
-      | "WATCH" | "UNWATCH" => :reads
-    else => none
-  }
+// A request's first word.
+table Verb    | word: Str     | kind: Kind {
+  cells       | "CELLS"       | :reads
+  find        | "FIND"        | :reads
+  fragments   | "FRAGMENTS"   | :reads
+  links       | "LINKS"       | :reads
+  history     | "HISTORY"     | :reads
+  past_edit   | "EDIT"        | :reads
+  edits       | "EDITS"       | :reads
+  separations | "SEPARATIONS" | :reads
+  watch       | "WATCH"       | :reads
+  unwatch     | "UNWATCH"     | :reads
+  merge       | "MERGE"       | :edits
+  split       | "SPLIT"       | :edits
+  withdraw    | "WITHDRAW"    | :edits
+  undo        | "UNDO"        | :edits
+  score       | "SCORE"       | :edits
+  preview     | "PREVIEW"     | :previews
 }
+
+fn parse_verb(word: [u8]) -> Verb? { Verb.all.first_where(verb => word == verb.word) }
+
+fn verb_of(line: [u8]) -> Verb? { parse_verb(try line.words().first()) }
+
+// Returns none if the line doesn't begin with a command.
+pub fn kind_of(line: [u8]) -> Kind? { (try verb_of(line)).kind }
 
 pub fn parse(line: [u8]) -> Request fails Refusal {
-  if line.words().first() is some(word) and word == "PREVIEW" {
-    return :preview(parse_previewed(line.trim_start()[word.size..]))
-  }
+  verb = verb_of(line) else fail Refusal.unknown
 
-  parse_plain(line)
+  // Whatever follows PREVIEW, it's at worst a mistake in its arguments.
+  text = line.utf8() else fail if verb is :preview { Refusal.syntax } else { Refusal.unknown }
+  parse_request(verb, text.words().list()[1..])
 }
 
-fn parse_previewed(line: [u8]) -> Command {
-  request = parse_plain(line) catch :unknown { fail Refusal.syntax }
-  :command(command) = request else fail Refusal.syntax
-  if command is :withdraw(_) | :score(_, _, _) { fail Refusal.syntax }
+fn parse_request(verb: Verb, arguments: [Str]) -> Request {
+  match verb {
+    :cells => if arguments.is_empty() { :query(:cells) } else { fail Refusal.syntax }
+    :find => :query(:find(parse_target(only(arguments))))
+    :fragments => :query(:fragments(parse_cell(only(arguments))))
+    :links => :query(:links(parse_fragment(only(arguments))))
+    :history => :query(:history(parse_cell(only(arguments))))
+    :past_edit => :query(:past_edit(parse_edit(only(arguments))))
+    :edits => :query(:edits(parse_target(only(arguments))))
+    :separations => :query(:separations(parse_target(only(arguments))))
+    :watch => :watch(parse_target(only(arguments)))
+    :unwatch => :unwatch(parse_target(only(arguments)))
+    :merge => {
+      [a, b] = arguments else fail Refusal.syntax
+      :command(:merge(parse_target(a), parse_target(b)))
+    }
+    :split => {
+      [first, second] = arguments else fail Refusal.syntax
+      :command(:split(parse_group(first), parse_group(second)))
+    }
+    :withdraw => :command(:withdraw(parse_edit(only(arguments))))
+    :undo => :command(:undo(parse_edit(only(arguments))))
+    :score => {
+      [a, b, score] = arguments else fail Refusal.syntax
+      :command(:score(parse_fragment(a), parse_fragment(b), parse_correction(score)))
+    }
+    :preview => :preview(parse_previewed(arguments))
+  }
+}
+
+fn parse_previewed(words: [Str]) -> Command {
+  [first, ..] = words else fail Refusal.syntax
+  verb = parse_verb(first) else fail Refusal.syntax
+  if verb is not :merge | :split | :undo { fail Refusal.syntax }
+  :command(command) = parse_request(verb, words[1..]) else panic("those three are commands")
   command
 }
 
-fn parse_plain(line: [u8]) -> Request {
-  text = line.utf8() else fail Refusal.unknown
-  match text.words().list() {
-    ["CELLS"] => :query(:cells)
-    ["FIND", target] => :query(:find(parse_target(target)))
-    ["FRAGMENTS", cell] => :query(:fragments(parse_cell(cell)))
-    ["LINKS", fragment] => :query(:links(parse_fragment(fragment)))
-    ["HISTORY", cell] => :query(:history(parse_cell(cell)))
-    ["EDIT", number] => :query(:past_edit(parse_edit(number)))
-    ["EDITS", target] => :query(:edits(parse_target(target)))
-    ["SEPARATIONS", target] => :query(:separations(parse_target(target)))
-    ["MERGE", a, b] => :command(:merge(parse_target(a), parse_target(b)))
-    ["SPLIT", first, second] => :command(:split(parse_group(first), parse_group(second)))
-    ["WITHDRAW", separation] => :command(:withdraw(parse_edit(separation)))
-    ["UNDO", number] => :command(:undo(parse_edit(number)))
-    ["SCORE", a, b, score] =>
-      :command(:score(parse_fragment(a), parse_fragment(b), parse_correction(score)))
-    ["WATCH", target] => :watch(parse_target(target))
-    ["UNWATCH", target] => :unwatch(parse_target(target))
-    _ if kind_of(line) is not none => fail Refusal.syntax
-    else => fail Refusal.unknown
-  }
+fn only(arguments: [Str]) -> Str {
+  [argument] = arguments else fail Refusal.syntax
+  argument
 }
 
 fn parse_fragment(word: Str) -> FragmentId { ids.parse_fragment(word) else fail Refusal.syntax }
