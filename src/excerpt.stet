@@ -11,6 +11,8 @@ pub type Excerpt {
 
 pub fn Excerpt.new(start: Int, end: Int) -> Excerpt { Excerpt { start, end } }
 
+pub fn Excerpt.whole() -> Excerpt { Excerpt(0, Int.max_value()) }
+
 // Whether it reaches the end of the line.
 pub fn Excerpt.is_last(self) -> Bool { @item_count <= @end }
 
@@ -28,4 +30,11 @@ fn Excerpt.add_items<T>(edit self, items: [T], show: fn(T) -> Text) {
   }
 
   @item_count += items.size
+}
+
+// Returns a whole list, as one word of a line.
+pub fn show_list<T>(items: [T], show: fn(T) -> Text) -> Text {
+  var word = Excerpt.whole()
+  word.add_list(items, show)
+  word.text
 }

@@ -14,10 +14,6 @@ pub fn parse_cell(word: Str) -> CellId? {
 
 pub fn show_cell(id: CellId) -> Text { "c{id}" }
 
-pub fn show_cells(cells: [CellId]) -> Text { show_list(cells.map(id => show_cell(id))) }
-
-pub fn show_fragments(fragments: [FragmentId]) -> Text { show_list(fragments.map(id => "{id}")) }
-
 // What a request names. A cell stands for its fragments, even after it has become outdated.
 pub type Target = fragment(FragmentId) | cell(CellId)
 
@@ -34,8 +30,3 @@ pub fn show_target(target: Target) -> Text {
 
 // Edits count from 1, in the order that they were made.
 pub type EditId = distinct Int
-
-// A list is one word of a reply, even if it's empty.
-pub fn show_list(items: [Text]) -> Text {
-  if items.is_empty() { "-" } else { items.join(",") }
-}

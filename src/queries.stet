@@ -1,4 +1,5 @@
 // The commands that only read.
+import ./excerpt { show_list }
 import ./ids { EditId }
 import ./protocol { Query }
 import ./refusal { EditLabel, Refusal }
@@ -11,12 +12,12 @@ pub fn run(state: State, query: Query) -> Text fails Refusal {
   match query {
     :cells => replies.describe_cells(state, state.current_cells())
     :find(target) => replies.describe_cells(state, state.trace(target))
-    :fragments(cell) => ids.show_fragments(state.fragments_of(:cell(cell)))
+    :fragments(cell) => show_list(state.fragments_of(:cell(cell)), id => "{id}")
     :links(fragment) => {
       _ = state.cell_of(fragment)
-      ids.show_list(state.links_of(fragment).map(((other, link)) => {
+      show_list(state.links_of(fragment), ((other, link)) => {
         "{other}:{scores.show(link.score)}:{if link.is_joined { "joined" } else { "apart" }}"
-      }))
+      })
     }
     :history(id) => {
       cell = state.cells.get(id) else fail Refusal.missing(:cell(id))

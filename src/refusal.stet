@@ -1,4 +1,5 @@
 // Why a request was refused. A refused request changes nothing, unless it's uncertain.
+import ./excerpt { show_list }
 import ./ids { CellId, EditId, FragmentId, Target }
 
 pub type Refusal =
@@ -26,7 +27,7 @@ pub type Refusal =
 pub data EditLabel { id: EditId, researcher: Text }
 
 pub fn show_labels(labels: [EditLabel]) -> Text {
-  ids.show_list(labels.map(it => "{it.id}:{it.researcher}"))
+  show_list(labels, it => "{it.id}:{it.researcher}")
 }
 
 pub fn Refusal.reply(self) -> Text {
@@ -36,7 +37,8 @@ pub fn Refusal.reply(self) -> Text {
     :too_many => "ERR too-many"
     :missing(target) => "ERR missing {ids.show_target(target)}"
     :missing_edit(id) => "ERR missing {id}"
-    :ambiguous(target, cells) => "ERR ambiguous {ids.show_target(target)} {ids.show_cells(cells)}"
+    :ambiguous(target, cells) =>
+      "ERR ambiguous {ids.show_target(target)} {show_list(cells, ids.show_cell)}"
     :same_cell(id) => "ERR same {ids.show_cell(id)}"
     :separated(separations) => "ERR separated {show_labels(separations)}"
     :apart => "ERR apart"

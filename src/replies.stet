@@ -1,6 +1,6 @@
 // How cells and edits are written in replies.
 import ./colors
-import ./excerpt { Excerpt }
+import ./excerpt { Excerpt, show_list }
 import ./ids { CellId, EditId }
 import ./scores
 import ./state { Action, State }
@@ -8,7 +8,7 @@ import ./volume { Pair }
 
 // Describes each cell by its identity, color and number of fragments, as in c7:#f03c3c:12.
 pub fn describe_cells(state: State, cells: [CellId]) -> Text {
-  ids.show_list(cells.map(id => describe_cell(state, id)))
+  show_list(cells, id => describe_cell(state, id))
 }
 
 fn describe_cell(state: State, id: CellId) -> Text {
@@ -73,7 +73,7 @@ fn show_link(ends: Pair) -> Text { "{ends.0}-{ends.1}" }
 
 // Describes an edit that has just been made in a draft, with no new identity or color.
 pub fn describe_preview(draft: State, id: EditId) -> Text {
-  var line = Excerpt(0, Int.max_value())
+  var line = Excerpt.whole()
   draft.read_edit(id, entry => {
     line.add_list(entry.retired, ids.show_cell)
     line.add_list(
