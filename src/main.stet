@@ -12,6 +12,7 @@ import server/config
 import server/listener
 import server/rules
 import server/saved_state
+import ./researchers
 import ./state { database }
 import ./talk
 import ./volume
@@ -29,7 +30,7 @@ fn main() { run(talk.options) }
 fn run(limits: listener.Options) {
   system.private_file_modes()  // so that this machine's other users can't read what it saves
   options = cli.read<Options>("tracing")
-  tokens = read_tokens()
+  tokens = researchers.read_tokens()
   with saved_state.Store = database.open_in(options.data.path()) {
     if options.volume is some(file) { load_volume(file.path()) }
     if database.state().volume_digest is none {
@@ -38,21 +39,6 @@ fn run(limits: listener.Options) {
 
     database.upkeep().run(() => serve(options.listen, limits, tokens))
   }
-}
-
-fn read_tokens() -> config.Tokens {
-  tokens = config.tokens_from_env("RESEARCHERS")
-
-  // Replies include these names, and are divided at spaces, commas and colons.
-  if not tokens.names().all(name => is_name(name)) {
-    fail config.exit_error(2, "a researcher's name may have only ASCII letters, digits and . - _ @")
-  }
-
-  tokens
-}
-
-fn is_name(name: Str) -> Bool {
-  name != "" and name.bytes.all(c => c.is_letter() or c.is_digit() or c is '.' | '-' | '_' | '@')
 }
 
 // A folder keeps its first volume for good, since its edits mean nothing in any other.

@@ -2,7 +2,7 @@
 import server/scenarios {
   Checkpoint, checkpoint, count_writes_containing, set_disk_fault, wait, write_bytes,
 }
-import ./scenes { send, sign_in, with_server }
+import ./scenes { send, with_server }
 
 with scenarios
 
@@ -19,7 +19,7 @@ test "no token is logged, saved or sent back" {
     (secret, since) = ("0123456789abcde", checkpoint())
     expect send("stranger", "HELLO ann-{secret}g") == "ERR denied"
     expect send("bo", "HELLO bo-{secret}f") == "ERR unknown"
-    sign_in("visitor", "visitor")
+    scenes.sign_in("visitor", "visitor")
     expect send("visitor", "SPLIT 1 10") == "OK 1 visitor split - - - 0 1 10"
     expect send("ann", "WITHDRAW 1") == "ERR forbidden visitor"
     set_disk_fault(:full)

@@ -9,7 +9,6 @@
 import net
 import serving
 import tasks
-import server/auth_throttle
 import server/config
 import server/listener { Connection }
 import server/rules
@@ -17,15 +16,14 @@ import server/saved_state
 import ./edits
 import ./ids { CellId, EditId, Target }
 import ./line { Line, part_size, time_limit }
+import ./notices { next_notice, send_edit, send_notice, send_notices }
 import ./protocol { Command, Kind, Query, Request }
 import ./queries
 import ./refusal { Refusal }
 import ./replies
+import ./researchers
 import ./state { database, State }
 import ./viewer { Viewer }
-
-const max_greeting_size = 1 << 10
-const items_per_part = 256  // An item takes up to 40 bytes.
 
 pub const options: listener.Options = listener.Options {
   idle_timeout: 30s,                 // until the client has signed in
@@ -47,7 +45,8 @@ fn Reply.new(line: Str, edit_count: Size) -> Reply {
 fn refuse(refusal: Refusal) -> Reply { Reply(refusal.reply(), database.state().edits.size()) }
 
 pub fn handle_connection(edit connection: Connection, tokens: config.Tokens) {
-  researcher = sign_in(edit connection, tokens) else return connection.send("ERR denied\n")
+  researcher =
+    researchers.sign_in(edit connection, tokens) else return connection.send("ERR denied\n")
   connection.send("OK {researcher}\n")
   connection.idle_timeout = forever  // A viewer may only listen. TCP keepalive drops a dead one.
 
@@ -79,20 +78,6 @@ pub fn handle_connection(edit connection: Connection, tokens: config.Tokens) {
       :line(text) => connection.send(text.value)
       :saved(id) => send_edit(edit connection, "OK", id)
     }
-  }
-}
-
-// Reads the first line, and returns the researcher's name if it has a valid token.
-fn sign_in(edit connection: Connection, tokens: config.Tokens) -> Text? {
-  connection.mark_idle()
-  line = connection.read_line(max_greeting_size).utf8_lossy()
-  match auth_throttle.verify_token_text(
-    connection.socket,
-    try line.strip_prefix("HELLO "),
-    tokens,
-  ) {
-    :valid(name) => name
-    :invalid | :try_later => none
   }
 }
 
@@ -140,7 +125,7 @@ fn send_notice_and_read(edit connection: Connection, id: EditId, line: Line) -> 
   socket = connection.socket
   (failure, longer) = tasks.race(
     () => {
-      send_edit(edit connection, "CHANGED", id) catch reason { return some(reason) }
+      send_notice(edit connection, id) catch reason { return some(reason) }
       none
     },
     () => read_until_canceled(socket, line),
@@ -169,34 +154,6 @@ fn read_until_canceled(socket: net.ConnId, take line: Line) -> Line {
 
   _ = tasks.sleep(forever)  // Returning sooner would cancel the notice.
   line
-}
-
-fn send_notices(edit connection: Connection, edit viewer: Viewer, edit_count: Size) {
-  while next_notice(edit viewer, edit_count) is some(id) {
-    send_edit(edit connection, "CHANGED", id)
-  }
-}
-
-// Follows the first `edit_count` edits, as far as the next one that the client has to be told of.
-fn next_notice(edit viewer: Viewer, edit_count: Size) -> EditId? {
-  while viewer.edits_seen < edit_count {
-    id = viewer.next_edit()
-    if database.state().read_edit(id, entry => viewer.follow(entry)) { return id }
-  }
-
-  none
-}
-
-// Sends a saved edit a part at a time, so that it takes next to no memory, however large it is.
-fn send_edit(edit connection: Connection, first_word: Str, id: EditId) {
-  var start = 0
-  loop {
-    part = replies.excerpt_of_edit(database.state(), id, start, start + items_per_part)
-    opening: Text = if start == 0 { "{first_word} " } else { "" }
-    connection.send("{opening}{part.text}{if part.is_last() { "\n" } else { "" }}")
-    if part.is_last() { return }
-    start += items_per_part
-  }
 }
 
 // Carries out a line in a task of its own, and refuses it if that's stopped for lack of memory.
