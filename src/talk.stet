@@ -15,8 +15,8 @@ import server/rules
 import server/saved_state
 import ./edits
 import ./ids { CellId, EditId, Target }
-import ./line { Line, part_size, time_limit }
-import ./notices { next_notice, send_edit, send_notice, send_notices }
+import ./line { Line, time_limit }
+import ./notices { send_edit, send_notices }
 import ./protocol { Command, Kind, Query, Request }
 import ./queries
 import ./refusal { Refusal }
@@ -50,10 +50,9 @@ pub fn handle_connection(edit connection: Connection, tokens: config.Tokens) {
   connection.send("OK {researcher}\n")
   connection.idle_timeout = forever  // A viewer may only listen. TCP keepalive drops a dead one.
 
-  var viewer = Viewer(database.state().edits.size()), surplus = List<u8>()
+  var viewer = Viewer(database.state().edits.size()), line = Line()
   loop {
-    line = wait_for_line(edit connection, edit viewer, surplus)
-    surplus = line.surplus
+    line.read_next(edit connection, edit viewer)
 
     // The client may be speaking another protocol, so its later lines mustn't run as commands.
     kind = protocol.kind_of(line.opening) else return connection.send("{Refusal.unknown.reply()}\n")
@@ -79,81 +78,6 @@ pub fn handle_connection(edit connection: Connection, tokens: config.Tokens) {
       :saved(id) => send_edit(edit connection, "OK", id)
     }
   }
-}
-
-// Sends notices as edits are saved, until the client has sent the line that begins with `start`.
-fn wait_for_line(edit connection: Connection, edit viewer: Viewer, start: [u8]) -> Line {
-  var line = Line()
-  line.add(start)
-  loop {
-    read_buffered(edit connection, edit line)
-    if line.stage is not :arriving { break }
-
-    connection.flush()  // Replies that were held back mustn't use up the line's time.
-    if next_notice(edit viewer, database.state().edits.size()) is some(id) {
-      line = send_notice_and_read(edit connection, id, line)
-    } else {
-      wait_for_input_or_edit(edit connection, edit line, viewer.next_edit())
-    }
-  }
-
-  send_notices(edit connection, edit viewer, database.state().edits.size())
-  if line.stage is :whole { return line }
-  connection.mark_idle()  // Otherwise the listener takes a notice to be cut off, and resets.
-  fail if line.stage is :late { listener.EndReason.idle } else { listener.EndReason.too_long }
-}
-
-// Later lines stay in the buffer, so that the listener sends their replies together.
-fn read_buffered(edit connection: Connection, edit line: Line) {
-  while line.stage is :arriving and connection.buffered_size() > 0 {
-    connection.mark_idle()  // Only the line's last part begins a request.
-    size = connection.buffered().first_items(part_size - 1).find_or_end('\n') + 1
-    line.add(connection.read_some(size))
-  }
-}
-
-fn wait_for_input_or_edit(edit connection: Connection, edit line: Line, id: EditId) {
-  news = database.watch(state => state.edits.has(id)) catch _ { fail listener.EndReason.aborted }
-  connection.mark_idle()  // A shutdown doesn't wait for a connection that is between requests.
-  event = connection.wait_for_input_or(news.key, line.start_wait(), () => news.is_due())
-  if event is :timed_out { line.time_out() }
-}
-
-// A notice waits for as long as its client takes to read it. So another task reads the line
-// meanwhile, or there would be no telling when that began or ended.
-fn send_notice_and_read(edit connection: Connection, id: EditId, line: Line) -> Line {
-  socket = connection.socket
-  (failure, longer) = tasks.race(
-    () => {
-      send_notice(edit connection, id) catch reason { return some(reason) }
-      none
-    },
-    () => read_until_canceled(socket, line),
-  )
-  if failure is some(reason) { fail reason }
-  longer
-}
-
-// If the client has hung up, that's left for the connection's next read to find.
-fn read_until_canceled(socket: net.ConnId, take line: Line) -> Line {
-  while line.stage is :arriving and not tasks.is_canceled() {
-    var bytes = List<u8>()
-    :ok(size) = Net.read_some(socket, edit bytes, part_size) else break
-    if size > 0 {
-      line.add(bytes)
-      continue
-    }
-
-    time_left = line.start_wait()
-    if time_left == 0s {
-      line.time_out()
-    } else {
-      _ = tasks.limit_waits(time_left, () => Net.wait_for_any([socket], []))
-    }
-  }
-
-  _ = tasks.sleep(forever)  // Returning sooner would cancel the notice.
-  line
 }
 
 // Carries out a line in a task of its own, and refuses it if that's stopped for lack of memory.
