@@ -3,6 +3,7 @@ import ./excerpt { show_list }
 import ./ids { CellId, EditId, FragmentId, Target }
 
 pub type Refusal =
+  | denied                           // The first line has no researcher's token.
   | unknown                          // There's no such command.
   | syntax                           // The command's arguments are wrong.
   | too_many                         // A group names too many cells.
@@ -30,8 +31,12 @@ pub fn show_labels(labels: [EditLabel]) -> Text {
   show_list(labels, it => "{it.id}:{it.researcher}")
 }
 
+// The client may be speaking another protocol, so its later lines mustn't run as commands.
+pub fn Refusal.closes_connection(self) -> Bool { self is :denied | :unknown }
+
 pub fn Refusal.reply(self) -> Text {
   match self {
+    :denied => "ERR denied"
     :unknown => "ERR unknown"
     :syntax => "ERR syntax"
     :too_many => "ERR too-many"

@@ -33,20 +33,32 @@ pub const options: listener.Options = listener.Options {
   memory_per_connection: 4 << 20,  // A reply can list every cell of the largest volume.
 }
 
-// A reply, and the number of edits that had been made when it was true.
-data Reply { body: Body, edit_count: Size, view: ViewChange = :unchanged }
+data Reply {
+  body: Body,
+  edit_count: Size,  // how many edits had been made when it was true
+  effect: Effect = :nothing,
+}
+
 type Body = line(Frozen<Text>) | saved(EditId)
-type ViewChange = unchanged | watch(Frozen<List<CellId>>) | unwatch(Frozen<List<CellId>>)
+
+// What a reply does to its connection.
+type Effect = nothing | watch(Frozen<List<CellId>>) | unwatch(Frozen<List<CellId>>) | close
 
 fn Reply.new(line: Str, edit_count: Size) -> Reply {
   Reply { body: :line(Frozen.of("{line}\n")), edit_count }
 }
 
-fn refuse(refusal: Refusal) -> Reply { Reply(refusal.reply(), database.state().edits.size()) }
+// A refusal that doesn't depend on the data needs no `edit_count`.
+fn Reply.refusal(refusal: Refusal, edit_count: Size = 0) -> Reply {
+  effect: Effect = if refusal.closes_connection() { :close } else { :nothing }
+  Reply { ..Reply(refusal.reply(), edit_count), effect }
+}
+
+fn refuse_now(refusal: Refusal) -> Reply { Reply.refusal(refusal, database.state().edits.size()) }
 
 pub fn handle_connection(edit connection: Connection, tokens: config.Tokens) {
-  researcher =
-    researchers.sign_in(edit connection, tokens) else return connection.send("ERR denied\n")
+  researcher = researchers.sign_in(edit connection, tokens)
+    else return send_reply(edit connection, Reply.refusal(:denied))
   connection.send("OK {researcher}\n")
   connection.idle_timeout = forever  // A viewer may only listen. TCP keepalive drops a dead one.
 
@@ -54,62 +66,60 @@ pub fn handle_connection(edit connection: Connection, tokens: config.Tokens) {
   loop {
     line.read_next(edit connection, edit viewer)
 
-    // The client may be speaking another protocol, so its later lines mustn't run as commands.
-    kind = protocol.kind_of(line.opening) else return connection.send("{Refusal.unknown.reply()}\n")
-
     // The replies so far shouldn't wait for the disk.
-    if kind is :edits | :previews { connection.flush() }
+    kind = protocol.kind_of(line.opening)
+    if kind is some(:edits | :previews) { connection.flush() }
 
-    reply = respond_or_refuse(researcher, kind, line) catch Refusal(refusal) {
-      connection.send("{refusal.reply()}\n")
-      if refusal is :unknown { return }  // It isn't text.
-      continue
-    }
-
+    reply = respond(researcher, kind, line)
     send_notices(edit connection, edit viewer, reply.edit_count)
-    match reply.view {
-      :unchanged => {}
+    send_reply(edit connection, reply)
+    match reply.effect {
+      :nothing => {}
       :watch(cells) => viewer.watch(cells.value)
       :unwatch(cells) => viewer.unwatch(cells.value)
+      :close => return
     }
+  }
+}
 
-    match reply.body {
-      :line(text) => connection.send(text.value)
-      :saved(id) => send_edit(edit connection, "OK", id)
-    }
+fn send_reply(edit connection: Connection, reply: Reply) {
+  match reply.body {
+    :line(text) => connection.send(text.value)
+    :saved(id) => send_edit(edit connection, "OK", id)
   }
 }
 
 // Carries out a line in a task of its own, and refuses it if that's stopped for lack of memory.
-// Fails with a Refusal if the line can't be parsed.
-fn respond_or_refuse(researcher: Str, kind: Kind, line: Line) -> Reply {
+fn respond(researcher: Str, kind: Kind?, line: Line) -> Reply {
+  known = kind else return Reply.refusal(:unknown)
   edit_count = database.state().edits.size()
-  tasks.isolated(
-    () => respond(researcher, protocol.parse(line.whole()))
-  ) catch tasks.StopReport(stop) {
-    if stop.reason is not :memory { fail listener.EndReason.stopped(stop.reason) }
-    match kind {
-      :reads => refuse(:busy)
-      :previews => refuse(:unsaved)
-      :edits => if stop.had_side_effect { settle(researcher, edit_count) } else { refuse(:unsaved) }
+  tasks.isolated(() => carry_out(researcher, protocol.parse(line.whole()))) catch failure {
+    match failure {
+      Refusal(refusal) => Reply.refusal(refusal)
+      tasks.StopReport(stop) => {
+        if stop.reason is not :memory { fail listener.EndReason.stopped(stop.reason) }
+        refuse_now(match known {
+          :reads => :busy
+          :edits if stop.had_side_effect and may_be_saved(researcher, edit_count) => :uncertain
+          :edits | :previews => :unsaved
+        })
+      }
     }
   }
 }
 
-// Replies to an edit that was stopped as it was being handed to the store. It's known to be unsaved
-// if a later turn finds that its researcher has made none since there were this many.
-fn settle(researcher: Str, edit_count: Size) -> Reply {
-  may_be_saved = tasks.isolated(() => database.change(rules.no_caller(), (state, tx) => {
+// An edit that was stopped as it was being handed to the store is known to be unsaved only if a
+// later turn finds that its researcher has made none since there were this many.
+fn may_be_saved(researcher: Str, edit_count: Size) -> Bool {
+  tasks.isolated(() => database.change(rules.no_caller(), (state, tx) => {
     tx.rollback()
     state.has_edit_after(edit_count, researcher)
   })) catch _ {
-    return refuse(:uncertain)
+    true
   }
-
-  refuse(if may_be_saved { :uncertain } else { :unsaved })
 }
 
-fn respond(researcher: Str, request: Request) -> Reply {
+fn carry_out(researcher: Str, request: Request) -> Reply {
   match request {
     :query(query) => answer(query)
     :command(command) => save(researcher, command)
@@ -121,16 +131,20 @@ fn respond(researcher: Str, request: Request) -> Reply {
 
 fn answer(query: Query) -> Reply {
   state = database.state()
-  line = "OK {queries.run(state, query)}" catch refusal { refusal.reply() }
-  Reply(line, state.edits.size())
+  edit_count = state.edits.size()
+  line = "OK {queries.run(state, query)}" catch refusal {
+    return Reply.refusal(refusal, edit_count)
+  }
+
+  Reply(line, edit_count)
 }
 
-fn change_view(target: Target, change: fn(Frozen<List<CellId>>) -> ViewChange) -> Reply {
+fn change_view(target: Target, change: fn(Frozen<List<CellId>>) -> Effect) -> Reply {
   state = database.state()
   edit_count = state.edits.size()
-  cells = state.trace(target) catch refusal { return Reply(refusal.reply(), edit_count) }
+  cells = state.trace(target) catch refusal { return Reply.refusal(refusal, edit_count) }
   reply = Reply("OK {replies.describe_cells(state, cells)}", edit_count)
-  Reply { ..reply, view: change(Frozen.of(cells)) }
+  Reply { ..reply, effect: change(Frozen.of(cells)) }
 }
 
 // Makes an edit, and returns once it's on disk.
@@ -138,13 +152,13 @@ fn save(researcher: Str, command: Command) -> Reply {
   database.change(rules.no_caller(), (state, tx) => {
     id = edits.run(edit state, researcher, command) catch refusal {
       tx.rollback()
-      return Reply(refusal.reply(), state.edits.size())
+      return Reply.refusal(refusal, state.edits.size())
     }
 
     Reply { body: :saved(id), edit_count: state.edits.size() }
   }) catch failure {
     Log.line("can't save an edit: {failure}")
-    refuse(if failure.had_no_effect() { :unsaved } else { :uncertain })
+    refuse_now(if failure.had_no_effect() { :unsaved } else { :uncertain })
   }
 }
 
@@ -154,10 +168,13 @@ fn preview(researcher: Str, command: Command) -> Reply {
     rehearse(edit state, edit tx, researcher, command)
   }) catch failure {
     Log.line("can't preview an edit: {failure}")
-    return refuse(:unsaved)
+    return refuse_now(:unsaved)
   }
 
-  if rehearsal.item_count is some(count) and not has_memory_for(count) { return refuse(:unsaved) }
+  if rehearsal.item_count is some(count) and not has_memory_for(count) {
+    return refuse_now(:unsaved)
+  }
+
   Reply(rehearsal.line, rehearsal.edit_count)
 }
 
