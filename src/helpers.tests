@@ -1,4 +1,4 @@
-// Runs requests on a State as talk.stet does, but with no network and no disk.
+// Runs requests on a State as requests.stet does, but with no network and no disk.
 import server/saved_state
 import ./edits
 import ./protocol

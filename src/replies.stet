@@ -20,6 +20,10 @@ pub fn describe_edit(state: State, id: EditId) -> Text {
   excerpt_of_edit(state, id, 0, Int.max_value()).text
 }
 
+// An edit's line has an item for each cell, link and target that it stores, so their number
+// measures its size. An empty excerpt counts them without writing any.
+pub fn count_items(state: State, id: EditId) -> Int { excerpt_of_edit(state, id, 0, 0).item_count }
+
 // Describes an edit from one of its items up to another, at a cost that depends only on how many
 // those are. What it reads never changes, so excerpts from different States fit together.
 pub fn excerpt_of_edit(state: State, id: EditId, start: Int, end: Int) -> Excerpt {
