@@ -30,8 +30,8 @@
 
 ## Other rules
 **Merges**
-- Fragments that don't touch may be joined, since a lost or folded section leaves gaps in a real
-  cell. So may two cells of one fragment each.
+- Two cells of one fragment each may be merged even if they don't touch, as two fragments may, since
+  a lost or folded section leaves gaps in a real cell.
 - A merge joins one link, and gives it a score of 1, whatever the software or a researcher gave it.
   A split can still cut it, if nothing weaker will do.
 - The other links between the two cells stay apart, and a later split doesn't count them. So a cut
@@ -56,10 +56,10 @@
   `0.5000000` all mean 0.5. Nothing is rounded.
 
 **Undos and previews**
-- An undo gives a cell a new identity even if its fragments stay together. It numbers all the new
-  cells in order of their lowest fragments.
+- An undo ends a cell that holds an end of its links even if the cell's fragments stay together. It
+  numbers all the new cells in order of their lowest fragments.
 - Undoing a merge makes no separation, and removes the link if the merge created it.
-- A scoring never blocks an undo, even if it's somebody else's, and nobody is warned that it's lost.
+- When an undo replaces a corrected score, nobody is warned, even if somebody else gave it.
 - A preview takes its turn among the edits, so it waits for those before it, and later ones wait for
   it. While the store is refusing edits it gets `unsaved` too, but never `uncertain`. It writes
   nothing, so it can't foresee that a write will fail, as on a full disk.
@@ -67,11 +67,11 @@
   or a separation. That undo's preview gets `unsaved`, like any other.
 
 **Colors**
-- A merged cell keeps the color of the larger of the two, or in a tie the older. After a split, the
-  largest piece keeps it, or in a tie the one with the lowest fragment.
-- If an undo's new cells have just the fragments of those that the undone edit ended, one for one,
-  each gets its old color back. If any differs, none does: cells that come together take the color
-  of the largest, or in a tie the oldest, and a cell that falls apart is colored as by a split.
+- Cells that come together, by a merge or an undo, keep the color of the largest, or in a tie the
+  oldest. When a cell falls apart, its largest piece keeps the color, or in a tie the one with the
+  lowest fragment.
+- But if all of an undo's new cells have just the fragments of those that the undone edit ended, one
+  for one, each gets its old color back.
 - There are 360 colors, so cells can look alike or share one, even if they're neighbors, or two of
   the smaller pieces of one split.
 
@@ -82,12 +82,6 @@
   edit by its researcher, or can't be checked. If it was saved, it stands, and viewers are told.
 - A large reply counts as used memory until its client has read it, so slow readers can bring
   `unsaved` and `busy` a little sooner.
-- The server exits with 2 if `--volume` differs from the folder's in any byte, or if the file gives
-  a link twice, links a fragment to itself or has a threshold of 0. If there are several thresholds,
-  the last applies to every link.
 - A researcher's history and connections have no quota, since researchers are trusted colleagues. So
   a runaway client can take every connection, or fill the memory and stop everybody's edits until
   more is added.
-- A researcher's name has only ASCII letters, digits and `. - _ @`.
-- A client is dropped if it's silent for 30 s before it signs in, or reads nothing that it's sent
-  for a minute.

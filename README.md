@@ -1,20 +1,22 @@
 # Joint Cell Tracing
 
-A TCP server where researchers correct a volume of nerve cell fragments together. They merge cells, or mark two groups of fragments that must be separate, and the server cuts the weakest links between them. Changed cells get new identities, and whoever is viewing them is told. They can preview a merge or a split first, undo a mistake later, and correct a link's score.
+This is a TCP server on which researchers correct a map of nerve cells together. Software has divided an electron microscope volume into *fragments*, and has given each *link* between two that touch a score, for how likely they are to belong to the same *cell*.
 
-## Running it
+Where the software was wrong, a researcher can merge two cells, or split one by marking two groups of fragments. The server then cuts the weakest links between the groups, and records a *separation*, which stops anyone from merging them again. Changed cells get new identities, and whoever is viewing them is told. Researchers can also preview a merge or a split first, undo a mistake later, and correct a link's score.
+
+## Trying it
+
+Build the server, and start it on the sample volume.
 
     stet build
     RESEARCHERS=ann:ann-0123456789abcdef,bo:bo-0123456789abcdef \
       tmp/main --listen 127.0.0.1:7400 --data data --volume sample/volume.txt
 
-RESEARCHERS has a name and a token for each person. Make real tokens from 16 random bytes. Nothing is encrypted, so use a tunnel on a network that you don't trust.
+Connect from another terminal. Any client that sends lines will do, such as `nc 127.0.0.1 7400` or this one.
 
-The first start copies the volume into the data folder, and later starts need no `--volume`. An older build's folder opens as it is. That build can't open it again after a `SCORE`, or, if it's from before there were undos, after a new merge or an undo. The file has lines of `link A B SCORE` for fragments that touch, `fragment A` for one that touches nothing, and comments after `#`. A line ends at LF, CRLF or CR. A score is from 0 to 1, with up to six places. Links that score at least 0.5, or what a line `threshold SCORE` says, start out *joined*, and a cell is a set of fragments that joined links connect.
+    curl -sN telnet://127.0.0.1:7400
 
-A file with a bad line or no fragments is refused, with exit code 2, and the folder can then take another. But a file that's been cut short can't always be told from a whole one, so check your copy before the first start. A folder keeps what it first loaded, even if an older build missed links in it.
-
-Here is a session, in any client that sends lines to that port. What's sent is marked with `>`.
+Then type each line that's marked with `>`, without the mark. The first has to come within 30 s. In this session, ann splits two cells that the software ran together, merges a branch into one of them, and undoes that merge.
 
     > HELLO ann-0123456789abcdef
     OK ann
@@ -41,6 +43,40 @@ Here is a session, in any client that sends lines to that port. What's sent is m
     > UNDO 2
     CHANGED 4 ann undo c6 c7:#3cf06f:4,c8:#a23cf0:2 1-8 2
     OK 4 ann undo c6 c7:#3cf06f:4,c8:#a23cf0:2 1-8 2
+
+Ctrl-C stops the client or the server. To start afresh, stop the server and remove the folder `data`.
+
+## Running a server
+
+| Setting | What it gives |
+|-|-|
+| `--listen HOST:PORT` | The address that clients connect to. |
+| `--data FOLDER` | The folder that keeps the volume and its edits. |
+| `--volume FILE` | The volume to start from. The first start copies it into the folder, so later starts don't need it. |
+| `RESEARCHERS` | A `NAME:TOKEN` for each person, with commas between. A name has only ASCII letters, digits and `. - _ @`. |
+| `STET_MEMORY` | How much memory the server may use, as in `STET_MEMORY=2G`. Without it, that's the container's limit, or else all of the machine's. See [Memory](#memory) for how much it needs. |
+
+The last two are environment variables. Make real tokens from 16 random bytes. Nothing is encrypted, including the tokens, so use a tunnel on a network that you don't trust.
+
+**Don't move or replace the data folder while the server runs.** An edit may then get `OK` and be saved only in the moved folder.
+
+The server exits with 2 for a bad setting or volume, 3 if another server is using the folder, 4 if the folder is damaged, and 1 for any other failure.
+
+An older build's folder opens as it is, even if that build missed links in its volume or accepted an empty one. A build from before `SCORE` can't open the folder again after a scoring, and one from before `UNDO` can't after a new merge or an undo either.
+
+## The volume's file
+
+A volume is a text file, such as sample/volume.txt, with these kinds of lines.
+
+| Line | What it means |
+|-|-|
+| `link A B SCORE` | Fragments A and B touch. They have to differ, and each link is given once. |
+| `fragment A` | Fragment A exists, even if it touches nothing. |
+| `threshold SCORE` | Links that score at least this start out *joined*. It has to be above 0, and is 0.5 if no line gives it. If several do, the last applies to every link. |
+
+A cell is a set of fragments that joined links connect. A fragment is a whole number from 0 up, and a score is from 0 to 1, with up to six places. A comment begins with `#`, and a line ends at LF, CRLF or CR.
+
+A file with a bad line or no fragments is refused, and the folder can then take another. Otherwise the folder keeps its first volume for good, and refuses a `--volume` that differs in any byte. A file that's been cut short can't always be told from a whole one, so check your copy before the first start.
 
 ## The protocol
 
@@ -100,23 +136,45 @@ When an edit ends a cell that you're viewing, you get `CHANGED` and the edit, an
 | `unsaved`, `uncertain` | The edit wasn't saved, or may not have been, as when the disk fails. An edit or a preview that there's no memory for gets `unsaved`. |
 | `busy` | There's no memory for this query, `WATCH` or `UNWATCH` just now. Your view is as it was. |
 
-An undo gets the first that applies of `missing`, `forbidden`, `final`, `undone`, `blocked` and `separated`, and a scoring the first of `syntax`, `missing` and `apart`. A refused request changes nothing, apart from `uncertain`. Before the server hangs up, it may send `BYE` with `shutdown`, `full`, `idle` or `too-long`, which is for a line of over 64 KB.
+An undo gets the first that applies of `missing`, `forbidden`, `final`, `undone`, `blocked` and `separated`, and a scoring the first of `syntax`, `missing` and `apart`. A refused request changes nothing, apart from `uncertain`.
 
-A line of any length has 30 s in all from its first byte, not counting the time that the server spends on your earlier requests. If it isn't whole by then, you get `BYE idle`, and it isn't carried out. Notices still come meanwhile, and between lines you may stay silent for good once you've signed in.
+Before the server hangs up, it may send `BYE shutdown`, or else `BYE full`, `BYE idle` or `BYE too-long` for one of the limits below.
 
-A volume can have 100,000 fragments and 500,000 links, in a file of 64 MB, and then needs about 400 MB of memory, or 450 MB if its fragments have 18 digits. The history stays in memory too, and grows by a few hundred KB for an edit that moves or names tens of thousands of fragments, or by several MB for a split that cuts 100,000 links.
+## Limits
+
+### Sizes
+
+A volume can have 100,000 fragments and 500,000 links, in a file of 64 MB. A request's line can have 64 KB, and a longer one gets `BYE too-long`. A split's group can name 100 cells, and each researcher has a quota of 1,000,000 marked fragments for all their standing separations.
+
+The server takes about one connection for each 8 MB of its memory, and turns away any more with `BYE full`.
+
+### Time
+
+A line of any length has 30 s in all from its first byte, not counting the time that the server spends on your earlier requests. If it isn't whole by then, you get `BYE idle`, and it isn't carried out. Notices still come meanwhile, and between lines you may stay silent for good once you've signed in. You're also dropped if you're silent for 30 s before you sign in, or read nothing that you're sent for a minute.
+
+### Memory
+
+The largest volume needs about 400 MB, or 450 MB if its fragments have 18 digits. Large separations need more: ten researchers at their full quota took about 400 MB on top of that. The history stays in memory too, and grows by a few hundred KB for an edit that moves or names tens of thousands of fragments, or by several MB for a split that cuts 100,000 links.
+
+### When memory is short
 
 Once three quarters of the memory is used, merges, splits, undos and scorings get `unsaved`, and so do previews. A request that needs a lot of memory is refused sooner, with `unsaved` or `busy`. The connection stays open, with its view, and notices are sent however large they are. There are two limits to that:
 - A preview can't foresee memory running out after it, even as its own edit is saved. So very near the limit, an edit can get `unsaved` though its preview got `OK`, or the other way round.
 - Don't restart with less memory than the data needs. If the data alone takes seven eighths of it, a client that sends many requests at once can be reset, and from fifteen sixteenths any client can.
 
+### Speed
+
 Edits and previews are made one at a time, while queries go on. As measured, one takes up to 0.1 s in a cell of 5,000 fragments, and up to 3 s in a cell of 100,000, or 6 s if it changes 400,000 links. The slowest splits that are known are in cells of 100,000 with hubs, which are fragments with weak links to very many others. A sheet with three hubs took up to 7 s with hundreds or thousands of scattered marks, and a band with 100 hubs 4 s. No limit enforces these times.
 
 ## What's proved
 
-validity.stet defines these rules, in terms of the stored rows. The proofs start from an empty folder, and trust the store's tables and indexes. Rows aren't checked again when a folder is opened, so nothing is proved of a wrong one that an older build saved.
+A test tries some cases, while a proof covers every volume and every series of edits. It's proved that each fragment always belongs to exactly one connected cell, and that no edit brings the two sides of your separation together while it stands. It's also proved that a cell's identity always means the same fragments, so an old one still leads to what you were looking at. Every split is checked to have the lowest total score before it's accepted, and that check is proved.
 
-**What the edits do** (edits.stet, and `load` in state.stet)
+The proofs are about what the edits do to the data. Reading your requests and the volume's file, delivering replies and notices, and keeping edits through a crash are only tested.
+
+The rest of this part gives the exact rules. src/state/validity.stet defines them in terms of the stored rows. The proofs start from an empty folder, and trust the store's tables and indexes. Rows aren't checked again when a folder is opened, so nothing is proved of a wrong one that an older build saved.
+
+**What the edits do** (edits.stet and state/loading.stet)
 - After the volume is loaded, and after every edit, each cell is one connected piece that's joined to no other, and no fragment is in an outdated cell. No cell has both sides of a standing separation.
 - A split's separation marks just the fragments that its targets stand for. The split cuts just the links that it lists, and its total is the sum of their scores.
 - No other cut between a split's groups has a lower total. This is checked on every split, and the check is proved to be enough. The search for the cut isn't proved.
@@ -127,8 +185,8 @@ validity.stet defines these rules, in terms of the stored rows. The proofs start
 - An undo is refused exactly when the edit is missing, somebody else's, final, undone or blocked, or putting its links back would break another separation.
 - An undo changes only its edit's links, and ends no separation but the split's own. Its OLD lists just the cells that hold an end of those links.
 - Undoing a merge puts its link back as the merge found it. Undoing a split joins its links again. That each gets back the score that the split found is only tested, though their total is checked before each save.
-- A preview saves nothing (`rehearse` in talk.stet). That it shows what the request then does, and tells no viewer, is only tested.
-- An outdated cell is traced to exactly the cells that its fragments are in now (state.stet).
+- A preview saves nothing (previews.stet). That it shows what the request then does, and tells no viewer, is only tested.
+- An outdated cell is traced to exactly the cells that its fragments are in now (state/tracing.stet).
 
 These rules don't promise that an edit goes through. One that they accept can still fail if memory is short, the disk fails, or a bug causes a panic or breaks a check below. That a valid split, or a valid merge that names a cell, is accepted at all is only tested. Nothing is proved about speed or memory.
 
@@ -152,15 +210,33 @@ The rest is **only tested.** That includes reading the volume and the requests, 
 - model.tests predicts every reply in full, apart from the colors that the server is free to choose, on random volumes of up to 10 fragments. It finds a cut by trying them all, and undoes an edit from its own copy of the links as that edit found them.
 - sessions.tests holds the real main to that model, with three viewers, reconnections and restarts.
 - state.tests breaks each rule on purpose, to see that the change is refused. It also tests that a long history doesn't make a cell slow to trace.
-- main.tests simulates races, disk faults and a full server, and test/largest.stet runs the built server on the largest volume. test/shapes.stet times splits of the largest cells, in seven shapes, and hubs.stet and shortcuts.stet do that with hubs.
-- main.tests also times lines of random sizes and paces among a colleague's edits. test/backlog.stet times them on the built server, for clients that are behind with their notices.
-- test/memory.stet, shortage.stet, previews.stet and viewers.stet run the built server with its memory full. So does slow/rounds.stet, which takes minutes and is run by hand.
+- Scenes run the real main on a simulated network, disk and clock, with the helpers in scenes.tests. They cover startup (main.tests), sign-in (researchers.tests), a line's size and time (line.tests), hanging up (talk.tests), each kind of request (requests.tests), viewers (notices.tests), edits at the same time (races.tests), and crashes and disk faults (faults.tests).
+
+The scripts in test/ run the built server, and share the helpers in test/support/.
+
+- largest.stet makes each kind of edit on the largest volume.
+- The three speed_ scripts time splits of the largest cells: in seven shapes, in those shapes with hubs added, and in a chain with one hub.
+- The four memory_ scripts fill the memory, and then try large requests, every command under six limits, previews and notices. slow/rounds.stet repeats the largest split until it's refused.
+- backlog.stet times the lines of clients that are behind with their notices, half_close.stet has a client stop sending, and second_server.stet starts two servers on one folder.
+
+These commands run the proofs, and then all the tests. The scripts need `--thorough`, since their memory limits are chosen for the optimized build.
+
+    stet prove --thorough
+    stet test --thorough --scripts
+
+slow/rounds.stet takes minutes, so it's run by hand, as its first lines say.
 
 ## The code
 
-- main.stet loads the volume (volume.stet) and listens. talk.stet handles a connection, with protocol.stet, replies.stet and refusal.stet for its lines. line.stet gathers one in parts and keeps its time, and excerpt.stet writes one in parts.
+The code and its tests are in src/. NOTES.md has the rules that a change has to keep.
+
+- main.stet reads the tokens (researchers.stet), loads the volume (volume.stet) and listens.
+- talk.stet handles a connection. researchers.stet signs it in, line.stet reads each line and keeps its time, and notices.stet tells it of edits, by what viewer.stet says it's viewing.
+- requests.stet turns a line into its reply. It saves an edit, or refuses a request that there's no memory for, and previews.stet makes the real edit on a draft.
+- protocol.stet parses requests, and replies.stet and refusal.stet word the replies. excerpt.stet writes lists, and long lines in parts.
 - edits.stet and queries.stet carry out requests on the tables in state.stet. Nothing in them waits.
-- cutting.stet reads a cell's links, and region.stet turns them into a graph for pieces.stet and cut.stet, whose cuts come from flow.stet.
-- undoing.stet puts an edit's links back, and makes the new cells. A preview runs the real edit on a draft.
+- state/ has their steps: loading.stet, tracing.stet, making_cells.stet, history.stet, separations.stet and links.stet. There, cutting.stet cuts a split's cells, and undoing.stet puts an edit's links back.
+- region.stet turns a cell's links into a graph for pieces.stet and cut.stet, whose cuts come from flow.stet.
+- ids.stet, scores.stet, colors.stet and separation.stet define the small types that the rest share.
 - consistency.stet checks each change, with wholeness.stet, identity.stet and audit.stet. changes.stet finds the rows to check.
-- validity.stet and reasons.stet have the definitions and lemmas for the proofs, and never run.
+- state/validity.stet and reasons.stet have the definitions and lemmas for the proofs, and never run.
