@@ -80,30 +80,40 @@ fn parse_request(verb: Verb, arguments: [Str]) -> Request {
     :separations => :query(:separations(parse_target(only(arguments))))
     :watch => :watch(parse_target(only(arguments)))
     :unwatch => :unwatch(parse_target(only(arguments)))
-    :merge => {
-      [a, b] = arguments else fail Refusal.syntax
-      :command(:merge(parse_target(a), parse_target(b)))
-    }
-    :split => {
-      [first, second] = arguments else fail Refusal.syntax
-      :command(:split(parse_group(first), parse_group(second)))
-    }
+    :merge => :command(parse_merge(arguments))
+    :split => :command(parse_split(arguments))
     :withdraw => :command(:withdraw(parse_edit(only(arguments))))
-    :undo => :command(:undo(parse_edit(only(arguments))))
-    :score => {
-      [a, b, score] = arguments else fail Refusal.syntax
-      :command(:score(parse_fragment(a), parse_fragment(b), parse_correction(score)))
-    }
+    :undo => :command(parse_undo(arguments))
+    :score => :command(parse_scoring(arguments))
     :preview => :preview(parse_previewed(arguments))
   }
 }
 
 fn parse_previewed(words: [Str]) -> Command {
   [first, ..] = words else fail Refusal.syntax
-  verb = parse_verb(first) else fail Refusal.syntax
-  if verb is not :merge | :split | :undo { fail Refusal.syntax }
-  :command(command) = parse_request(verb, words[1..]) else panic("those three are commands")
-  command
+  match parse_verb(first) {
+    some(:merge) => parse_merge(words[1..])
+    some(:split) => parse_split(words[1..])
+    some(:undo) => parse_undo(words[1..])
+    else => fail Refusal.syntax
+  }
+}
+
+fn parse_merge(arguments: [Str]) -> Command {
+  [a, b] = arguments else fail Refusal.syntax
+  :merge(parse_target(a), parse_target(b))
+}
+
+fn parse_split(arguments: [Str]) -> Command {
+  [first, second] = arguments else fail Refusal.syntax
+  :split(parse_group(first), parse_group(second))
+}
+
+fn parse_undo(arguments: [Str]) -> Command { :undo(parse_edit(only(arguments))) }
+
+fn parse_scoring(arguments: [Str]) -> Command {
+  [a, b, score] = arguments else fail Refusal.syntax
+  :score(parse_fragment(a), parse_fragment(b), parse_correction(score))
 }
 
 fn only(arguments: [Str]) -> Str {
