@@ -1,7 +1,10 @@
 // Makes and undoes the largest split until there's no memory for it. Some of the last are stopped
 // as they're handed to the store, and those too have to get `unsaved` and leave nothing behind.
 //
-// This takes a few minutes. Run it in an empty folder, with PROGRAM and PORT set as for test/.
+// This takes a few minutes. After `stet build`, run it in an empty folder, with the project's path
+// in TOP:
+//
+//     PROGRAM=$TOP/tmp/main PORT=7400 stet run $TOP/slow/rounds.stet
 import net
 import /test/support/lab { with_lab }
 import /test/support/memory { check_count, try_edit }
